@@ -1,0 +1,32 @@
+// A clutch of eggs, which needs more oxygen the nearer it is to hatching.
+import ./clock { second }
+
+pub const most_eggs = 60
+pub const ripe_age = 170 * second
+
+pub type EggCount = Int where 0 <= it <= most_eggs
+
+// The ticks for which the eggs have had all the oxygen that they wanted.
+pub type Age = Int where 0 <= it <= ripe_age
+
+pub data Brood { eggs: EggCount = 0, age: Age = 0 }
+
+// `breath` is the oxygen that one egg uses in a tick.
+pub table Stage | breath: Int | label: Str {
+  fresh         | 2           | "newly laid"
+  eyed          | 3           | "growing eyes"
+  lively        | 4           | "wriggling"
+}
+
+pub fn stage_at(age: Int) -> Stage {
+  if age < ripe_age / 3 { :fresh } else if age < ripe_age * 2 / 3 { :eyed } else { :lively }
+}
+
+pub fn Brood.is_ripe(self) -> Bool {
+  claim result == (@eggs > 0 and @age >= 170 * second)
+
+  @eggs > 0 and @age == ripe_age
+}
+
+// The oxygen that the whole brood will want in a tick, once it's this much older.
+pub fn Brood.breath_after(self, ticks: Size) -> Size { @eggs * stage_at(@age + ticks).breath }

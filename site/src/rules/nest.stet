@@ -1,0 +1,109 @@
+// A chamber and the brood that lives on its air.
+import ./brood { Age, Brood, EggCount, ripe_age }
+import ./chamber { Chamber, least_pocket }
+import ./clock { second }
+
+// A brood that has no oxygen loses an egg this often.
+const gasps_per_egg = second / 2
+
+// The air that leaves in a tick, by soaking into the mud and by being let out.
+const seepage = 60
+const flood_rate = 3000
+
+pub type Nest {
+  pub readonly chamber: Chamber,
+  pub readonly brood: Brood = Brood {},
+  pub readonly laid: Size = 0,
+  pub readonly hatched: Size = 0,
+  pub readonly lost: Size = 0,
+  gasps: Size = 0,
+}
+  // Eggs that aren't ready to hatch are never under water.
+  claim if @brood.eggs > 0 and @brood.age < ripe_age {
+    @chamber.oxygen + @chamber.stale >= least_pocket
+  }
+  // Every egg is accounted for.
+  claim @laid == @brood.eggs + @hatched + @lost
+
+pub fn Nest.new() -> Nest { Nest { chamber: Chamber.new() } }
+
+pub fn Nest.deliver_mouthful(edit self) {
+  claim @chamber.oxygen == old @chamber.oxygen + chamber.mouthful
+  claim @chamber.used == old @chamber.used and @chamber.released == old @chamber.released
+  claim identical(self, Nest { ..old self, chamber: @chamber })
+
+  @chamber.deliver_mouthful()
+}
+
+// Returns false if there's a brood already, or too little air to lay in.
+pub fn Nest.lay(edit self, eggs: EggCount, age: Age = 0) -> ignorable Bool {
+  claim result == (old @brood.eggs == 0 and old @chamber.air() >= least_pocket)
+  claim if result { @brood == Brood { eggs, age } } else { identical(self, old self) }
+  claim identical(@chamber, old @chamber)
+
+  if @brood.eggs > 0 or @chamber.air() < least_pocket { return false }
+  @brood = Brood { eggs, age }
+  @laid += eggs
+  true
+}
+
+pub fn Nest.is_suffocating(self) -> Bool { @chamber.oxygen < @brood.breath_after(0) }
+
+// One tick passes. Eggs that have enough oxygen grow, and those that don't begin to die.
+pub fn Nest.breathe(edit self) {
+  claim @chamber.oxygen == max(old @chamber.oxygen - old @brood.breath_after(0), 0)
+  claim @chamber.mouthfuls == old @chamber.mouthfuls and @chamber.released == old @chamber.released
+  claim @hatched == old @hatched
+  claim if not old @is_suffocating() {
+    @brood.eggs == old @brood.eggs and @brood.age == min(old @brood.age + 1, ripe_age)
+  }
+
+  is_suffocating = @is_suffocating()
+  @chamber.use_oxygen(@brood.breath_after(0))
+  @chamber.release_stale(min(seepage, spare_air(@chamber)))
+  if not is_suffocating {
+    @brood.age = min(@brood.age + 1, ripe_age)
+    return
+  }
+
+  @gasps += 1
+  if @gasps % gasps_per_egg == 0 {
+    @brood.eggs -= 1
+    @lost += 1
+  }
+}
+
+// Oxygen escapes through a broken seal. The top of the dome always holds its air.
+pub fn Nest.leak(edit self, amount: Size) {
+  claim old @chamber.oxygen - amount <= @chamber.oxygen <= old @chamber.oxygen
+  claim @chamber.mouthfuls == old @chamber.mouthfuls and @chamber.used == old @chamber.used
+  claim identical(self, Nest { ..old self, chamber: @chamber })
+
+  @chamber.release_oxygen(min(amount, spare_air(@chamber)))
+}
+
+// The father lets air out for one tick, the stale air first. When the last of it goes, the eggs
+// hatch. Nothing happens unless they're ripe.
+pub fn Nest.flood(edit self) {
+  claim if not old @brood.is_ripe() { identical(self, old self) }
+  claim if old @brood.is_ripe() { @chamber.air() == max(old @chamber.air() - flood_rate, 0) }
+  claim if old @brood.is_ripe() and @chamber.air() == 0 {
+    @hatched == old @hatched + old @brood.eggs
+  } else {
+    @hatched == old @hatched
+  }
+
+  claim @chamber.mouthfuls == old @chamber.mouthfuls and @chamber.used == old @chamber.used
+  claim @lost == old @lost
+
+  if not @brood.is_ripe() { return }
+  @chamber.release_oxygen(max(flood_rate - @chamber.stale, 0))
+  @chamber.release_stale(flood_rate)
+  if @chamber.air() == 0 {
+    @hatched += @brood.eggs
+    @brood = Brood {}
+  }
+}
+
+// The air that a pocket could lose and still cover the eggs.
+fn spare_air(pocket: Chamber) -> Size { max(pocket.air() - least_pocket, 0) }

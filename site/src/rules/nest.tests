@@ -1,0 +1,42 @@
+pub fn nest_with(mouthfuls: Int, eggs: EggCount, age: Age) -> Nest {
+  var nest = Nest.new()
+  for _ in 0..mouthfuls { nest.deliver_mouthful() }
+  nest.lay(eggs, age: age)
+  nest
+}
+
+test "nobody lays in a flooded chamber, or on top of another brood" {
+  expect nest_with(0, 40, 0).brood.eggs == 0
+  var nest = nest_with(1, 40, 0)
+  expect not nest.lay(10) and nest.brood.eggs == 40
+}
+
+test "a mouthful lasts fifty new eggs twenty seconds, and then they die two a second" {
+  var nest = nest_with(1, 50, 0)
+  for _ in 0..20 * second { nest.breathe() }
+  expect (nest.chamber.oxygen, nest.brood.eggs) == (0, 50)
+  for _ in 0..5 * second { nest.breathe() }
+  expect (nest.brood.eggs, nest.lost, nest.brood.age) == (40, 10, 20 * second)
+}
+
+test "eggs that are about to hatch use twice as much oxygen as new ones" {
+  var nest = nest_with(1, 50, ripe_age - 1)
+  nest.breathe()
+  expect nest.chamber.used == 200 and nest.brood.is_ripe()
+}
+
+test "a flood hatches a ripe brood, and is refused one tick earlier" {
+  var nest = nest_with(2, 30, ripe_age - 1)
+  for _ in 0..100 { nest.flood() }
+  expect (nest.chamber.oxygen, nest.hatched) == (240_000, 0)
+  nest.breathe()
+  for _ in 0..100 { nest.flood() }
+  expect (nest.chamber.air(), nest.hatched, nest.brood.eggs) == (0, 30, 0)
+  expect nest.chamber.released == 240_000 - 120
+}
+
+test "a leak leaves enough air to cover the eggs" {
+  var nest = nest_with(3, 30, 0)
+  nest.leak(1_000_000)
+  expect (nest.chamber.oxygen, nest.chamber.released) == (120_000, 240_000)
+}
