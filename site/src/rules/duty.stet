@@ -1,0 +1,75 @@
+// How a father judges his brood's need, and chooses what to do next.
+import ./brood { Brood }
+import ./chamber { mouthful }
+import ./memory { Memory }
+import ./nest { Nest }
+
+// He won't court until he has this much oxygen to offer.
+const welcome = 2 * mouthful
+
+// The oxygen that would see the brood through the tide that he expects. Eggs breathe harder as they
+// grow, so he goes by how they'll be at the end of it.
+pub fn expected_need(brood: Brood, memory: Memory) -> Size {
+  brood.breath_after(memory.expected_tide()) * memory.expected_tide()
+}
+
+// The nest after a tide in which nobody touches it. The page never calls this. It's here for its
+// claim, which says that his judgment is sound: if his store meets his expected need, no egg is
+// lost to a tide that's no longer than one that he remembers.
+pub fn after_a_familiar_tide(stocked: Nest, memory: Memory, tide: Size) -> Nest {
+  require stocked.chamber.oxygen >= expected_need(stocked.brood, memory)
+  require memory.tides.any(remembered => tide <= remembered)
+  claim result.brood.eggs == stocked.brood.eggs
+
+  spec span = memory.expected_tide()
+  var later = stocked
+  for passed in 0..tide {
+    invariant later.brood.eggs == stocked.brood.eggs
+    invariant later.brood.age <= stocked.brood.age + passed
+    invariant later.chamber.oxygen >= stocked.brood.breath_after(span) * (span - passed)
+
+    later.breathe()
+  }
+
+  later
+}
+
+pub table Duty | label: Str {
+  flood        | "Flooding the nursery"
+  shelter      | "Waiting out the tide"
+  hide         | "Hiding"
+  defend       | "Defending the doorway"
+  carry_air    | "Carrying air"
+  feed         | "Feeding"
+  court        | "Leaping for a mate"
+  rest         | "Keeping watch"
+}
+
+// All that he goes by, apart from his nest and his memory.
+pub data Senses { is_door_covered: Bool, is_frightened: Bool, sees_intruder: Bool, is_hungry: Bool }
+
+pub fn choose(nest: Nest, memory: Memory, senses: Senses) -> Duty {
+  spec is_short = expected_need(nest.brood, memory) > nest.chamber.oxygen
+  spec is_free = not (senses.is_door_covered or senses.is_frightened or senses.sees_intruder)
+
+  // Air comes ahead of food whenever his expected need exceeds his store.
+  claim if is_short { result != :feed }
+  claim if is_short and is_free { result == :carry_air }
+
+  // It isn't that he never eats.
+  claim if not is_short and is_free and senses.is_hungry { result == :feed }
+
+  // He floods only ripe eggs, and only when there's a sea for them to swim to.
+  claim (result == :flood) == (nest.brood.is_ripe() and senses.is_door_covered)
+
+  if senses.is_door_covered {
+    return if nest.brood.is_ripe() { :flood } else { :shelter }
+  }
+
+  if senses.is_frightened { return :hide }
+  if senses.sees_intruder { return :defend }
+  if expected_need(nest.brood, memory) > nest.chamber.oxygen { return :carry_air }
+  if senses.is_hungry { return :feed }
+  if nest.brood.eggs > 0 { return :rest }
+  if nest.chamber.oxygen < welcome { :carry_air } else { :court }
+}

@@ -1,0 +1,42 @@
+import ./clock { second }
+import ./nest { nest_with }
+
+const peckish = Senses {
+  is_door_covered: false,
+  is_frightened: false,
+  sees_intruder: false,
+  is_hungry: true,
+}
+
+test "the need grows with the brood, its age and the tides that he remembers" {
+  (short, long) = (Memory.new(25 * second), Memory.new(50 * second))
+  expect expected_need(Brood { eggs: 40 }, short) == 40 * 2 * 1800
+  expect expected_need(Brood { eggs: 20 }, short) == 20 * 2 * 1800
+  expect expected_need(Brood { eggs: 40, age: 100 * second }, short) == 40 * 4 * 1800
+  expect expected_need(Brood { eggs: 40 }, long) == 40 * 3 * 3600
+  expect expected_need(Brood {}, long) == 0
+}
+
+test "a hungry father eats when his store exactly meets the need, and not with one egg more" {
+  memory = Memory.new(25 * second)
+  expect choose(nest_with(3, 50, 100 * second), memory, peckish) == :feed
+  expect choose(nest_with(3, 51, 100 * second), memory, peckish) == :carry_air
+}
+
+test "a fed father with no eggs stocks his chamber, and then courts" {
+  (memory, fed) = (Memory.new(25 * second), Senses { ..peckish, is_hungry: false })
+  expect choose(nest_with(1, 0, 0), memory, fed) == :carry_air
+  expect choose(nest_with(2, 0, 0), memory, fed) == :court
+}
+
+test "danger comes ahead of air" {
+  (short, memory) = (nest_with(1, 60, 0), Memory.new(25 * second))
+  expect choose(short, memory, Senses { ..peckish, sees_intruder: true }) == :defend
+  expect choose(short, memory, Senses { ..peckish, is_frightened: true }) == :hide
+}
+
+test "a store that just meets the need has a sixth left after the longest tide he remembers" {
+  later =
+    after_a_familiar_tide(nest_with(3, 50, 120 * second), Memory.new(25 * second), 25 * second)
+  expect (later.brood.eggs, later.chamber.oxygen) == (50, 60_000)
+}
