@@ -1,0 +1,66 @@
+// The tide, which comes in, stands a while at its height, and ebbs. No two are quite alike, so a
+// father's memory is only a guide.
+import math { pi }
+import shading { mix, random, sin }
+import ./clock { second }
+
+// A tide takes this long, apart from the time that it stands.
+pub const period = 84 * second
+const high_water = period / 2
+
+pub const low_level: F32 = -4
+
+pub const delay_step = 15 * second
+pub const longest_delay = 3 * delay_step
+
+pub type Phase = Int where 0 <= it < period
+pub type Delay = Int where 0 <= it <= longest_delay
+
+// `stand` is how long this tide would still stay at its height if it were left alone, and `delay`
+// is what the viewer has added to that.
+pub type Tide {
+  pub readonly number: Size = 1,
+  pub readonly phase: Phase,
+  pub readonly delay: Delay = 0,
+  stand: Size = 0,
+}
+
+pub fn Tide.new(phase: Phase) -> Tide { Tide { phase } }
+
+pub fn Tide.step(edit self) {
+  if @phase == high_water and @stand > 0 {
+    @stand -= 1
+  } else if @phase == high_water and @delay > 0 {
+    @delay -= 1
+  } else if @phase < period - 1 {
+    @phase += 1
+  } else {
+    (@number, @phase) = (@number + 1, 0)
+    @stand = (random(@number) * 7).to_int_clamped(0, 7) * second
+  }
+}
+
+// Holds the sea longer at its next high water.
+pub fn Tide.delay_ebb(edit self) { @delay = min(@delay + delay_step, longest_delay) }
+
+// The height of the sea. It lingers far out, and then crosses the flats in a rush.
+pub fn Tide.level(self) -> F32 {
+  high_level = 26.5 + 4 * random(@number + 1000)
+  mix(low_level, high_level, sin(F32(@phase) / F32(period) * pi).powi(5))
+}
+
+pub table State | label: Str {
+  low           | "Low water"
+  rising        | "The sea is coming in"
+  high          | "High water"
+  held          | "The ebb is held back"
+  ebbing        | "The sea is going out"
+}
+
+pub fn Tide.state(self) -> State {
+  from_high = @phase - high_water
+  if from_high == 0 and @delay > 0 { return :held }
+  if from_high.abs() < 5 * second { return :high }
+  if from_high.abs() > 24 * second { return :low }
+  if from_high < 0 { :rising } else { :ebbing }
+}
