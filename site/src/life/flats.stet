@@ -3,7 +3,7 @@
 // y.
 import shading { abs, mix, noise, sin, smoothstep, tanh, vec2 }
 import ../rules/clock { tick }
-import ../rules/mud { Column, Mud, column_count }
+import ../rules/mud { Column, Gap, Mud, column_count }
 
 const column_width: F32 = 2
 pub const width: F32 = F32(column_count - 1) * column_width
@@ -42,7 +42,7 @@ fn column_at(x: F32) -> Column { (x / column_width + 0.5).to_int_clamped(0, colu
 
 // The column to the left of x, and how far x is from there to the next. Beyond its ends, the world
 // goes on level.
-pub fn locate(x: F32) -> (Int, F32) {
+pub fn locate(x: F32) -> (Gap, F32) {
   left = (x / column_width).to_int_clamped(0, column_count - 2)
   (left, (x / column_width - F32(left)).clamp(0, 1))
 }

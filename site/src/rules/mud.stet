@@ -7,6 +7,10 @@ pub const lowest = -7000
 pub const highest = 34_000
 
 pub type Column = Int where 0 <= it < column_count
+
+// A column that has another on its right.
+pub type Gap = Int where 0 <= it < column_count - 1
+
 pub type Height = Int where lowest <= it <= highest
 
 // `natural` is the shape that the flats began with.
@@ -21,8 +25,7 @@ pub fn Mud.new(height_of: fn(Column) -> Height) -> Mud {
 
 // Moves grains from a column to the one on its right, or back if `grains` is negative. It moves as
 // many of them as one can spare and the other can take.
-pub fn Mud.shift(edit self, left: Column, grains: Int) {
-  require left < column_count - 1
+pub fn Mud.shift(edit self, left: Gap, grains: Int) {
   spec from = old @heights[left] - grains
   spec to = old @heights[left + 1] + grains
   claim if lowest <= from <= highest and lowest <= to <= highest { @heights[left] == from }

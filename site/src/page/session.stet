@@ -1,0 +1,51 @@
+// The running world. It's stepped and drawn here, and the views read it from here.
+import browser
+import gpu
+import graphics
+import ../life/world { World }
+import ../paint/picture
+import ../rules/clock { second }
+import ./camera { Camera }
+
+// A hidden tab gets no frames, and the world doesn't try to catch up by more than this.
+const longest_frame_ms = 250.0
+
+pub var world = World.new()
+pub var has_gpu: Bool? = none
+var screen: HTMLCanvasElement? = none
+var camera = Camera.new()
+
+pub fn show_on(canvas: HTMLCanvasElement) { @screen = canvas }
+
+// A browser may take its GPU away, as after a long sleep, and then have none for a while. The world
+// keeps nothing there, so it goes on from where it was.
+task find_gpu {
+  loop {
+    @has_gpu = await gpu.start()
+    if @has_gpu == true {
+      await gpu.lost()
+      @has_gpu = none
+    }
+
+    await sleep(2s)
+  }
+}
+
+task play {
+  run while @has_gpu == true and @screen is some(canvas)
+
+  var last_frame = await Window.next_frame(), ticks_due = 0.25
+  loop {
+    now = await Window.next_frame()
+    ticks_due += min(now - last_frame, longest_frame_ms) / 1000.0 * F64(second)
+    last_frame = now
+    while ticks_due >= 1.0 {
+      @world.step()
+      ticks_due -= 1.0
+    }
+
+    graphics.resize_to_display(canvas, most_pixels: 2_600_000)
+    @camera.resize(F32(max(canvas.width, 1)) / F32(max(canvas.height, 1)))
+    picture.draw(canvas, @world, @camera.view())
+  }
+}

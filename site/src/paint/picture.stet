@@ -1,0 +1,48 @@
+// Draws the world, from far to near.
+import browser
+import graphics { Frame, RenderPass }
+import shading { Camera2d, Rgb, tanh }
+import ../life/world { World }
+import ./backdrop
+import ./cutaway
+import ./light { Light }
+import ./profile { Profile }
+import ./sea
+
+pub fn draw(canvas: HTMLCanvasElement, world: World, camera: Camera2d) {
+  var frame = Frame.new(canvas)
+  light = Light.new(world.ticks, world.tide.level(), camera.size.y / F32(frame.height))
+  profile = Profile.of(world.flats)
+  scene = frame.render_to_texture(frame.width, frame.height, shading.transparent, (edit pass) => {
+    pass.camera = camera
+    draw_land(edit pass, profile, light)
+  })
+
+  frame.render_to_screen(shading.black, (edit pass) => {
+    pass.camera = camera
+    pass.fill(pixel => {
+      at = pixel.position_2d()
+      bed = profile.at(at.x)
+      behind = pixel.sample(scene, pixel.uv + sea.refraction(at, bed, light) / camera.size).rgb()
+      sea.over(behind, at, bed, light).map(soften)
+    })
+  })
+}
+
+fn draw_land(edit pass: RenderPass, profile: Profile, light: Light) {
+  pass.fill(pixel => {
+    at = pixel.position_2d()
+    front = profile.at(at.x)
+    if at.y + front.height > 2 { shading.black } else { backdrop.color_at(at, front, light) }
+  })
+
+  pass.fill_with_alpha(:alpha, pixel => {
+    at = pixel.position_2d()
+    cutaway.color_at(at, profile.at(at.x), light)
+  })
+}
+
+// Lets bright light fade gently to white.
+fn soften(amount: F32) -> F32 {
+  min(amount, 0.7) + 0.3 * tanh((amount - 0.7).clamp(0, 2) / 0.3)
+}
