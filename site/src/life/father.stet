@@ -1,0 +1,193 @@
+// A father, with his burrow and his nest. In each tick he chooses a duty afresh, and gets on with
+// it.
+import shading { abs, mix, saturate, sin }
+import ../rules/clock { second, tick }
+import ../rules/duty { Duty, Senses, expected_need }
+import ../rules/memory { Memory }
+import ../rules/nest { Nest }
+import ./body { Body, Expression }
+import ./burrow { Burrow, Route }
+import ./flats { Flats }
+
+// He burns one unit of food in a tick, and swallows `bite` of them while he grazes.
+pub const full_belly = 150 * second
+const bite = 9
+
+pub type Belly = Int where 0 <= it <= full_belly
+
+const gulp_ticks = second / 2
+const walking_speed: F32 = 13
+const swimming_speed: F32 = 50
+
+// He grazes no farther than this from his door, and not where the algae are thinner than this.
+const pasture_reach = 15
+const bare: F32 = 0.08
+
+// The ticks that he has spent on each of his three jobs, since his door last opened.
+pub data Timesheet { feeding: Size = 0, defending: Size = 0, stocking: Size = 0 }
+
+// `gulp` counts the ticks for which he has been filling his mouth, and `pasture` is where he means
+// to graze.
+pub type Father {
+  pub readonly name: Text,
+  pub readonly burrow: Burrow,
+  pub readonly nest: Nest,
+  pub readonly memory: Memory,
+  pub readonly belly: Belly,
+  pub readonly body: Body,
+  pub readonly duty: Duty = :rest,
+  pub readonly timesheet: Timesheet = Timesheet {},
+  gulp: Size = 0,
+  pasture: F32? = none,
+  ticks: Size = 0,
+}
+
+pub fn Father.new(name: Str, burrow: Burrow, nest: Nest, memory: Memory, belly: Belly) -> Father {
+  Father { name, burrow, nest, memory, belly, body: Body { x: burrow.porch() } }
+}
+
+pub fn Father.need(self) -> Size { expected_need(@nest.brood, @memory) }
+
+pub fn Father.has_mouthful(self) -> Bool { @gulp >= gulp_ticks }
+
+pub fn Father.step(edit self, edit ground: Flats, sea_level: F32) {
+  // Not a bite passes his lips while his expected need exceeds his store.
+  claim if old @need() > old @nest.chamber.oxygen { @belly <= old @belly }
+
+  // He lets no oxygen out, and nothing hatches, unless the eggs are ripe.
+  claim if not old @nest.brood.is_ripe() {
+    @nest.chamber.released == old @nest.chamber.released and @nest.hatched == old @nest.hatched
+  }
+
+  // Oxygen arrives one mouthful at a time, and only one that he has gulped and carried.
+  claim @nest.chamber.mouthfuls == old @nest.chamber.mouthfuls
+    or (@nest.chamber.mouthfuls == old @nest.chamber.mouthfuls + 1
+      and old @has_mouthful()
+      and not @has_mouthful())
+
+  is_door_covered = @burrow.is_covered(ground, sea_level)
+  @duty = duty.choose(@nest, @memory, @senses(is_door_covered))
+  route = @burrow.route(ground)
+  match @duty {
+    :flood => @flood(route)
+    :shelter => _ = @go_to_nursery(route)
+    :hide | :defend => {}
+    :carry_air => @carry_air(route)
+    :feed => @feed(edit ground, sea_level)
+    :court => @court()
+    :rest => @keep_watch()
+  }
+
+  @note_time(is_door_covered)
+  @memory.observe(is_door_covered)
+  @nest.breathe()
+  @belly = max(@belly - 1, 0)
+  @body.settle(@expression())
+}
+
+fn Father.senses(self, is_door_covered: Bool) -> Senses {
+  // Once he has begun a meal, he goes on until he's nearly full.
+  appetite = if @duty == :feed { full_belly * 95 / 100 } else { full_belly * 70 / 100 }
+  Senses {
+    is_door_covered,
+    is_frightened: false,
+    sees_intruder: false,
+    is_hungry: @belly < appetite,
+  }
+}
+
+// Hunger slows him, but never stops him.
+fn Father.vigor(self) -> F32 { mix(0.75, 1, saturate(F32(@belly) / F32(full_belly / 4))) }
+
+// Returns true once he's under the dome, where he lets go of any air that he has brought.
+fn Father.go_to_nursery(edit self, route: Route) -> Bool {
+  if not @body.go_in(route, route.length() + 1, swimming_speed * @vigor()) { return false }
+  if @has_mouthful() { @nest.deliver_mouthful() }
+  @gulp = 0
+  true
+}
+
+fn Father.carry_air(edit self, route: Route) {
+  if @has_mouthful() {
+    _ = @go_to_nursery(route)
+  } else if @come_out() and @body.walk_to(@burrow.porch(), 1.6 * walking_speed * @vigor()) {
+    @gulp += 1
+  }
+}
+
+fn Father.flood(edit self, route: Route) {
+  if @go_to_nursery(route) { @nest.flood() }
+}
+
+// Returns true once he's on the surface. His mouth is free for other work by then.
+fn Father.come_out(edit self) -> Bool {
+  if @duty != :carry_air { @gulp = 0 }
+  @body.go_out(swimming_speed * @vigor())
+}
+
+fn Father.feed(edit self, edit ground: Flats, sea_level: F32) {
+  if not @come_out() { return }
+  spot = @pasture else {
+    @pasture = @best_pasture(ground, sea_level)
+    return
+  }
+
+  if not @body.walk_to(spot, walking_speed * @vigor()) { return }
+  if ground.algae_at(spot) < bare {
+    @pasture = none
+    return
+  }
+
+  ground.graze(spot)
+  @belly = min(@belly + bite, full_belly)
+}
+
+// The richest dry patch that isn't far to walk to.
+fn Father.best_pasture(self, ground: Flats, sea_level: F32) -> F32? {
+  List
+    .filled_by(2 * pasture_reach + 1, k => @burrow.x + F32(k - pasture_reach))
+    .filter(x => ground.algae_at(x) > 2 * bare and ground.height_at(x) > sea_level)
+    .max_by(x => ground.algae_at(x) - abs(x - @body.x) * 0.015)
+}
+
+fn Father.court(edit self) {
+  if @come_out() and @body.walk_to(@burrow.x + 7, walking_speed) and @ticks % 100 == 0 {
+    @body.leap(12)
+  }
+}
+
+// He stands by his door, and looks one way and then the other.
+fn Father.keep_watch(edit self) {
+  if @come_out() and @body.walk_to(@burrow.porch(), walking_speed) {
+    @body.face(@body.x + sin(F32(@ticks % 6000) * tick * 0.9 + @burrow.x))
+  }
+}
+
+fn Father.note_time(edit self, is_door_covered: Bool) {
+  @ticks += 1
+  if not is_door_covered and @memory.shut_for > 0 { @timesheet = Timesheet {} }
+  match @duty {
+    :feed => @timesheet.feeding += 1
+    :defend => @timesheet.defending += 1
+    :carry_air => @timesheet.stocking += 1
+    else => {}
+  }
+}
+
+fn Father.expression(self) -> Expression {
+  if @has_mouthful() { return Expression { cheeks: 1 } }
+  if not @body.is_on_surface() {
+    return Expression { gape: if @duty == :flood { 0.6 } else { 0 } }
+  }
+
+  match @duty {
+    :carry_air if @gulp > 0 => Expression { gape: 1, cheeks: 0.5, nod: -1 }
+    :feed if @pasture == @body.x => Expression {
+      gape: 0.3,
+      nod: 0.7 + 0.4 * sin(F32(@ticks % 600) * 0.22),
+    }
+    :defend => Expression { fin: 1, gape: 1, nod: -0.5 }
+    :court => Expression { fin: 1, nod: -0.4 }
+    else => Expression { fin: 0.35 }
+  }
+}
