@@ -43,7 +43,7 @@ test "the sun rises over brown mud and blue clay, and then the sea covers the fl
   tab = open_world()
   draw(tab)
   expect look(tab, 64, -63.5) == Seen { r: 255, g: 255, b: 255 }
-  expect look(tab, 12, 8).is_mud() and look(tab, 104, -15).is_mud()
+  expect look(tab, 12, 8).is_mud() and look(tab, 104, -17).is_mud()
   clay = look(tab, 12, 46)
   expect clay.b > clay.r + 10 and clay.b < 90
 
@@ -58,4 +58,53 @@ test "a browser with no GPU is told why there's nothing to see" {
   tab = open_tab("/")
   wait(100ms)
   expect tab.is_visible("This page needs WebGPU.")
+}
+
+fn Seen.is_silver(self) -> Bool { @b >= @r and @r > 170 and @b > 195 }
+
+fn Seen.is_burrow_water(self) -> Bool { @g > @r + 20 and @b > @r + 20 and @g < 140 }
+
+// Whether any pixel within a unit of this place passes a test.
+fn is_near(tab: BrowserTab, x: F32, y: F32, matches: fn(Seen) -> Bool) -> Bool {
+  for k in 0..25 {
+    if matches(look(tab, x + F32(k % 5 - 2) * 0.4, y + F32(k / 5 - 2) * 0.4)) { return true }
+  }
+
+  false
+}
+
+// The domes are at (44.4, 19.5) for Bram, (102.4, 19.5) for Kip, (131.4, 16.5) for Mungo and
+// (160.4, 18.5) for Silas.
+test "the cutaway shows tunnels, pockets as deep as their air, eggs by their age, and beads" {
+  set_time_limit(2m)
+  tab = open_world()
+  skip(tab, 1s)
+  draw(tab)
+  expect look(tab, 124.2, 34.2).is_burrow_water() and not look(tab, 124.2, 28).is_burrow_water()
+
+  // Kip has five mouthfuls, and Silas has one.
+  expect look(tab, 102.4, 22.5).is_silver() and look(tab, 160.4, 21.5).is_burrow_water()
+
+  // Bram's eggs are yellow, Kip's are coral, and Mungo has none.
+  expect is_near(tab, 44.4, 13.5, seen => seen.r > 220 and seen.g > 175 and seen.b < 90)
+  expect is_near(tab, 102.4, 13.5, seen => seen.r > 220 and seen.g < 135 and seen.b < 100)
+  expect not is_near(tab, 131.4, 10.5, seen => seen.r > seen.b)
+
+  // Mungo has two silver beads, and the last of Silas's three is an amber ring.
+  expect look(tab, 130.2, 5.9).is_silver() and look(tab, 132.6, 5.9).is_silver()
+  expect is_near(tab, 162.7, 7.9, seen => seen.r > 200 and seen.b < 90)
+  expect not look(tab, 162.7, 7.9).is_silver()
+}
+
+test "a pocket dims while the sea is over its door" {
+  set_time_limit(2m)
+  tab = open_world()
+  skip(tab, 20s)
+  draw(tab)
+  before = look(tab, 73.4, 19)
+  tab.set_gpu_drawing(false)
+  skip(tab, 36s)
+  draw(tab)
+  after = look(tab, 73.4, 19)
+  expect before.is_silver() and after.b < before.b - 60 and not after.is_burrow_water()
 }

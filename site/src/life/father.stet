@@ -1,6 +1,7 @@
 // A father, with his burrow and his nest. In each tick he chooses a duty afresh, and gets on with
 // it.
 import shading { abs, mix, saturate, sin }
+import ../rules/chamber { in_mouthfuls }
 import ../rules/clock { second, tick }
 import ../rules/duty { Duty, Senses, expected_need }
 import ../rules/memory { Memory }
@@ -27,7 +28,7 @@ const bare: F32 = 0.08
 pub data Timesheet { feeding: Size = 0, defending: Size = 0, stocking: Size = 0 }
 
 // `gulp` counts the ticks for which he has been filling his mouth, and `pasture` is where he means
-// to graze.
+// to graze. `swell` is the size of his pocket as it looks, in mouthfuls, which lags a little.
 pub type Father {
   pub readonly name: Text,
   pub readonly burrow: Burrow,
@@ -37,6 +38,7 @@ pub type Father {
   pub readonly body: Body,
   pub readonly duty: Duty = :rest,
   pub readonly timesheet: Timesheet = Timesheet {},
+  pub readonly swell: F32 = 0,
   gulp: Size = 0,
   pasture: F32? = none,
   ticks: Size = 0,
@@ -83,6 +85,7 @@ pub fn Father.step(edit self, edit ground: Flats, sea_level: F32) {
   @nest.breathe()
   @belly = max(@belly - 1, 0)
   @body.settle(@expression())
+  @swell = mix(@swell, in_mouthfuls(@nest.chamber.air()), 5 * tick)
 }
 
 fn Father.senses(self, is_door_covered: Bool) -> Senses {

@@ -19,7 +19,7 @@ pub fn on_map(x: F32, nearness: F32) -> Vec2 { vec2(x - flats.width / 2, 150) / 
 // banks and creeks, and at last it sinks into the open sea.
 pub fn ground_height(front: F32, x: F32, nearness: F32) -> F32 {
   place = on_map(x, nearness)
-  banks = noise(place * 0.008 + vec2(3.3, 2.4)) * 0.86 + noise(place * 0.03) * 0.14
+  banks = noise(place * 0.008 + vec2(5.6, 6.1)) * 0.86 + noise(place * 0.03) * 0.14
   creek = smoothstep(0.12, 0, abs(banks - 0.47)) * smoothstep(0.8, 0.6, nearness)
   slope = x.clamp(-60, 260) * 0.075 - 3 + banks * 10 + smoothstep(185, 235, x) * 12
   far = mix(slope, -8, max(creek * 0.95, smoothstep(0.42, 0.12, nearness)))

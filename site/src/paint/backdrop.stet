@@ -41,8 +41,8 @@ fn mud_at(at: Vec2, front: Surface, light: Light) -> Finish {
   puddle = smoothstep(0.62, 0.645, patches + ribs * 0.03) * smoothstep(0.99, 0.93, nearness)
 
   growth = mix(smoothstep(0.5, 0.25, patches), front.algae, smoothstep(0.86, 0.98, nearness))
-  var color = srgb(0xa8917c).mix(srgb(0x7e6c66), smoothstep(0.35, 0.64, patches))
-  color = color.mix(srgb(0x8a9050), growth * (0.2 + noise(place * 0.5) * 0.35)) * (1 + ribs * 0.1)
+  var color = srgb(0x9c846e).mix(srgb(0x6a5a58), smoothstep(0.35, 0.64, patches))
+  color = color.mix(srgb(0x7f8a48), growth * (0.2 + noise(place * 0.5) * 0.35)) * (1 + ribs * 0.1)
   pellet = nearest_dot(place * vec2(0.4, 0.3))
   color *= 1
     - smoothstep(0.2, 0.1, pellet.offset.length()) * smoothstep(0.6, 0.8, pellet.luck) * nearness

@@ -1,11 +1,15 @@
 // Draws the world, from far to near.
 import browser
+import gpu
 import graphics { Frame, RenderPass }
 import shading { Camera2d, Rgb, tanh }
 import ../life/world { World }
 import ./backdrop
 import ./cutaway
+import ./eggs
+import ./gauge
 import ./light { Light }
+import ./nursery { Nursery }
 import ./profile { Profile }
 import ./sea
 
@@ -16,6 +20,7 @@ pub fn draw(canvas: HTMLCanvasElement, world: World, camera: Camera2d) {
   scene = frame.render_to_texture(frame.width, frame.height, shading.transparent, (edit pass) => {
     pass.camera = camera
     draw_land(edit pass, profile, light)
+    draw_burrows(edit pass, world, profile, light)
   })
 
   frame.render_to_screen(shading.black, (edit pass) => {
@@ -40,6 +45,27 @@ fn draw_land(edit pass: RenderPass, profile: Profile, light: Light) {
     at = pixel.position_2d()
     cutaway.color_at(at, profile.at(at.x), light)
   })
+}
+
+fn draw_burrows(edit pass: RenderPass, world: World, profile: Profile, light: Light) {
+  pass.draw_quads(
+    gpu.Buffer.of(world.fathers.map(father => Nursery.of(father, world.flats))),
+    :premultiplied,
+    item => item.quad(),
+    (pixel, item) => item.color_at(pixel.position_2d(), profile.at(pixel.position_2d().x), light),
+  )
+  pass.draw_quads(
+    gpu.Buffer.of(world.fathers.flat_map(father => eggs.of(father))),
+    :premultiplied,
+    egg => egg.quad(),
+    (pixel, egg) => egg.color_at(pixel.position_2d(), light),
+  )
+  pass.draw_quads(
+    gpu.Buffer.of(world.fathers.flat_map(father => gauge.of(father))),
+    :premultiplied,
+    bead => bead.quad(),
+    (pixel, bead) => bead.color_at(pixel.position_2d(), light),
+  )
 }
 
 // Lets bright light fade gently to white.

@@ -1,6 +1,6 @@
 // What the shaders build their shapes and patterns from. A shape is a function that gives the
 // distance to its edge, which is negative inside it.
-import shading { Vec2, floor, noise, vec2 }
+import shading { Rgb, Rgba, Vec2, abs, floor, mix, noise, saturate, vec2 }
 
 // Noise at three scales, from 0 to 1. Each is turned, which hides the grid.
 pub fn lumps(at: Vec2) -> F32 {
@@ -18,3 +18,20 @@ pub fn nearest_dot(at: Vec2) -> Dot {
     cell + vec2(noise(cell + vec2(31, 7)), noise(cell + vec2(5, 59))) * 0.5 + vec2(0.25, 0.25)
   Dot { offset: at - center, luck: noise(cell) }
 }
+
+// This is exact only near the edge, which is where it matters.
+pub fn ellipse(at: Vec2, radii: Vec2) -> F32 { ((at / radii).length() - 1) * min(radii.x, radii.y) }
+
+// A line with round ends, whose radius changes evenly along it.
+pub fn limb(at: Vec2, from: Vec2, to: Vec2, from_radius: F32, to_radius: F32) -> F32 {
+  along = saturate((at - from).dot(to - from) / max((to - from).length_squared(), 0.0001))
+  (at - from.mix(to, along)).length() - mix(from_radius, to_radius, along)
+}
+
+// Both shapes, with the corners between them filled in over this width.
+pub fn merge(a: F32, b: F32, width: F32) -> F32 {
+  min(a, b) - (max(width - abs(a - b), 0) / width).powi(2) * width / 4
+}
+
+// Lays a color over a picture whose colors are premultiplied by its alpha.
+pub fn coat(under: Rgba, color: Rgb, cover: F32) -> Rgba { under.mix(color.opaque(), cover) }

@@ -4,6 +4,8 @@
 // The oxygen in one mouthful. A new egg uses two of these units in a tick.
 pub const mouthful = 120_000
 
+pub fn in_mouthfuls(amount: Int) -> F32 { F32(amount) / F32(mouthful) }
+
 // A pocket of this size just keeps the eggs on the ceiling out of the water.
 pub const least_pocket = mouthful
 
