@@ -1,14 +1,10 @@
 // The page: a canvas that fills the window.
-import browser
 import ./page/session
+import ./page/stage { Stage }
 
 view Page() {
   <main>
-    <canvas
-      role="img"
-      aria-label="A cutaway of a tidal flat, where mudskipper fathers carry air down to their buried eggs."
-      on.mount={session.show_on(element)}
-    ></canvas>
+    <Stage/>
     if session.has_gpu == false { <p class="notice">"This page needs WebGPU."</p> }
   </main>
 }

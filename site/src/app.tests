@@ -108,3 +108,17 @@ test "a pocket dims while the sea is over its door" {
   after = look(tab, 73.4, 19)
   expect before.is_silver() and after.b < before.b - 60 and not after.is_burrow_water()
 }
+
+test "two fingers zoom in on a nursery" {
+  set_time_limit(2m)
+  tab = open_world()
+  skip(tab, 1s)
+  tab.finger_down(css("canvas"), 287.0, 325.0)
+  tab.finger_down(css("canvas"), 327.0, 325.0, finger: 2)
+  tab.finger_move(css("canvas"), 247.0, 325.0)
+  tab.finger_move(css("canvas"), 367.0, 325.0, finger: 2)
+  draw(tab)
+
+  // Kip's pocket now reaches over the mud and the tunnels on both sides.
+  expect look(tab, 88, 20).is_silver() and look(tab, 117, 20).is_silver()
+}

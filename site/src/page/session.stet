@@ -2,6 +2,7 @@
 import browser
 import gpu
 import graphics
+import shading { Vec2 }
 import ../life/world { World }
 import ../paint/picture
 import ../rules/clock { second }
@@ -16,6 +17,8 @@ var screen: HTMLCanvasElement? = none
 var camera = Camera.new()
 
 pub fn show_on(canvas: HTMLCanvasElement) { @screen = canvas }
+
+pub fn drag_camera(from: Vec2, to: Vec2, scale: F32) { @camera.drag(from, to, scale) }
 
 // A browser may take its GPU away, as after a long sleep, and then have none for a while. The world
 // keeps nothing there, so it goes on from where it was.
