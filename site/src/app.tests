@@ -1,5 +1,8 @@
 import test_tabs { BrowserTab, css, open_blank_tab, open_tab, wait }
 
+import ./life/pose { Pose }
+import ./life/world { World }
+
 with test_tabs
 
 // At this size, the window shows the whole scene, with three pixels to each of the world's units.
@@ -121,4 +124,34 @@ test "two fingers zoom in on a nursery" {
 
   // Kip's pocket now reaches over the mud and the tunnels on both sides.
   expect look(tab, 88, 20).is_silver() and look(tab, 117, 20).is_silver()
+}
+
+// Opens the page and draws the first moment that passes a test. Returns the tab, and a twin of its
+// world that's right to a tick or two.
+fn open_when(is_reached: fn(World) -> Bool) -> (BrowserTab, World) {
+  var twin = World.new()
+  while not is_reached(twin) {
+    expect twin.ticks < 20_000
+    twin.step()
+  }
+
+  tab = open_world()
+  skip(tab, Duration.from_ms(twin.ticks * 1000 / 60) - 260ms)
+  draw(tab)
+  (tab, twin)
+}
+
+test "a father is drawn where he is, with a silver cheek when he has a mouthful" {
+  set_time_limit(2m)
+  (tab, twin) = open_when(world => world.fathers[4].body.inside > 22)
+  silas = twin.fathers[4]
+  route = silas.burrow.route(twin.flats)
+  (cheek, ahead) = (route.at(silas.body.inside + 4), route.at(silas.body.inside + 14))
+  expect is_near(tab, cheek.x, cheek.y, seen => seen.is_silver())
+  expect look(tab, ahead.x, ahead.y).is_burrow_water()
+
+  // Mungo is courting, with his blue sail up.
+  mungo = twin.fathers[3]
+  pose = Pose.at_cutaway(mungo.body, mungo.burrow.route(twin.flats), twin.flats)
+  expect is_near(tab, pose.at.x, pose.at.y - 4, seen => seen.b > seen.r + 40)
 }

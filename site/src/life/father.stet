@@ -191,6 +191,6 @@ fn Father.expression(self) -> Expression {
     }
     :defend => Expression { fin: 1, gape: 1, nod: -0.5 }
     :court => Expression { fin: 1, nod: -0.4 }
-    else => Expression { fin: 0.35 }
+    else => Expression { fin: 0.45 }
   }
 }

@@ -3,12 +3,14 @@ import browser
 import gpu
 import graphics { Frame, RenderPass }
 import shading { Camera2d, Rgb, tanh }
+import ../life/pose { Pose }
 import ../life/world { World }
 import ./backdrop
 import ./cutaway
 import ./eggs
 import ./gauge
 import ./light { Light }
+import ./mudskipper { Mudskipper }
 import ./nursery { Nursery }
 import ./profile { Profile }
 import ./sea
@@ -21,6 +23,7 @@ pub fn draw(canvas: HTMLCanvasElement, world: World, camera: Camera2d) {
     pass.camera = camera
     draw_land(edit pass, profile, light)
     draw_burrows(edit pass, world, profile, light)
+    draw_mudskippers(edit pass, fathers(world), light)
   })
 
   frame.render_to_screen(shading.black, (edit pass) => {
@@ -65,6 +68,29 @@ fn draw_burrows(edit pass: RenderPass, world: World, profile: Profile, light: Li
     :premultiplied,
     bead => bead.quad(),
     (pixel, bead) => bead.color_at(pixel.position_2d(), light),
+  )
+}
+
+fn fathers(world: World) -> List<Mudskipper> {
+  world.fathers.map(father => {
+    pose = Pose.at_cutaway(father.body, father.burrow.route(world.flats), world.flats)
+    Mudskipper { body: father.body, pose, size: 1, finery: 1, seed: father.burrow.x }
+  })
+}
+
+fn draw_mudskippers(edit pass: RenderPass, all: List<Mudskipper>, light: Light) {
+  items = gpu.Buffer.of(all)
+  pass.draw_quads(
+    items,
+    :alpha,
+    fish => fish.shadow_quad(),
+    (pixel, fish) => fish.shadow_at(pixel.uv, light),
+  )
+  pass.draw_quads(
+    items,
+    :premultiplied,
+    fish => fish.quad(),
+    (pixel, fish) => fish.color_at(pixel.position_2d(), light),
   )
 }
 
