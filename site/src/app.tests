@@ -2,6 +2,7 @@ import test_tabs { BrowserTab, css, open_blank_tab, open_tab, wait }
 
 import ./life/pose { Pose }
 import ./life/world { World }
+import ./paint/cast
 
 with test_tabs
 
@@ -154,4 +155,19 @@ test "a father is drawn where he is, with a silver cheek when he has a mouthful"
   mungo = twin.fathers[3]
   pose = Pose.at_cutaway(mungo.body, mungo.burrow.route(twin.flats), twin.flats)
   expect is_near(tab, pose.at.x, pose.at.y - 4, seen => seen.b > seen.r + 40)
+}
+
+fn Seen.is_tan(self) -> Bool { @r > 160 and @r > @g > @b + 40 }
+
+test "the crowd is drawn on the flats, and a visiting female in the burrow" {
+  set_time_limit(2m)
+  (tab, twin) = open_when(world => world.crowd.any(other => other.visit?.step == :lay))
+  females = cast.on_flats(twin).filter(fish => fish.finery == 0 and fish.body.nearness > 0.6)
+  expect females.size >= 3
+  for fish in females {
+    expect is_near(tab, fish.pose.at.x, fish.pose.at.y, seen => seen.is_tan())
+  }
+
+  // She's under Mungo's dome, and she's tan where the water is green.
+  expect is_near(tab, 131.4, 25, seen => seen.is_tan())
 }

@@ -1,6 +1,7 @@
 // A father, with his burrow and his nest. In each tick he chooses a duty afresh, and gets on with
 // it.
 import shading { abs, mix, saturate, sin }
+import ../rules/brood { EggCount }
 import ../rules/chamber { in_mouthfuls }
 import ../rules/clock { second, tick }
 import ../rules/duty { Duty, Senses, expected_need }
@@ -51,6 +52,8 @@ pub fn Father.new(name: Str, burrow: Burrow, nest: Nest, memory: Memory, belly: 
 pub fn Father.need(self) -> Size { expected_need(@nest.brood, @memory) }
 
 pub fn Father.has_mouthful(self) -> Bool { @gulp >= gulp_ticks }
+
+pub fn Father.receive_eggs(edit self, eggs: EggCount) { @nest.lay(eggs) }
 
 pub fn Father.step(edit self, edit ground: Flats, sea_level: F32) {
   // Not a bite passes his lips while his expected need exceeds his store.

@@ -3,6 +3,7 @@ import shading { Vec2, mix, saturate, vec2 }
 import ./body { Body }
 import ./burrow { Route, spine_height }
 import ./flats { Flats }
+import ./shore
 
 // The spine is an arc through three points, which are this far apart.
 const half_span: F32 = 4.5
@@ -24,6 +25,29 @@ pub fn Pose.at_cutaway(body: Body, route: Route, ground: Flats) -> Pose {
     tangent: (ahead - behind).normalize_or_zero(),
     curve: first.cross(second).atan2(first.dot(second)) / half_span,
     floor_y: middle.y + spine_height,
+  }.leaping(body)
+}
+
+// For a fish on the flats behind, or afloat over them.
+pub fn Pose.on_flats(body: Body, ground: Flats, sea_level: F32) -> Pose {
+  [behind, middle, ahead] = [-half_span, 0, half_span].map(offset => {
+    x = body.x + offset
+    vec2(
+      x,
+      shore.y_of(
+        max(shore.ground_height(ground.height_at(x), x, body.nearness), sea_level),
+        body.nearness,
+      ),
+    )
+  }) else panic("three points went in")
+
+  depth = sea_level - shore.ground_height(ground.height_at(body.x), body.x, body.nearness)
+  Pose {
+    at: middle - vec2(0, mix(spine_height * 0.85, -0.1, saturate(depth / 2)) * body.nearness),
+    tangent: (ahead - behind + vec2(half_span, 0)).normalize_or_zero(),
+    curve: 0,
+    floor_y: middle.y,
+    is_afloat: depth > 0.5,
   }.leaping(body)
 }
 

@@ -1,7 +1,9 @@
 // Everything that's alive or moving. It knows nothing of the page or the GPU.
+import random { Rng }
 import ../rules/clock { second }
 import ../rules/tide { Tide }
 import ./colony
+import ./crowd { Wanderer }
 import ./father { Father }
 import ./flats { Flats }
 
@@ -10,11 +12,21 @@ pub type World {
   pub readonly tide: Tide,
   pub readonly flats: Flats,
   pub readonly fathers: List<Father>,
+  pub readonly crowd: List<Wanderer>,
+  rng: Rng,
 }
 
 // It begins at low water, with the sea about to turn.
-pub fn World.new() -> World {
-  World { tide: Tide.new(2 * second), flats: Flats.new(), fathers: colony.founders() }
+pub fn World.new(seed: Int = 1) -> World {
+  var rng = random.new(seed)
+  wanderers = crowd.gather(edit rng)
+  World {
+    tide: Tide.new(2 * second),
+    flats: Flats.new(),
+    fathers: colony.founders(),
+    crowd: wanderers,
+    rng,
+  }
 }
 
 pub fn World.step(edit self) {
@@ -23,4 +35,15 @@ pub fn World.step(edit self) {
   sea_level = @tide.level()
   @flats.step(sea_level, @ticks)
   for edit father in @fathers { father.step(edit @flats, sea_level) }
+  for edit wanderer in @crowd { wanderer.step(edit @fathers, @flats, sea_level, edit @rng) }
+  @make_matches()
+}
+
+// A female notices a leap now and then, so a father has to court for a while.
+fn World.make_matches(edit self) {
+  for host, father in @fathers {
+    if father.duty == :court and father.body.lift > 10 and @rng.chance(0.03) {
+      crowd.answer(edit @crowd, host, father.burrow.x)
+    }
+  }
 }

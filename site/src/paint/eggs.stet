@@ -13,8 +13,9 @@ const rows = 3
 pub data Egg { at: Vec2, ripeness: F32, pallor: F32, seed: F32 }
 
 // The rows fill from the top of the dome outward, so the lowest eggs are the first to be lost.
+// A new brood appears one egg after another, while the mother is there.
 pub fn of(father: Father) -> List<Egg> {
-  List.filled_by(father.nest.brood.eggs, k => {
+  List.filled_by(min(father.nest.brood.eggs, father.nest.brood.age / 2), k => {
     (row, place) = (k % rows, k / rows)
     side: F32 = if place % 2 == 0 { 1 } else { -1 }
     angle = side * (F32(place / 2) + 0.5) * 0.138 + (F32(row % 2) - 0.5) * 0.069

@@ -3,9 +3,10 @@ import browser
 import gpu
 import graphics { Frame, RenderPass }
 import shading { Camera2d, Rgb, tanh }
-import ../life/pose { Pose }
+
 import ../life/world { World }
 import ./backdrop
+import ./cast
 import ./cutaway
 import ./eggs
 import ./gauge
@@ -21,9 +22,11 @@ pub fn draw(canvas: HTMLCanvasElement, world: World, camera: Camera2d) {
   profile = Profile.of(world.flats)
   scene = frame.render_to_texture(frame.width, frame.height, shading.transparent, (edit pass) => {
     pass.camera = camera
-    draw_land(edit pass, profile, light)
+    draw_backdrop(edit pass, profile, light)
+    draw_mudskippers(edit pass, cast.on_flats(world), light)
+    draw_cutaway(edit pass, profile, light)
     draw_burrows(edit pass, world, profile, light)
-    draw_mudskippers(edit pass, fathers(world), light)
+    draw_mudskippers(edit pass, cast.at_cutaway(world), light)
   })
 
   frame.render_to_screen(shading.black, (edit pass) => {
@@ -37,13 +40,15 @@ pub fn draw(canvas: HTMLCanvasElement, world: World, camera: Camera2d) {
   })
 }
 
-fn draw_land(edit pass: RenderPass, profile: Profile, light: Light) {
+fn draw_backdrop(edit pass: RenderPass, profile: Profile, light: Light) {
   pass.fill(pixel => {
     at = pixel.position_2d()
     front = profile.at(at.x)
     if at.y + front.height > 2 { shading.black } else { backdrop.color_at(at, front, light) }
   })
+}
 
+fn draw_cutaway(edit pass: RenderPass, profile: Profile, light: Light) {
   pass.fill_with_alpha(:alpha, pixel => {
     at = pixel.position_2d()
     cutaway.color_at(at, profile.at(at.x), light)
@@ -69,13 +74,6 @@ fn draw_burrows(edit pass: RenderPass, world: World, profile: Profile, light: Li
     bead => bead.quad(),
     (pixel, bead) => bead.color_at(pixel.position_2d(), light),
   )
-}
-
-fn fathers(world: World) -> List<Mudskipper> {
-  world.fathers.map(father => {
-    pose = Pose.at_cutaway(father.body, father.burrow.route(world.flats), world.flats)
-    Mudskipper { body: father.body, pose, size: 1, finery: 1, seed: father.burrow.x }
-  })
 }
 
 fn draw_mudskippers(edit pass: RenderPass, all: List<Mudskipper>, light: Light) {
