@@ -171,3 +171,11 @@ test "the crowd is drawn on the flats, and a visiting female in the burrow" {
   // She's under Mungo's dome, and she's tan where the water is green.
   expect is_near(tab, 131.4, 25, seen => seen.is_tan())
 }
+
+test "a crab stands up to a father at his door, with its orange claw raised" {
+  set_time_limit(2m)
+  (tab, twin) = open_when(world => world.fathers.any(father => father.timesheet.defending > 50))
+  raider = twin.crabs.first_where(crab => crab.victim() is not none) else panic("no crab")
+  claw_y = -twin.flats.height_at(raider.x) - 3.5
+  expect is_near(tab, raider.x - 2.8, claw_y, seen => seen.r > 200 and seen.r > seen.b + 130)
+}

@@ -21,6 +21,9 @@ const gulp_ticks = second / 2
 const walking_speed: F32 = 13
 const swimming_speed: F32 = 50
 
+// He faces an intruder from this far away.
+const standoff: F32 = 12
+
 // He grazes no farther than this from his door, and not where the algae are thinner than this.
 const pasture_reach = 15
 const bare: F32 = 0.08
@@ -55,7 +58,14 @@ pub fn Father.has_mouthful(self) -> Bool { @gulp >= gulp_ticks }
 
 pub fn Father.receive_eggs(edit self, eggs: EggCount) { @nest.lay(eggs) }
 
-pub fn Father.step(edit self, edit ground: Flats, sea_level: F32) {
+pub fn Father.suffer_leak(edit self, amount: Size) { @nest.leak(amount) }
+
+pub fn Father.is_confronting(self, x: F32) -> Bool {
+  @duty == :defend and @body.is_on_surface() and abs(x - @body.x) < standoff + 2
+}
+
+// `intruder` is the x of a crab that's at his door.
+pub fn Father.step(edit self, edit ground: Flats, sea_level: F32, intruder: F32? = none) {
   // Not a bite passes his lips while his expected need exceeds his store.
   claim if old @need() > old @nest.chamber.oxygen { @belly <= old @belly }
 
@@ -71,12 +81,13 @@ pub fn Father.step(edit self, edit ground: Flats, sea_level: F32) {
       and not @has_mouthful())
 
   is_door_covered = @burrow.is_covered(ground, sea_level)
-  @duty = duty.choose(@nest, @memory, @senses(is_door_covered))
+  @duty = duty.choose(@nest, @memory, @senses(is_door_covered, intruder))
   route = @burrow.route(ground)
   match @duty {
     :flood => @flood(route)
     :shelter => _ = @go_to_nursery(route)
-    :hide | :defend => {}
+    :hide => {}
+    :defend => @defend(intruder else @burrow.x)
     :carry_air => @carry_air(route)
     :feed => @feed(edit ground, sea_level)
     :court => @court()
@@ -91,13 +102,13 @@ pub fn Father.step(edit self, edit ground: Flats, sea_level: F32) {
   @swell = mix(@swell, in_mouthfuls(@nest.chamber.air()), 5 * tick)
 }
 
-fn Father.senses(self, is_door_covered: Bool) -> Senses {
+fn Father.senses(self, is_door_covered: Bool, intruder: F32?) -> Senses {
   // Once he has begun a meal, he goes on until he's nearly full.
   appetite = if @duty == :feed { full_belly * 95 / 100 } else { full_belly * 70 / 100 }
   Senses {
     is_door_covered,
     is_frightened: false,
-    sees_intruder: false,
+    sees_intruder: intruder is not none and @body.is_on_surface(),
     is_hungry: @belly < appetite,
   }
 }
@@ -129,6 +140,18 @@ fn Father.flood(edit self, route: Route) {
 fn Father.come_out(edit self) -> Bool {
   if @duty != :carry_air { @gulp = 0 }
   @body.go_out(swimming_speed * @vigor())
+}
+
+// He drops whatever is in his mouth, and lunges with his sail up.
+fn Father.defend(edit self, intruder: F32) {
+  @gulp = 0
+  if abs(intruder - @body.x) > standoff {
+    @body.walk_to(intruder, 2 * walking_speed * @vigor())
+  } else if @ticks % 40 == 0 {
+    @body.leap(1.5)
+  }
+
+  @body.face(intruder)
 }
 
 fn Father.feed(edit self, edit ground: Flats, sea_level: F32) {

@@ -3,6 +3,7 @@ import random { Rng }
 import ../rules/clock { second }
 import ../rules/tide { Tide }
 import ./colony
+import ./crab { Crab }
 import ./crowd { Wanderer }
 import ./father { Father }
 import ./flats { Flats }
@@ -13,6 +14,7 @@ pub type World {
   pub readonly flats: Flats,
   pub readonly fathers: List<Father>,
   pub readonly crowd: List<Wanderer>,
+  pub readonly crabs: List<Crab>,
   rng: Rng,
 }
 
@@ -25,6 +27,7 @@ pub fn World.new(seed: Int = 1) -> World {
     flats: Flats.new(),
     fathers: colony.founders(),
     crowd: wanderers,
+    crabs: [Crab.new(72, 7 * second), Crab.new(160, 2 * second), Crab.new(196, 14 * second)],
     rng,
   }
 }
@@ -34,7 +37,15 @@ pub fn World.step(edit self) {
   @tide.step()
   sea_level = @tide.level()
   @flats.step(sea_level, @ticks)
-  for edit father in @fathers { father.step(edit @flats, sea_level) }
+  for host, edit father in @fathers {
+    father.step(
+      edit @flats,
+      sea_level,
+      intruder: @crabs.first_where(crab => crab.victim() == host)?.x,
+    )
+  }
+
+  for edit crab in @crabs { crab.step(edit @fathers, @flats, sea_level, edit @rng) }
   for edit wanderer in @crowd { wanderer.step(edit @fathers, @flats, sea_level, edit @rng) }
   @make_matches()
 }

@@ -9,6 +9,7 @@ import ./backdrop
 import ./cast
 import ./cutaway
 import ./eggs
+import ./fiddler { Fiddler }
 import ./gauge
 import ./light { Light }
 import ./mudskipper { Mudskipper }
@@ -26,6 +27,7 @@ pub fn draw(canvas: HTMLCanvasElement, world: World, camera: Camera2d) {
     draw_mudskippers(edit pass, cast.on_flats(world), light)
     draw_cutaway(edit pass, profile, light)
     draw_burrows(edit pass, world, profile, light)
+    draw_crabs(edit pass, world, light)
     draw_mudskippers(edit pass, cast.at_cutaway(world), light)
   })
 
@@ -89,6 +91,15 @@ fn draw_mudskippers(edit pass: RenderPass, all: List<Mudskipper>, light: Light) 
     :premultiplied,
     fish => fish.quad(),
     (pixel, fish) => fish.color_at(pixel.position_2d(), light),
+  )
+}
+
+fn draw_crabs(edit pass: RenderPass, world: World, light: Light) {
+  pass.draw_quads(
+    gpu.Buffer.of(world.crabs.map(crab => Fiddler.of(crab, world.flats, light.time))),
+    :premultiplied,
+    crab => crab.quad(),
+    (pixel, crab) => crab.color_at(pixel.position_2d(), light),
   )
 }
 
