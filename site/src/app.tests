@@ -179,3 +179,21 @@ test "a crab stands up to a father at his door, with its orange claw raised" {
   claw_y = -twin.flats.height_at(raider.x) - 3.5
   expect is_near(tab, raider.x - 2.8, claw_y, seen => seen.r > 200 and seen.r > seen.b + 130)
 }
+
+test "a ripe nursery is flooded, with bubbles going up its tunnel, and its fry swim out to sea" {
+  set_time_limit(2m)
+  (tab, twin) = open_when(world => world.fathers[5].nest.hatched > 0)
+  bubble = twin.traces.drifters.last_where(one => one.kind == :bubble and one.at.y < 5)
+    else panic("no bubble")
+  expect is_near(tab, bubble.at.x, bubble.at.y, seen => seen.r > 150 and seen.b > 170)
+
+  tab.set_gpu_drawing(false)
+  skip(tab, 10s - 235ms)
+  draw(tab)
+  var later = copy twin
+  for _ in 0..600 { later.step() }
+  expect look(tab, 189.4, 12).is_burrow_water()
+  for one in later.traces.drifters.filter(one => one.kind == :fry).chunks(20) {
+    expect is_near(tab, one[0].at.x, one[0].at.y, seen => seen.r > seen.b + 25 and seen.r > 150)
+  }
+}

@@ -24,6 +24,15 @@ pub fn Burrow.bend_center(self) -> Vec2 { vec2(@x + bend_radius, @bend_y) }
 
 pub fn Burrow.dome_center(self) -> Vec2 { vec2(@x + 2 * bend_radius, @bend_y - 10.5) }
 
+// Eggs are stuck to the ceiling in three rows. The rows fill from the top outward, so the lowest
+// eggs are the first to be lost.
+pub fn Burrow.egg_place(self, egg: Int) -> Vec2 {
+  (row, place) = (egg % 3, egg / 3)
+  side: F32 = if place % 2 == 0 { 1 } else { -1 }
+  angle = side * (F32(place / 2) + 0.5) * 0.138 + (F32(row % 2) - 0.5) * 0.069
+  @dome_center() + direction(angle - pi / 2) * dome_radii * (0.9 - F32(row) * 0.112)
+}
+
 pub fn Burrow.door(self, ground: Flats) -> Vec2 { vec2(@x, -ground.height_at(@x)) }
 
 pub fn Burrow.is_covered(self, ground: Flats, sea_level: F32) -> Bool {

@@ -3,7 +3,7 @@
 import random { Rng }
 import shading { abs, saturate, sign }
 import ../rules/clock { second, tick }
-import ./crowd { between }
+import ./chance { between }
 import ./father { Father }
 import ./flats { Flats }
 

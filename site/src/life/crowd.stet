@@ -1,10 +1,11 @@
 // The mudskippers that have no burrow here: bachelors, and the females who come to lay. They roam
 // the flats behind the cutaway, and float with their eyes out when the sea is in.
 import random { Rng }
-import shading { abs, mix }
+import shading { abs, sign }
 import ../rules/brood { EggCount, most_eggs }
 import ../rules/clock { second, tick }
 import ./body { Body, Expression }
+import ./chance { between, either_way }
 import ./father { Father }
 import ./flats { Flats }
 import ./shore
@@ -27,13 +28,11 @@ pub type Wanderer {
   wait: Size,
 }
 
-pub fn between(edit rng: Rng, low: F32, high: F32) -> F32 { mix(low, high, F32(rng.float())) }
-
 pub fn gather(edit rng: Rng) -> List<Wanderer> {
   List.filled_by(crowd_size, k => {
     x = (F32(k) + between(edit rng, 0, 1)) * flats.width / F32(crowd_size)
     nearness = between(edit rng, 0.42, 0.85)
-    heading: F32 = if rng.chance(0.5) { 1 } else { -1 }
+    heading = either_way(edit rng)
     Wanderer {
       body: Body { x, nearness, heading, facing: heading },
       is_female: k % 3 != 0,
@@ -92,11 +91,11 @@ fn Wanderer.roam(edit self, is_afloat: Bool, edit rng: Rng) {
   }
 
   // One that would stray off the flats turns back instead.
-  step = between(edit rng, 8, 26) * (if rng.chance(0.5) { 1 } else { -1 })
+  step = between(edit rng, 8, 26) * either_way(edit rng)
   @goal_x = if 4 < @body.x + step < flats.width - 14 {
     @body.x + step
   } else {
-    @body.x + abs(step) * shading.sign(flats.width / 2 - @body.x)
+    @body.x + abs(step) * sign(flats.width / 2 - @body.x)
   }
 
   @goal_nearness = (@body.nearness + between(edit rng, -0.1, 0.1)).clamp(0.42, 0.85)
@@ -110,7 +109,7 @@ fn Wanderer.travel(edit self, x: F32, nearness: F32, speed: F32) -> Bool {
   @body.nearness = if abs(inward) <= max(pace, 0.002) {
     nearness
   } else {
-    @body.nearness + pace * shading.sign(inward)
+    @body.nearness + pace * sign(inward)
   }
 
   @body.walk_to(x, speed * @body.nearness) and @body.nearness == nearness

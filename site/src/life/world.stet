@@ -7,6 +7,7 @@ import ./crab { Crab }
 import ./crowd { Wanderer }
 import ./father { Father }
 import ./flats { Flats }
+import ./traces { Traces }
 
 pub type World {
   pub readonly ticks: Size = 0,
@@ -15,6 +16,7 @@ pub type World {
   pub readonly fathers: List<Father>,
   pub readonly crowd: List<Wanderer>,
   pub readonly crabs: List<Crab>,
+  pub readonly traces: Traces = Traces.new(),
   rng: Rng,
 }
 
@@ -36,6 +38,7 @@ pub fn World.step(edit self) {
   @ticks += 1
   @tide.step()
   sea_level = @tide.level()
+  nests_before = @fathers.map(father => father.nest)
   @flats.step(sea_level, @ticks)
   for host, edit father in @fathers {
     father.step(
@@ -48,6 +51,8 @@ pub fn World.step(edit self) {
   for edit crab in @crabs { crab.step(edit @fathers, @flats, sea_level, edit @rng) }
   for edit wanderer in @crowd { wanderer.step(edit @fathers, @flats, sea_level, edit @rng) }
   @make_matches()
+  for host, father in @fathers { @traces.record(nests_before[host], father, @flats) }
+  @traces.step(@flats, sea_level)
 }
 
 // A female notices a leap now and then, so a father has to court for a while.

@@ -25,3 +25,13 @@ test "left alone, every father raises brood after brood and loses no eggs" {
   for father in world.fathers { expect father.nest.hatched > 120 and father.nest.lost == 0 }
   expect world.crowd.all(wanderer => 0 < wanderer.body.x < flats.width)
 }
+
+test "every egg that hatches becomes a fry, which leaves by the door and stays in the water" {
+  var world = World.new()
+  run_for(edit world, 42 * second)
+  fry = world.traces.drifters.filter(one => one.kind == :fry)
+  expect fry.size == 56 + 48 and fry.size == world.fathers.sum(father => father.nest.hatched)
+  expect fry.all(one => world.flats.height_at(one.at.x) < -one.at.y < world.tide.level())
+  run_for(edit world, 30 * second)
+  expect not world.traces.drifters.any(one => one.kind == :fry)
+}

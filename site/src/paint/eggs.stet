@@ -1,31 +1,23 @@
-// The eggs, which are stuck to the ceiling of the dome in three rows.
+// The eggs on the ceiling of a dome.
 import shading { Quad, Rgba, Vec2, abs, direction, sin, smoothstep, srgb, vec2 }
-import ../life/burrow { dome_radii }
 import ../life/father { Father }
 import ../rules/brood { ripe_age }
 import ./light { Light }
 import ./shapes { coat }
 
 const radius: F32 = 0.5
-const rows = 3
 
 // `ripeness` runs from 0 to 1. `pallor` is 1 for an egg that has no oxygen.
 pub data Egg { at: Vec2, ripeness: F32, pallor: F32, seed: F32 }
 
-// The rows fill from the top of the dome outward, so the lowest eggs are the first to be lost.
 // A new brood appears one egg after another, while the mother is there.
 pub fn of(father: Father) -> List<Egg> {
-  List.filled_by(min(father.nest.brood.eggs, father.nest.brood.age / 2), k => {
-    (row, place) = (k % rows, k / rows)
-    side: F32 = if place % 2 == 0 { 1 } else { -1 }
-    angle = side * (F32(place / 2) + 0.5) * 0.138 + (F32(row % 2) - 0.5) * 0.069
-    outward = vec2(0, -1).rotate(direction(angle)) * dome_radii * (0.9 - F32(row) * 0.112)
-    Egg {
-      at: father.burrow.dome_center() + outward,
-      ripeness: F32(father.nest.brood.age) / F32(ripe_age),
-      pallor: if father.nest.is_suffocating() { 1 } else { 0 },
-      seed: F32(k) * 2.4,
-    }
+  brood = father.nest.brood
+  List.filled_by(min(brood.eggs, brood.age / 2), k => Egg {
+    at: father.burrow.egg_place(k),
+    ripeness: F32(brood.age) / F32(ripe_age),
+    pallor: if father.nest.is_suffocating() { 1 } else { 0 },
+    seed: F32(k) * 2.4,
   })
 }
 

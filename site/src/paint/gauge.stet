@@ -15,7 +15,10 @@ const beads_to_a_row = 8
 pub data Bead { at: Vec2, stored: F32, is_lacking: Bool }
 
 pub fn of(father: Father) -> List<Bead> {
-  (oxygen, need) = (father.nest.chamber.oxygen, father.need())
+  oxygen = father.nest.chamber.oxygen
+
+  // While his door is shut, there's nothing that he can do about a shortfall.
+  need = if father.memory.shut_for > 0 { 0 } else { father.need() }
   count = max(oxygen, need).ceil_div(mouthful)
   List.filled_by(count, k => {
     (row, place) = (k / beads_to_a_row, k % beads_to_a_row)

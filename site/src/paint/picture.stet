@@ -12,6 +12,7 @@ import ./eggs
 import ./fiddler { Fiddler }
 import ./gauge
 import ./light { Light }
+import ./motes
 import ./mudskipper { Mudskipper }
 import ./nursery { Nursery }
 import ./profile { Profile }
@@ -29,6 +30,7 @@ pub fn draw(canvas: HTMLCanvasElement, world: World, camera: Camera2d) {
     draw_burrows(edit pass, world, profile, light)
     draw_crabs(edit pass, world, light)
     draw_mudskippers(edit pass, cast.at_cutaway(world), light)
+    draw_traces(edit pass, world, light)
   })
 
   frame.render_to_screen(shading.black, (edit pass) => {
@@ -100,6 +102,21 @@ fn draw_crabs(edit pass: RenderPass, world: World, light: Light) {
     :premultiplied,
     crab => crab.quad(),
     (pixel, crab) => crab.color_at(pixel.position_2d(), light),
+  )
+}
+
+fn draw_traces(edit pass: RenderPass, world: World, light: Light) {
+  pass.draw_quads(
+    gpu.Buffer.of(motes.of(world.traces, light)),
+    :alpha,
+    mote => mote.quad(),
+    (pixel, mote) => mote.color_at(pixel.position_2d(), light),
+  )
+  pass.draw_quads(
+    gpu.Buffer.of(motes.fry(world.traces)),
+    :premultiplied,
+    fry => fry.quad(),
+    (pixel, fry) => fry.color_at(pixel.position_2d(), light),
   )
 }
 
