@@ -26,6 +26,7 @@ pub type Wanderer {
   goal_x: F32,
   goal_nearness: F32,
   wait: Size,
+  panic_ticks: Size = 0,
 }
 
 pub fn gather(edit rng: Rng) -> List<Wanderer> {
@@ -60,6 +61,15 @@ pub fn Wanderer.is_afloat(self, ground: Flats, sea_level: F32) -> Bool {
   sea_level > shore.ground_height(ground.height_at(@body.x), @body.x, @body.nearness) + 0.5
 }
 
+// It skips away from a place, and forgets any visit that it hasn't begun.
+pub fn Wanderer.startle(edit self, from_x: F32, edit rng: Rng) {
+  if not @body.is_on_surface() { return }
+  away: F32 = if @body.x < from_x { -1 } else { 1 }
+  @goal_x = (@body.x + away * between(edit rng, 30, 60)).clamp(4, flats.width - 14)
+  (@visit, @panic_ticks) = (none, 2 * second)
+  @body.leap(between(edit rng, 7, 14))
+}
+
 pub fn Wanderer.step(
   edit self,
   edit fathers: List<Father>,
@@ -77,13 +87,16 @@ pub fn Wanderer.step(
   is_showing_off = not @is_female and not is_afloat and 0 < @wait < 2 * second
   is_grazing = @visit is none and not is_afloat and @wait > 2 * second and @wait % 50 < 30
   @body.settle(Expression {
-    fin: if is_showing_off { 1 } else { 0.3 },
+    fin: if is_showing_off or @panic_ticks > 0 { 1 } else { 0.3 },
     nod: if is_grazing { 0.9 } else if is_afloat { -0.4 } else { 0 },
   })
 }
 
 fn Wanderer.roam(edit self, is_afloat: Bool, edit rng: Rng) {
-  if not @travel(@goal_x, @goal_nearness, if is_afloat { 6 } else { 10 }) { return }
+  @panic_ticks = max(@panic_ticks - 1, 0)
+  if @panic_ticks > 0 { @body.leap(3) }
+  speed: F32 = if @panic_ticks > 0 { 32 } else if is_afloat { 6 } else { 10 }
+  if not @travel(@goal_x, @goal_nearness, speed) { return }
   if @wait > 0 {
     @wait -= 1
     if @wait == second and not @is_female and not is_afloat { @body.leap(8) }

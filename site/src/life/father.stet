@@ -18,6 +18,8 @@ const bite = 9
 pub type Belly = Int where 0 <= it <= full_belly
 
 const gulp_ticks = second / 2
+const fright_ticks = 4 * second
+const hiding_depth: F32 = 17
 const walking_speed: F32 = 13
 const swimming_speed: F32 = 50
 
@@ -44,6 +46,7 @@ pub type Father {
   pub readonly timesheet: Timesheet = Timesheet {},
   pub readonly swell: F32 = 0,
   gulp: Size = 0,
+  fright: Size = 0,
   pasture: F32? = none,
   ticks: Size = 0,
 }
@@ -57,6 +60,13 @@ pub fn Father.need(self) -> Size { expected_need(@nest.brood, @memory) }
 pub fn Father.has_mouthful(self) -> Bool { @gulp >= gulp_ticks }
 
 pub fn Father.receive_eggs(edit self, eggs: EggCount) { @nest.lay(eggs) }
+
+// On the surface, a fright costs him whatever is in his mouth. Deep in his burrow he hardly notices.
+pub fn Father.startle(edit self) {
+  if @body.inside > hiding_depth { return }
+  (@fright, @gulp) = (fright_ticks, 0)
+  @body.leap(4)
+}
 
 pub fn Father.suffer_leak(edit self, amount: Size) { @nest.leak(amount) }
 
@@ -86,7 +96,7 @@ pub fn Father.step(edit self, edit ground: Flats, sea_level: F32, intruder: F32?
   match @duty {
     :flood => @flood(route)
     :shelter => _ = @go_to_nursery(route)
-    :hide => {}
+    :hide => @body.go_in(route, hiding_depth, swimming_speed)
     :defend => @defend(intruder else @burrow.x)
     :carry_air => @carry_air(route)
     :feed => @feed(edit ground, sea_level)
@@ -107,7 +117,7 @@ fn Father.senses(self, is_door_covered: Bool, intruder: F32?) -> Senses {
   appetite = if @duty == :feed { full_belly * 95 / 100 } else { full_belly * 70 / 100 }
   Senses {
     is_door_covered,
-    is_frightened: false,
+    is_frightened: @fright > 0,
     sees_intruder: intruder is not none and @body.is_on_surface(),
     is_hungry: @belly < appetite,
   }
@@ -194,6 +204,7 @@ fn Father.keep_watch(edit self) {
 
 fn Father.note_time(edit self, is_door_covered: Bool) {
   @ticks += 1
+  @fright = max(@fright - 1, 0)
   if not is_door_covered and @memory.shut_for > 0 { @timesheet = Timesheet {} }
   match @duty {
     :feed => @timesheet.feeding += 1

@@ -1,5 +1,6 @@
 // Everything that's alive or moving. It knows nothing of the page or the GPU.
 import random { Rng }
+import shading { Vec2, vec2 }
 import ../rules/clock { second }
 import ../rules/tide { Tide }
 import ./colony
@@ -7,7 +8,11 @@ import ./crab { Crab }
 import ./crowd { Wanderer }
 import ./father { Father }
 import ./flats { Flats }
+import ./pose { Pose }
 import ./traces { Traces }
+
+// A startle is felt this far away.
+pub const startle_reach: F32 = 36
 
 pub type World {
   pub readonly ticks: Size = 0,
@@ -62,4 +67,38 @@ fn World.make_matches(edit self) {
       crowd.answer(edit @crowd, host, father.burrow.x)
     }
   }
+}
+
+// ## What the viewer can do
+
+pub fn World.delay_ebb(edit self) { @tide.delay_ebb() }
+
+// One tick of piling mud up, if `lift` is 1, or of digging, if it's -1.
+pub fn World.shape(edit self, x: F32, lift: F32) {
+  @flats.shape(x, lift)
+  if @ticks % 3 == 0 { @traces.scatter(:clod, vec2(x, -@flats.height_at(x)), 1) }
+}
+
+// Sends the crowd skipping, the fathers down their burrows and the crabs under the mud.
+pub fn World.startle(edit self, at: Vec2) {
+  @traces.scatter(:shock, at, 1)
+  for edit father in @fathers {
+    if is_within_reach(father.body.x, at, @flats) { father.startle() }
+  }
+
+  for edit crab in @crabs {
+    if is_within_reach(crab.x, at, @flats) { crab.burrow_down() }
+  }
+
+  for edit wanderer in @crowd {
+    place = Pose.on_flats(wanderer.body, @flats, @tide.level()).at
+    if (place - at).length() > startle_reach { continue }
+    wanderer.startle(at.x, edit @rng)
+    @traces.scatter(:splash, place, 5)
+  }
+}
+
+// Whether a startle is felt at this place along the cutaway.
+fn is_within_reach(x: F32, startle: Vec2, ground: Flats) -> Bool {
+  (vec2(x, -ground.height_at(x)) - startle).length() < startle_reach
 }

@@ -35,3 +35,68 @@ test "every egg that hatches becomes a fry, which leaves by the door and stays i
   run_for(edit world, 30 * second)
   expect not world.traces.drifters.any(one => one.kind == :fry)
 }
+
+fn total_lost(world: World) -> Int { world.fathers.sum(father => father.nest.lost) }
+
+test "a startle scatters those who are near, and costs a father his mouthful" {
+  var world = World.new()
+  while not world.fathers[4].has_mouthful() { world.step() }
+  world.startle(vec2(150, -18))
+  run_for(edit world, 3 * second)
+  expect world.fathers[4].duty == :hide and world.fathers[4].nest.chamber.mouthfuls == 1
+  expect world.fathers[0].duty != :hide
+  expect world.crabs.map(crab => crab.risen) == [1, 0, 1]
+  expect not world.crowd.any(
+    wanderer => wanderer.body.nearness > 0.6 and 135 < wanderer.body.x < 165
+  )
+}
+
+test "a long delay of the ebb costs eggs, but the fathers learn from it" {
+  var world = World.new(), losses = List<Int>()
+  for number in 1..=4 {
+    lost_before = total_lost(world)
+    for _ in 0..2 { world.delay_ebb() }
+    while world.tide.number == number { world.step() }
+    losses.push(total_lost(world) - lost_before)
+  }
+
+  expect losses[0] > 40 and losses[2] + losses[3] < losses[0] / 4
+}
+
+test "a father whose door is piled higher comes to expect shorter tides" {
+  var raised = World.new(), plain = World.new()
+  for _ in 0..5 {
+    for _ in 0..second { raised.shape(59, 1) }
+    run_for(edit raised, period)
+    run_for(edit plain, period)
+  }
+
+  expect raised.fathers[1].memory.expected_tide()
+    < plain.fathers[1].memory.expected_tide() - 5 * second
+}
+
+type Meddling = pile(u8) | dig(u8) | startle(u8) | delay | wait(u8)
+
+fn meddle(edit world: World, meddling: Meddling) {
+  match meddling {
+    :pile(x) => for _ in 0..3 * second { world.shape(F32(x), 1) }
+    :dig(x) => for _ in 0..3 * second { world.shape(F32(x), -1) }
+    :startle(x) => world.startle(vec2(F32(x), -15))
+    :delay => world.delay_ebb()
+    :wait(ticks) => run_for(edit world, Int(ticks) * 4)
+  }
+}
+
+test "whatever the viewer does, everyone stays on the flats or in a burrow" (
+  deeds: [Meddling; 12],
+) {
+  set_time_limit(2m)
+  var world = World.new()
+  for deed in deeds {
+    meddle(edit world, deed)
+    run_for(edit world, second)
+    for body in world.fathers.map(one => one.body) + world.crowd.map(one => one.body) {
+      expect 0 < body.x < flats.width and 0 <= body.inside < 100 and 0.4 < body.nearness <= 1
+    }
+  }
+}

@@ -2,6 +2,7 @@
 import shading { Quad, Rgb, Rgba, Vec2, abs, exp, mix, sin, smoothstep, srgb, vec2 }
 import ../life/speck { Speck }
 import ../life/traces { Traces }
+import ../life/world { startle_reach }
 import ./light { Light }
 import ./shapes { coat, ellipse }
 
@@ -23,8 +24,13 @@ pub fn of(traces: Traces, light: Light) -> List<Mote> {
 }
 
 fn mote_for(one: Speck, light: Light) -> Mote {
+  if one.kind == :shock {
+    radius = startle_reach * (1.02 - one.fade * one.fade)
+    return Mote { at: one.at, radius, color: silver, opacity: one.fade * 0.4, hollow: 1.33 }
+  }
+
   color = match one.kind {
-    :fizz => silver
+    :fizz | :shock => silver
     :splash => light.haze.mix(silver, 0.5)
     :clod => srgb(0x5a4436) * light.underground()
     :dead_egg => srgb(0x767c8c)
