@@ -1,10 +1,23 @@
-// The page: a canvas that fills the window.
+// The page: a canvas that fills the window, with the controls laid over it.
+import widgets/shortcuts
+import widgets/tooltips
 import ./page/session
 import ./page/stage { Stage }
+import ./page/toolbar { Toolbar }
 
 view Page() {
-  <main>
+  var listener = shortcuts.Listener()
+
+  <main
+    class="dark"
+    on.keydown={if @listener.press(event, toolbar.commands) is some(action) { toolbar.run(action) }}
+  >
     <Stage/>
-    if session.has_gpu == false { <p class="notice">"This page needs WebGPU."</p> }
+    if session.has_gpu == false {
+      <p class="notice glass">"This page needs WebGPU."</p>
+    } else {
+      <Toolbar/>
+    }
+    <tooltips.Tooltips/>
   </main>
 }

@@ -197,3 +197,55 @@ test "a ripe nursery is flooded, with bubbles going up its tunnel, and its fry s
     expect is_near(tab, one[0].at.x, one[0].at.y, seen => seen.r > seen.b + 25 and seen.r > 150)
   }
 }
+
+fn hold(tab: BrowserTab, x: F64, y: F64, time: Duration) {
+  tab.point_at(css("canvas"), x * 3.0, (y + 86.0) * 3.0)
+  tab.pointer_down()
+  wait(time)
+  tab.pointer_up()
+}
+
+fn Seen.is_crust(self) -> Bool { @r > @g + 20 and @r > @b + 35 and @g < 110 }
+
+test "piling raises the cut face where it's held, and digging lowers it" {
+  set_time_limit(2m)
+  tab = open_world()
+  tab.click("Pile mud")
+  hold(tab, 73.0, -10.0, 1s)
+  tab.press("d")
+  hold(tab, 161.0, -10.0, 1s)
+  expect tab.attribute("Dig", "aria-pressed") == "true"
+  draw(tab)
+
+  // These were at heights of 8 and 14.
+  expect look(tab, 73, -12).is_crust() and not look(tab, 73, -24).is_crust()
+  expect not look(tab, 158, -10).is_crust() and look(tab, 158, -1).is_crust()
+}
+
+test "a delayed ebb keeps the sea in, and counts down" {
+  set_time_limit(2m)
+  tab = open_world()
+  for _ in 0..3 { tab.click("Delay the ebb") }
+  expect tab.is_visible("+45 s") and tab.is_disabled("Delay the ebb")
+  tab.click("Hurry")
+  skip(tab, 18s)
+  tab.click("Pause")
+  skip(tab, 3s)
+  expect tab.is_visible("+13 s")
+  draw(tab)
+  expect look(tab, 104, -20).is_sea()
+}
+
+test "a tap sends out a ring, and the nearest father down his burrow" {
+  set_time_limit(2m)
+  tab = open_world()
+  hold(tab, 117.0, -4.0, 10ms)
+  wait(200ms)
+  draw(tab)
+  expect is_near(tab, 117, 3.5, seen => seen.r > 150 and seen.b > 170)
+  tab.set_gpu_drawing(false)
+  skip(tab, 2s)
+  draw(tab)
+  expect not is_near(tab, 117, 3.5, seen => seen.r > 170 and seen.b > 190)
+  expect is_near(tab, 116.5, 3, seen => seen.r > 110)
+}

@@ -61,7 +61,8 @@ pub fn Father.has_mouthful(self) -> Bool { @gulp >= gulp_ticks }
 
 pub fn Father.receive_eggs(edit self, eggs: EggCount) { @nest.lay(eggs) }
 
-// On the surface, a fright costs him whatever is in his mouth. Deep in his burrow he hardly notices.
+// On the surface, a fright costs him whatever is in his mouth. Deep in his burrow he hardly
+// notices.
 pub fn Father.startle(edit self) {
   if @body.inside > hiding_depth { return }
   (@fright, @gulp) = (fright_ticks, 0)

@@ -66,8 +66,16 @@ pub fn Flats.shape(edit self, x: F32, lift: F32) {
   for left in 0..column_count - 1 {
     offset = x_of(left) + column_width / 2 - x
     flow = -lift * tanh(offset / 7) * smoothstep(tool_reach, 6, abs(offset))
-    @mud.shift(left, (flow * 520).to_int_clamped())
+
+    // The mud around the tool is stirred soft, which keeps its shapes round.
+    softness = 0.2 * abs(lift) * smoothstep(tool_reach * 1.5, tool_reach * 0.8, abs(offset))
+    @mud.shift(left, (flow * 500 + F32(@unnatural_drop(left)) * softness).to_int_clamped())
   }
+}
+
+// How much farther the mud falls across a gap than it did at first.
+fn Flats.unnatural_drop(self, left: Gap) -> Int {
+  @mud.heights[left] - @mud.heights[left + 1] - (@mud.natural[left] - @mud.natural[left + 1])
 }
 
 // Algae grow back under water. Steep mud slides at once, and over some minutes the flats settle
@@ -80,8 +88,8 @@ pub fn Flats.step(edit self, sea_level: F32, ticks: Int) {
 
   for left in 0..column_count - 1 {
     drop = @mud.heights[left] - @mud.heights[left + 1]
-    natural_drop = @mud.natural[left] - @mud.natural[left + 1]
+
     @mud.shift(left, (drop - drop.clamp(-steepest, steepest)) / 3)
-    if ticks % 20 == 0 { @mud.shift(left, (drop - natural_drop) / 30) }
+    if ticks % 30 == 0 { @mud.shift(left, @unnatural_drop(left) / 30) }
   }
 }

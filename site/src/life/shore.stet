@@ -23,5 +23,6 @@ pub fn ground_height(front: F32, x: F32, nearness: F32) -> F32 {
   creek = smoothstep(0.12, 0, abs(banks - 0.47)) * smoothstep(0.8, 0.6, nearness)
   slope = x.clamp(-60, 260) * 0.075 - 3 + banks * 10 + smoothstep(185, 235, x) * 12
   far = mix(slope, -8, max(creek * 0.95, smoothstep(0.42, 0.12, nearness)))
-  mix(front, far, smoothstep(1, 0.66, nearness))
+  hummocks = (noise(place * vec2(0.07, 0.11)) - 0.5) * 3.2 * smoothstep(1, 0.94, nearness)
+  mix(front, far, smoothstep(0, 1, (1 - nearness).clamp(0, 1).pow(0.7) * 2.1)) + hummocks
 }

@@ -9,8 +9,8 @@ pub table Kind | weight: F32 | throw: F32 | life: F32 | radius: F32 {
   fizz         | -45         | 7          | 0.45      | 0.6
   splash       | 90          | 17         | 0.5       | 0.35
   clod         | 90          | 19         | 0.55      | 0.5
-  dead_egg | 5 | 0 | 2.2 | 0.5
-  shock | 0 | 0 | 0.7 | 0
+  dead_egg     | 5           | 0          | 2.2       | 0.5
+  shock        | 0           | 0          | 0.7       | 0
 }
 
 // `fade` falls from 1 to 0 over its life.

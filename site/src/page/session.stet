@@ -11,14 +11,61 @@ import ./camera { Camera }
 // A hidden tab gets no frames, and the world doesn't try to catch up by more than this.
 const longest_frame_ms = 250.0
 
+// `lift` is what holding the tool down does to the mud.
+pub table Tool | lift: F32 {
+  startle      | 0
+  pile         | 1
+  dig          | -1
+}
+
+// `steps` is how many ticks the world takes in one of the viewer's.
+pub table Pace | steps: Int {
+  paused       | 0
+  natural      | 1
+  hurried      | 4
+}
+
+pub var tool = Tool.startle
+pub var pace = Pace.natural
 pub var world = World.new()
 pub var has_gpu: Bool? = none
 var screen: HTMLCanvasElement? = none
 var camera = Camera.new()
 
+// The spot in the window where a tool is held down.
+pub var hand: Vec2? = none
+
 pub fn show_on(canvas: HTMLCanvasElement) { @screen = canvas }
 
 pub fn drag_camera(from: Vec2, to: Vec2, scale: F32) { @camera.drag(from, to, scale) }
+
+pub fn choose(chosen: Tool) { @tool = chosen }
+
+pub fn toggle_pace(wanted: Pace) {
+  @pace = if @pace == wanted { :natural } else { wanted }
+}
+
+pub fn delay_ebb() { @world.delay_ebb() }
+
+pub fn hold_tool(spot: Vec2?) {
+  @hand = spot
+  if spot is not none { wake() }
+}
+
+pub fn tap(spot: Vec2) {
+  @world.startle(@camera.place_at(spot))
+  wake()
+}
+
+// A paused world couldn't answer a touch.
+fn wake() {
+  if @pace == :paused { @pace = :natural }
+}
+
+fn take_tick() {
+  if @hand is some(spot) and @pace != :paused { @world.shape(@camera.place_at(spot).x, @tool.lift) }
+  for _ in 0..@pace.steps { @world.step() }
+}
 
 // A browser may take its GPU away, as after a long sleep, and then have none for a while. The world
 // keeps nothing there, so it goes on from where it was.
@@ -43,7 +90,7 @@ task play {
     ticks_due += min(now - last_frame, longest_frame_ms) / 1000.0 * F64(second)
     last_frame = now
     while ticks_due >= 1.0 {
-      @world.step()
+      take_tick()
       ticks_due -= 1.0
     }
 

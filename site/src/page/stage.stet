@@ -15,15 +15,45 @@ fn move_camera(motion: Motion, event: PointerEvent) {
   session.drag_camera(from, spot_of(motion.x, motion.y, event), F32(motion.scale))
 }
 
+// One finger works a mud tool, and a second turns that into a pinch.
+fn is_shaping() -> Bool { session.tool != :startle and @pointers.count() == 1 }
+
+fn press(event: PointerEvent) {
+  @pointers.press(event)
+  session.hold_tool(if is_shaping() { spot_of(event.x, event.y, event) } else { none })
+}
+
+fn move(event: PointerEvent) {
+  motion = @pointers.move(event) else return
+  if not is_shaping() {
+    move_camera(motion, event)
+  } else if session.hand is not none {
+    session.hold_tool(spot_of(event.x, event.y, event))
+  }
+}
+
+fn lift(event: PointerEvent) {
+  session.hold_tool(none)
+  if @pointers.lift(event) and session.tool == :startle {
+    session.tap(spot_of(event.x, event.y, event))
+  }
+}
+
+fn cancel(event: PointerEvent) {
+  session.hold_tool(none)
+  @pointers.cancel(event)
+}
+
 pub view Stage() {
   <canvas
+    class={session.tool.name}
     role="img"
     aria-label="A cutaway of a tidal flat, where mudskipper fathers carry air down to their buried eggs."
     on.mount={session.show_on(element)}
-    on.pointerdown={@pointers.press(event)}
-    on.pointermove={if @pointers.move(event) is some(motion) { move_camera(motion, event) }}
-    on.pointerup={@pointers.lift(event)}
-    on.pointercancel={@pointers.cancel(event)}
+    on.pointerdown={press(event)}
+    on.pointermove={move(event)}
+    on.pointerup={lift(event)}
+    on.pointercancel={cancel(event)}
     on.wheel.prevent={move_camera(gestures.wheel(event, always_zooms: true), event)}
   ></canvas>
 }

@@ -33,14 +33,15 @@ pub fn color_at(at: Vec2, front: Surface, light: Light) -> Rgb {
 
 // Mud is ribbed by the waves, and the troughs hold puddles.
 fn mud_at(at: Vec2, front: Surface, light: Light) -> Finish {
-  guess = ground_height(front.height, at.x, nearness_of(front.height, at.y))
-  nearness = nearness_of(mix(front.height, guess, 0.25), at.y)
+  // The pattern follows the cutaway's humps for a little way back, and then lies flat.
+  behind_cut = max(-front.height - at.y, 0)
+  nearness = nearness_of(mix(8, front.height, exp(-behind_cut / 11) * 0.6), at.y)
   place = on_map(at.x, nearness)
   patches = lumps(place * vec2(0.022, 0.04) + vec2(4, 1))
   ribs = sin(place.y * 1.25 + lumps(place * 0.11) * 13) * smoothstep(0.35, 0.8, nearness)
-  puddle = smoothstep(0.62, 0.645, patches + ribs * 0.03) * smoothstep(0.99, 0.93, nearness)
+  puddle = smoothstep(0.62, 0.645, patches + ribs * 0.03) * smoothstep(2, 6, behind_cut)
 
-  growth = mix(smoothstep(0.5, 0.25, patches), front.algae, smoothstep(0.86, 0.98, nearness))
+  growth = mix(smoothstep(0.5, 0.25, patches), front.algae, smoothstep(7, 1, behind_cut))
   var color = srgb(0x9c846e).mix(srgb(0x6a5a58), smoothstep(0.35, 0.64, patches))
   color = color.mix(srgb(0x7f8a48), growth * (0.2 + noise(place * 0.5) * 0.35)) * (1 + ribs * 0.1)
   pellet = nearest_dot(place * vec2(0.4, 0.3))
@@ -69,9 +70,9 @@ fn with_sea(ground: Finish, at: Vec2, front: Surface, light: Light) -> Finish {
   wet = smoothstep(-0.1, 0.1, depth)
   bank = ground.color * (1 - 0.4 * smoothstep(-4, 0, depth))
   water = bank.mix(murk * light.ambient * (0.65 + waves * 0.6), saturate(0.25 + depth / 7))
-  foam = smoothstep(0.9, 0.1, depth) * wet * smoothstep(0.3, 0.6, waves) * nearness
+  foam = smoothstep(0.55, 0.05, depth) * wet * smoothstep(0.3, 0.6, waves) * nearness
   Finish {
-    color: bank.mix(water, wet) + light.ambient * (foam * 0.9),
+    color: bank.mix(water, wet) + light.ambient * (foam * 0.65),
     gloss: mix(
       ground.gloss,
       mix(0.9, 0.24, saturate(nearness)) + (waves - 0.5) * 0.3 * nearness,

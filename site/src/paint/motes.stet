@@ -8,40 +8,31 @@ import ./shapes { coat, ellipse }
 
 const silver = srgb(0xeef6ff)
 
-// `hollow` is 1 for a bubble, whose middle is clear.
-pub data Mote { at: Vec2, radius: F32, color: Rgb, opacity: F32, hollow: F32 }
+// A ring lies flat on the ground, and so looks this much wider than it is tall.
+const flattening: F32 = 2.6
+
+pub type Shape = drop | bubble | ring
+pub data Mote { shape: Shape, at: Vec2, radius: F32, color: Rgb = silver, opacity: F32 = 1 }
 
 pub fn of(traces: Traces, light: Light) -> List<Mote> {
-  bubbles = traces.drifters.filter(one => one.kind == :bubble).map(one => Mote {
-    at: one.at,
-    radius: mix(0.4, 0.95, one.luck),
-    color: silver,
-    opacity: 1,
-    hollow: 1,
-  })
-
-  bubbles + traces.specks.map(one => mote_for(one, light))
+  bubbles = traces.drifters.filter(one => one.kind == :bubble)
+  bubbles.map(one => Mote { shape: :bubble, at: one.at, radius: mix(0.4, 0.95, one.luck) })
+    + traces.specks.map(one => mote_for(one, light))
 }
 
 fn mote_for(one: Speck, light: Light) -> Mote {
-  if one.kind == :shock {
-    radius = startle_reach * (1.02 - one.fade * one.fade)
-    return Mote { at: one.at, radius, color: silver, opacity: one.fade * 0.4, hollow: 1.33 }
-  }
-
-  color = match one.kind {
-    :fizz | :shock => silver
-    :splash => light.haze.mix(silver, 0.5)
-    :clod => srgb(0x5a4436) * light.underground()
-    :dead_egg => srgb(0x767c8c)
-  }
-
-  Mote {
-    at: one.at,
-    radius: one.radius,
-    color,
-    opacity: min(one.fade * 4, 1),
-    hollow: if one.kind == :fizz { 1 } else { 0 },
+  drop = Mote { shape: :drop, at: one.at, radius: one.radius, opacity: min(one.fade * 4, 1) }
+  match one.kind {
+    :fizz => Mote { ..drop, shape: :bubble }
+    :splash => Mote { ..drop, color: light.haze.mix(silver, 0.5) }
+    :clod => Mote { ..drop, color: srgb(0x5a4436) * light.underground() }
+    :dead_egg => Mote { ..drop, color: srgb(0x767c8c) }
+    :shock => Mote {
+      shape: :ring,
+      at: one.at,
+      radius: startle_reach * (1.02 - one.fade.powi(2)),
+      opacity: one.fade,
+    }
   }
 }
 
@@ -49,13 +40,15 @@ pub fn Mote.quad(self) -> Quad { Quad.square(@at, @radius + 0.4) }
 
 pub fn Mote.color_at(self, at: Vec2, light: Light) -> Rgba {
   offset = (at - @at) / @radius
-  skin = max(
-    smoothstep(0.4, 1, offset.length()),
-    smoothstep(0.35, 0.15, (offset + vec2(0.3, 0.35)).length()),
-  )
-  @color.with_alpha(
-    light.cover((offset.length() - 1) * @radius) * @opacity * mix(1, 0.25 + skin * 0.75, @hollow)
-  )
+  distance = (offset * vec2(1, if @shape == :ring { flattening } else { 1 })).length()
+  glint = smoothstep(0.35, 0.15, (offset + vec2(0.3, 0.35)).length())
+  density = match @shape {
+    :drop => 1
+    :bubble => 0.25 + 0.75 * max(smoothstep(0.4, 1, distance), glint)
+    :ring => smoothstep(0.88, 1, distance) + 0.4 * smoothstep(0.04, 0, abs(distance - 0.7))
+  }
+
+  @color.with_alpha(light.cover((distance - 1) * @radius) * @opacity * density)
 }
 
 // `heading` has a length of 1.
