@@ -205,7 +205,7 @@ fn hold(tab: BrowserTab, x: F64, y: F64, time: Duration) {
   tab.pointer_up()
 }
 
-fn Seen.is_crust(self) -> Bool { @r > @g + 20 and @r > @b + 35 and @g < 110 }
+fn Seen.is_crust(self) -> Bool { @r > @g + 20 and @r > @b + 35 and @g < 110 and @r < 150 }
 
 test "piling raises the cut face where it's held, and digging lowers it" {
   set_time_limit(2m)
