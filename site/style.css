@@ -16,12 +16,45 @@ canvas.dig { cursor: s-resize; }
 .toolbar .wordless span { display: none; }
 .toolbar output { font-variant-numeric: tabular-nums; }
 
+.masthead { position: fixed; top: 12px; left: 12px; padding: 8px 14px 9px; pointer-events: none; }
+.masthead h1 { margin: 0; font-size: 20px; font-weight: 500; line-height: 1.3; letter-spacing: 0.01em; }
+.masthead p { margin: 0; font-size: 13px; line-height: 1.35; }
+.masthead .tally { color: #b9c6d8; }
+
+.toasts { --toasts-inset: 96px auto auto 12px; }
+.toast { width: fit-content; min-height: 0; padding: 2px 4px 2px 14px; border: 0; border-radius: 14px; font-size: 13px; color: #a5e8dc; background: rgb(16 22 38 / 0.8); }
+.toast[data-kind="warning"] { color: #ffb347; }
+
+/* Each of a father's jobs has one color, in his tag and in his card. */
+.stocking, .carry_air { --job: #cfe4ff; }
+.feeding, .feed { --job: #b5d86a; }
+.defending, .defend, .in-danger { --job: #ff8f70; }
+.lacking, .hide { --job: #ffb347; }
+.ripeness, .court, .flood { --job: #ffa9c0; }
+
+.tags .tag { position: fixed; translate: -50%; display: grid; gap: 0; width: auto; padding: 3px 10px; border-radius: 10px; text-align: center; line-height: 1.25; white-space: nowrap; color: #f2f5fa; }
+.tag strong { font: 500 16px/1.25 var(--font-heading); }
+.tag small { font-size: 12px; color: var(--job, #97a3bb); }
+.tags .tag:hover, .tags .tag[aria-pressed="true"] { background: rgb(165 232 220 / 0.18); }
+
+.father-card { position: fixed; top: 64px; right: 12px; width: 372px; max-height: calc(100% - 76px); overflow: auto; padding: 8px 8px 12px 14px; font-size: 13px; font-variant-numeric: tabular-nums; }
+.father-card header { display: flex; align-items: center; gap: 10px; }
+.father-card h2 { margin: 0; font: 500 20px/1.3 var(--font-heading); }
+.father-card header span { flex: 1; color: #a5e8dc; }
+.father-card dl { display: grid; grid-template-columns: auto 1fr; gap: 6px 12px; margin: 4px 6px 0 0; }
+.father-card dt { margin: 0; font-size: inherit; color: #b9c6d8; }
+.father-card dd { margin: 0; }
+.bar { display: flex; height: 4px; margin-top: 1px; overflow: hidden; border-radius: 2px; background: rgb(255 255 255 / 0.14); }
+.bar span { background: var(--job); }
+
 @media (max-width: 860px) {
+  .father-card { top: 12px; max-width: calc(100% - 24px); background: rgb(16 22 38 / 0.95); }
+  .toasts { --toasts-inset: auto auto 66px 12px; }
   .toolbar { top: auto; right: 50%; bottom: 10px; translate: 50%; }
 }
 
 @media (max-width: 600px) {
   .toolbar { gap: 0; }
-  .toolbar button { padding-inline: 10px; }
-  .toolbar button span { display: none; }
+  .toolbar button { flex-direction: column; gap: 1px; height: auto; min-width: 34px; padding: 4px 6px; font-size: 10px; }
+  .toolbar button svg { width: 16px; height: 16px; }
 }

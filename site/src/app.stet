@@ -1,8 +1,12 @@
 // The page: a canvas that fills the window, with the controls laid over it.
 import widgets/shortcuts
+import widgets/toasts
 import widgets/tooltips
+import ./page/card { Card }
+import ./page/masthead { Masthead }
 import ./page/session
 import ./page/stage { Stage }
+import ./page/tags { Tags }
 import ./page/toolbar { Toolbar }
 
 view Page() {
@@ -16,8 +20,14 @@ view Page() {
     if session.has_gpu == false {
       <p class="notice glass">"This page needs WebGPU."</p>
     } else {
+      <Masthead/>
       <Toolbar/>
+      <Tags/>
+      if session.watched is some(index) {
+        <Card father={session.world.fathers[index]} on.close={session.watch(none)}/>
+      }
     }
+    <toasts.ToastList/>
     <tooltips.Tooltips/>
   </main>
 }

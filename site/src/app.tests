@@ -249,3 +249,37 @@ test "a tap sends out a ring, and the nearest father down his burrow" {
   expect not is_near(tab, 117, 3.5, seen => seen.r > 170 and seen.b > 190)
   expect is_near(tab, 116.5, 3, seen => seen.r > 110)
 }
+
+test "the tags, the card and the tally say what's happening" {
+  set_time_limit(2m)
+  tab = open_world()
+  tab.resize(1120, 700)
+  skip(tab, 2s)
+  tab.click("Pause")
+  expect tab.texts(css(".tag strong")) == ["Bram", "Otto", "Kip", "Mungo", "Silas", "Wade"]
+  expect tab.texts(css(".tag small"))[3..] == ["Leaping for a mate", "Carrying air", "Feeding"]
+  expect tab.texts(css(".masthead p")) == ["Tide 1: low water", "0 hatched, 0 lost"]
+
+  // Silas's tag is under his bend, and a tap on his nursery opens his card.
+  tag = tab.bounding_box("Silas")
+  expect (tag.x + tag.width / 2.0 - 153.2 * 5.0).abs() < 2.0
+  tab.point_at(css("canvas"), 800.0, 520.0)
+  tab.pointer_down()
+  tab.pointer_up()
+  expect tab.texts(css(".father-card h2")) == ["Silas"]
+  expect tab.texts(css(".father-card dd")) == [
+    "52 eggs, growing eyes",
+    "1.8 mouthfuls, and he expects to need 2.7",
+    "68% full",
+    "2 s on air, 0 s on food, 0 s on defense",
+    "Shut in for 29 s, 29 s, 29 s, 29 s",
+    "2 carried, 0.2 used, 0.0 released",
+  ]
+
+  tab.click("Close")
+  tab.click("Pause")
+  skip(tab, 30s)
+  expect tab.count(css(".father-card")) == 0
+  expect tab.is_visible("Wade's 48 eggs have hatched.")
+  expect tab.texts(css(".masthead p")) == ["Tide 1: coming in", "104 hatched, 0 lost"]
+}

@@ -69,6 +69,12 @@ fn World.make_matches(edit self) {
   }
 }
 
+// The father whose burrow is at this place, if it's well under the mud.
+pub fn World.owner_of(self, at: Vec2) -> Size? {
+  if at.y < 5 - @flats.height_at(at.x) { return none }
+  @fathers.find_where(father => -4 < at.x - father.burrow.x < 25)
+}
+
 // ## What the viewer can do
 
 pub fn World.delay_ebb(edit self) { @tide.delay_ebb() }

@@ -33,6 +33,9 @@ pub fn Camera.view(self) -> Camera2d {
 // The place in the world that's drawn at a spot.
 pub fn Camera.place_at(self, spot: Vec2) -> Vec2 { @view().top_left + spot * @view().size }
 
+// The reverse of `place_at`.
+pub fn Camera.spot_of(self, place: Vec2) -> Vec2 { (place - @view().top_left) / @view().size }
+
 // Zooms by `scale`, and moves so that what was drawn at one spot is now at the other.
 pub fn Camera.drag(edit self, from: Vec2, to: Vec2, scale: F32) {
   held = @place_at(from)

@@ -3,10 +3,12 @@ import browser
 import gpu
 import graphics
 import shading { Vec2 }
+import widgets/toasts
 import ../life/world { World }
 import ../paint/picture
 import ../rules/clock { second }
 import ./camera { Camera }
+import ./words
 
 // A hidden tab gets no frames, and the world doesn't try to catch up by more than this.
 const longest_frame_ms = 250.0
@@ -30,7 +32,10 @@ pub var pace = Pace.natural
 pub var world = World.new()
 pub var has_gpu: Bool? = none
 var screen: HTMLCanvasElement? = none
-var camera = Camera.new()
+pub var camera = Camera.new()
+
+// The father whose card is open.
+pub var watched: Size? = none
 
 // The spot in the window where a tool is held down.
 pub var hand: Vec2? = none
@@ -52,8 +57,13 @@ pub fn hold_tool(spot: Vec2?) {
   if spot is not none { wake() }
 }
 
+pub fn watch(father: Size?) { @watched = father }
+
+// A tap on a burrow opens its father's card, and any other startles.
 pub fn tap(spot: Vec2) {
-  @world.startle(@camera.place_at(spot))
+  place = @camera.place_at(spot)
+  if @world.owner_of(place) is some(father) { return watch(father) }
+  @world.startle(place)
   wake()
 }
 
@@ -64,7 +74,12 @@ fn wake() {
 
 fn take_tick() {
   if @hand is some(spot) and @pace != :paused { @world.shape(@camera.place_at(spot).x, @tool.lift) }
+  before = @world.fathers.map(father => father.nest)
   for _ in 0..@pace.steps { @world.step() }
+  for index, father in @world.fathers {
+    news = words.news(before[index], father) else continue
+    toasts.show(news.text, kind: if news.is_good { :success } else { :warning })
+  }
 }
 
 // A browser may take its GPU away, as after a long sleep, and then have none for a while. The world

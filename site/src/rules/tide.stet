@@ -50,11 +50,11 @@ pub fn Tide.level(self) -> F32 {
 }
 
 pub table State | label: Str {
-  low           | "Low water"
-  rising        | "The sea is coming in"
-  high          | "High water"
-  held          | "The ebb is held back"
-  ebbing        | "The sea is going out"
+  low           | "low water"
+  rising        | "coming in"
+  high          | "high water"
+  held          | "the ebb is held back"
+  ebbing        | "going out"
 }
 
 pub fn Tide.state(self) -> State {

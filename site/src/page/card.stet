@@ -1,0 +1,74 @@
+// All that one father knows, and how he has spent his time.
+import icons { Icon }
+import ../life/father { Father, Timesheet, full_belly }
+import ../rules/brood { ripe_age }
+import ../rules/chamber { Chamber }
+import ../rules/memory { Memory }
+import ./words { mouthfuls, seconds }
+
+pub view Card(father: Father, on.close) {
+  (oxygen, need) = (father.nest.chamber.oxygen, father.need())
+
+  <aside class="father-card glass" aria-label="About {father.name}">
+    <header>
+      <h2>{father.name}</h2>
+      <span>{words.activity(father)}</span>
+      <button type="button" class="ghost icon small" aria-label="Close" on.click={on.close()}>
+        <Icon name={icons.x}/>
+      </button>
+    </header>
+    <dl>
+      <Fact label="Brood" text={words.describe(father.nest.brood)}>
+        <Bar kind="ripeness" part={father.nest.brood.age} whole={ripe_age}/>
+      </Fact>
+      <Fact
+        label="Oxygen"
+        text="{mouthfuls(oxygen)} mouthfuls, and he expects to need {mouthfuls(need)}"
+      >
+        <Bar kind="stocking" part={oxygen} whole={max(oxygen, need)}/>
+        <Bar kind="lacking" part={max(need - oxygen, 0)} whole={need}/>
+      </Fact>
+      <Fact label="Belly" text="{father.belly * 100 / full_belly}% full">
+        <Bar kind="feeding" part={father.belly} whole={full_belly}/>
+      </Fact>
+      <LowTide timesheet={father.timesheet}/>
+      <Tides memory={father.memory}/>
+      <Books chamber={father.nest.chamber}/>
+    </dl>
+  </aside>
+}
+
+// The children are the parts of a bar, which goes under the text.
+view Fact(label: Str, text: Str, children: view()) {
+  <dt>{label}</dt>
+  <dd>{text}<div class="bar">children()</div></dd>
+}
+
+view Bar(kind: Literal, part: Int, whole: Int) {
+  <span class={kind} style.width="{part * 100 / max(whole, 1)}%"></span>
+}
+
+view LowTide(timesheet: Timesheet) {
+  (air, food, door) = (timesheet.stocking, timesheet.feeding, timesheet.defending)
+
+  <Fact
+    label="Low tide"
+    text="{seconds(air)} on air, {seconds(food)} on food, {seconds(door)} on defense"
+  >
+    <Bar kind="stocking" part={air} whole={air + food + door}/>
+    <Bar kind="feeding" part={food} whole={air + food + door}/>
+    <Bar kind="defending" part={door} whole={air + food + door}/>
+  </Fact>
+}
+
+view Tides(memory: Memory) {
+  <dt>"Memory"</dt>
+  <dd>"Shut in for {memory.tides.map(tide => seconds(tide)).join(", ")}"</dd>
+}
+
+view Books(chamber: Chamber) {
+  <dt>"In all"</dt>
+  <dd>
+    "{chamber.mouthfuls} carried, {mouthfuls(chamber.used)} used, {mouthfuls(chamber.released)} released"
+  </dd>
+}

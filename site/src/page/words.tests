@@ -1,0 +1,23 @@
+import ../life/world { World }
+import ../rules/brood { ripe_age }
+
+test "a brood is described by its size and its stage" {
+  expect describe(Brood {}) == "No eggs"
+  expect describe(Brood { eggs: 1 }) == "1 egg, newly laid"
+  expect describe(Brood { eggs: 40, age: ripe_age - 1 }) == "40 eggs, wriggling"
+  expect describe(Brood { eggs: 40, age: ripe_age }) == "40 eggs, ready to hatch"
+}
+
+test "a hatching and a shortage are each announced once" {
+  var world = World.new(), heard = List<Text>()
+  for _ in 0..3 { world.delay_ebb() }
+  for _ in 0..100 * second {
+    before = world.fathers.map(father => father.nest)
+    world.step()
+    for k in [2, 4] {
+      if news(before[k], world.fathers[k]) is some(item) { heard.push(item.text) }
+    }
+  }
+
+  expect heard == ["Kip's 56 eggs have hatched.", "Silas's eggs have run out of oxygen."]
+}
