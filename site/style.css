@@ -14,7 +14,8 @@ canvas.dig { cursor: s-resize; }
 .toolbar { position: fixed; top: 12px; right: 12px; display: flex; align-items: center; gap: 4px; padding: 5px; white-space: nowrap; }
 .toolbar button[aria-pressed="true"] { color: #0d2724; background: #a5e8dc; }
 .toolbar .wordless span { display: none; }
-.toolbar output { font-variant-numeric: tabular-nums; }
+.toolbar .delay { position: relative; }
+.toolbar output { position: absolute; top: calc(100% + 1px); left: 50%; translate: -50%; font-variant-numeric: tabular-nums; }
 
 .masthead { position: fixed; top: 12px; left: 12px; padding: 8px 14px 9px; pointer-events: none; }
 .masthead h1 { margin: 0; font-size: 20px; font-weight: 500; line-height: 1.3; letter-spacing: 0.01em; }
@@ -37,7 +38,7 @@ canvas.dig { cursor: s-resize; }
 .tag small { font-size: 12px; color: var(--job, #97a3bb); }
 .tags .tag:hover, .tags .tag[aria-pressed="true"] { background: rgb(165 232 220 / 0.18); }
 
-.father-card { position: fixed; top: 64px; right: 12px; width: 372px; max-height: calc(100% - 76px); overflow: auto; padding: 8px 8px 12px 14px; font-size: 13px; font-variant-numeric: tabular-nums; }
+.father-card { position: fixed; top: 74px; right: 12px; width: 372px; max-height: calc(100% - 86px); overflow: auto; padding: 8px 8px 12px 14px; font-size: 13px; font-variant-numeric: tabular-nums; }
 .father-card header { display: flex; align-items: center; gap: 10px; }
 .father-card h2 { margin: 0; font: 500 20px/1.3 var(--font-heading); }
 .father-card header span { flex: 1; color: #a5e8dc; }
@@ -47,13 +48,21 @@ canvas.dig { cursor: s-resize; }
 .bar { display: flex; height: 4px; margin-top: 1px; overflow: hidden; border-radius: 2px; background: rgb(255 255 255 / 0.14); }
 .bar span { background: var(--job); }
 
-@media (max-width: 860px) {
+.hint { position: fixed; bottom: 6px; left: 50%; translate: -50%; width: max-content; max-width: calc(100% - 24px); margin: 0; font-size: 13px; text-align: center; color: #d5deee; pointer-events: none; }
+
+dialog.help { width: 38rem; background: #171e32; }
+dialog.help p { color: inherit; }
+dialog.help h2 { font: 500 24px/1.3 var(--font-heading); }
+
+@media (max-width: 760px) and (orientation: portrait) {
+  .toolbar output { top: auto; bottom: calc(100% + 1px); }
+  .hint { top: 98px; bottom: auto; padding: 6px 12px; border-radius: 14px; background: rgb(16 22 38 / 0.8); }
   .father-card { top: 12px; max-width: calc(100% - 24px); background: rgb(16 22 38 / 0.95); }
   .toasts { --toasts-inset: auto auto 66px 12px; }
   .toolbar { top: auto; right: 50%; bottom: 10px; translate: 50%; }
 }
 
-@media (max-width: 600px) {
+@media (max-width: 760px) {
   .toolbar { gap: 0; }
   .toolbar button { flex-direction: column; gap: 1px; height: auto; min-width: 34px; padding: 4px 6px; font-size: 10px; }
   .toolbar button svg { width: 16px; height: 16px; }

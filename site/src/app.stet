@@ -3,6 +3,7 @@ import widgets/shortcuts
 import widgets/toasts
 import widgets/tooltips
 import ./page/card { Card }
+import ./page/help { Help, Hint }
 import ./page/masthead { Masthead }
 import ./page/session
 import ./page/stage { Stage }
@@ -14,7 +15,13 @@ view Page() {
 
   <main
     class="dark"
-    on.keydown={if @listener.press(event, toolbar.commands) is some(action) { toolbar.run(action) }}
+    on.keydown={
+      if @listener.press(event, toolbar.commands) is some(action) {
+        toolbar.run(action)
+      } else {
+        stage.steer(event)
+      }
+    }
   >
     <Stage/>
     if session.has_gpu == false {
@@ -23,10 +30,12 @@ view Page() {
       <Masthead/>
       <Toolbar/>
       <Tags/>
+      <Hint/>
       if session.watched is some(index) {
         <Card father={session.world.fathers[index]} on.close={session.watch(none)}/>
       }
     }
+    if toolbar.shows_help { <Help on.close={toolbar.close_help()}/> }
     <toasts.ToastList/>
     <tooltips.Tooltips/>
   </main>

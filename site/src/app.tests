@@ -283,3 +283,33 @@ test "the tags, the card and the tally say what's happening" {
   expect tab.is_visible("Wade's 48 eggs have hatched.")
   expect tab.texts(css(".masthead p")) == ["Tide 1: coming in", "104 hatched, 0 lost"]
 }
+
+test "the help opens and closes, and the first hint goes away" {
+  set_time_limit(2m)
+  tab = open_world()
+  expect tab.has_text(css(".hint"), "Tap a burrow")
+  tab.click("Help")
+  expect tab.has_text(css("dialog"), "an amber ring is one that he still lacks")
+  expect tab.has_text(css("dl.shortcuts"), "Delay the ebb")
+  tab.click("Back to the flats")
+  skip(tab, 17s)
+  expect tab.count(css("dialog")) == 0 and tab.count(css(".hint")) == 0
+}
+
+test "on a phone the controls fit, and keys alone can find a father and startle him" {
+  set_time_limit(2m)
+  tab = open_world()
+  tab.resize(360, 740)
+  tab.press("e")
+  wait(50ms)
+  bar = tab.bounding_box(css(".toolbar"))
+  expect bar.x >= 0.0 and bar.x + bar.width <= 360.0
+  expect tab.bounding_box("Wade").x > 360.0
+  tab.press_in("Wade", "enter")
+  expect 100.0 < tab.bounding_box("Wade").x < 260.0
+  tab.press("u")
+  wait(100ms)
+  expect tab.texts(css(".father-card header span")) == ["Hiding"]
+  tab.press("left")
+  expect tab.bounding_box("Wade").x > 150.0
+}

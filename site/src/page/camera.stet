@@ -44,6 +44,12 @@ pub fn Camera.drag(edit self, from: Vec2, to: Vec2, scale: F32) {
   @stay_in_scene()
 }
 
+// Centers on x, unless it's well inside the view already.
+pub fn Camera.bring_into_view(edit self, x: F32) {
+  if (x - @center.x).abs() > @view().size.x / 2 - 20 { @center.x = x }
+  @stay_in_scene()
+}
+
 fn Camera.stay_in_scene(edit self) {
   slack = (scene_size.max(@widest_size()) - @view().size) / 2
   @center = @center.max(scene_center - slack).min(scene_center + slack)

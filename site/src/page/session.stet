@@ -57,7 +57,23 @@ pub fn hold_tool(spot: Vec2?) {
   if spot is not none { wake() }
 }
 
-pub fn watch(father: Size?) { @watched = father }
+pub fn watch(father: Size?) {
+  @watched = father
+  if father is some(index) {
+    @camera.bring_into_view(@world.fathers[index].burrow.bend_center().x)
+  }
+}
+
+// This stands in for the pointer, for someone who has only keys.
+pub action use_tool_at_door() {
+  restart if running
+
+  door = @world.fathers[@watched else return].burrow.door(@world.flats)
+  if @tool == :startle { return tap(@camera.spot_of(door)) }
+  hold_tool(@camera.spot_of(door))
+  await sleep(500ms)
+  hold_tool(none)
+}
 
 // A tap on a burrow opens its father's card, and any other startles.
 pub fn tap(spot: Vec2) {

@@ -44,6 +44,13 @@ fn cancel(event: PointerEvent) {
   @pointers.cancel(event)
 }
 
+// The arrows pan, and + and - zoom.
+pub fn steer(key: KeyEvent) {
+  motion = gestures.key(key, 1.0, 1.0) else return
+  to = vec2(F32(motion.x), F32(motion.y))
+  session.drag_camera(to - vec2(F32(motion.dx), F32(motion.dy)), to, F32(motion.scale))
+}
+
 pub view Stage() {
   <canvas
     class={session.tool.name}

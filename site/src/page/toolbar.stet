@@ -5,7 +5,7 @@ import ../rules/clock { second }
 import ../rules/tide { longest_delay }
 import ./session { Tool }
 
-pub type Action = choose(Tool) | delay_ebb | hurry | pause
+pub type Action = choose(Tool) | delay_ebb | hurry | pause | use_tool | help
 
 pub const commands: List<Command<Action>> = [
   Command { id: Action.choose(:startle), label: "Startle", keys: "s" },
@@ -14,7 +14,13 @@ pub const commands: List<Command<Action>> = [
   Command { id: Action.delay_ebb, label: "Delay the ebb", keys: "e" },
   Command { id: Action.hurry, label: "Hurry", keys: "h" },
   Command { id: Action.pause, label: "Pause", keys: "p" },
+  Command { id: Action.use_tool, label: "Use the tool at the chosen father's door", keys: "u" },
+  Command { id: Action.help, label: "Help", keys: "?" },
 ]
+
+pub var shows_help = false
+
+pub fn close_help() { @shows_help = false }
 
 pub fn run(action: Action) {
   match action {
@@ -22,6 +28,8 @@ pub fn run(action: Action) {
     :delay_ebb => session.delay_ebb()
     :hurry => session.toggle_pace(:hurried)
     :pause => session.toggle_pace(:paused)
+    :use_tool => session.use_tool_at_door()
+    :help => @shows_help = true
   }
 }
 
@@ -53,20 +61,23 @@ pub view Toolbar() {
         <Icon name={icons.shovel}/>
       </Control>
     </div>
-    <Control
-      action={:delay_ebb}
-      tip="Hold the sea at high water for 15 seconds more"
-      disabled={@delay == longest_delay}
-    >
-      <Icon name={icons.moon}/>
-    </Control>
-    if @delay > 0 { <output class="badge warning">"+{@delay_seconds} s"</output> }
+    <div class="delay">
+      <Control
+        action={:delay_ebb}
+        tip="Hold the sea at high water for 15 seconds more"
+        disabled={@delay == longest_delay}
+      >
+        <Icon name={icons.moon}/>
+      </Control>
+      if @delay > 0 { <output class="badge warning">"+{@delay_seconds} s"</output> }
+    </div>
     <Control class="wordless" action={:hurry} is_on={session.pace == :hurried} tip="Hurry">
       <Icon name={icons.fast_forward}/>
     </Control>
     <Control class="wordless" action={:pause} is_on={session.pace == :paused} tip="Pause">
       <Icon name={icons.pause}/>
     </Control>
+    <Control class="wordless" action={:help} tip="Help"><Icon name={icons.info}/></Control>
   </div>
 }
 

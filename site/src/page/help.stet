@@ -1,0 +1,56 @@
+// A first hint, and the page's help.
+import widgets/dialog { Dialog }
+import widgets/shortcuts
+import ./toolbar
+
+// Shows for the first moments, and then leaves the picture alone.
+pub view Hint() {
+  var is_showing = true
+
+  task fade {
+    await sleep(16s)
+    @is_showing = false
+  }
+
+  if @is_showing {
+    <p class="hint">
+      "Each father must fill his nursery with air before the sea covers his door. Tap a burrow to meet one."
+    </p>
+  }
+}
+
+pub view Help(on.close) {
+  <Dialog class="help" aria-label="Help" on.close={on.close()}>
+    <h2>"Mouthfuls of Air"</h2>
+    <p>
+      "Mudskippers bury their eggs in mud that has no oxygen, so each father carries air down to them by mouth. "
+      "He judges their need from the last four tides, and won't eat until he has met it. "
+      "When the eggs are ripe he lets the air out, and the fry swim away on the tide."
+    </p>
+    <p>
+      "A silver bead is a mouthful in store, and an amber ring is one that he still lacks. "
+      "A pocket dims as its oxygen is used, and leaks while a crab picks at the door."
+    </p>
+    <ul>
+      <li>
+        <strong>"Delay the ebb"</strong>
+        " to outlast their stores, and see how they prepare next time."
+      </li>
+      <li>
+        <strong>"Pile mud"</strong>
+        " under a door to keep it open longer, at the neighbors' expense."
+      </li>
+      <li>
+        <strong>"Startle"</strong>" a crab away, but a father who's near will drop his mouthful."
+      </li>
+      <li>
+        <strong>"Scroll or pinch"</strong>
+        " to look closer. The arrow keys, + and − move the view too."
+      </li>
+    </ul>
+    <shortcuts.Sheet commands={toolbar.commands}/>
+    <footer>
+      <button type="button" class="primary" on.click={on.close()}>"Back to the flats"</button>
+    </footer>
+  </Dialog>
+}
