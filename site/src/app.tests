@@ -50,6 +50,7 @@ test "the sun rises over brown mud and blue clay, and then the sea covers the fl
   expect look(tab, 12, 8).is_mud() and look(tab, 104, -17).is_mud()
   clay = look(tab, 12, 46)
   expect clay.b > clay.r + 10 and clay.b < 90
+  expect is_near(tab, 204, -66, seen => seen.g > seen.r + 20 and seen.g > seen.b + 15)
 
   tab.set_gpu_drawing(false)
   skip(tab, 40s)

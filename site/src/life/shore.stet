@@ -10,7 +10,7 @@ pub const horizon: F32 = -eye_height
 pub fn y_of(height: F32, nearness: F32) -> F32 { horizon + (eye_height - height) * nearness }
 
 // The reverse of `y_of`.
-pub fn nearness_of(height: F32, y: F32) -> F32 { max((y - horizon) / (eye_height - height), 0.02) }
+pub fn nearness_of(height: F32, y: F32) -> F32 { max((y - horizon) / (eye_height - height), 0.002) }
 
 // Where a place would be on a map, which is what patterns on the ground go by.
 pub fn on_map(x: F32, nearness: F32) -> Vec2 { vec2(x - flats.width / 2, 150) / nearness }

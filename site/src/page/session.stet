@@ -115,6 +115,7 @@ task find_gpu {
 task play {
   run while @has_gpu == true and @screen is some(canvas)
 
+  scenery = picture.Scenery.new()
   var last_frame = await Window.next_frame(), ticks_due = 0.25
   loop {
     now = await Window.next_frame()
@@ -127,6 +128,6 @@ task play {
 
     graphics.resize_to_display(canvas, most_pixels: 2_600_000)
     @camera.resize(F32(max(canvas.width, 1)) / F32(max(canvas.height, 1)))
-    picture.draw(canvas, @world, @camera.view())
+    picture.draw(canvas, @world, scenery, @camera.view())
   }
 }

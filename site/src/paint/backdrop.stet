@@ -27,7 +27,8 @@ pub fn color_at(at: Vec2, front: Surface, light: Light) -> Rgb {
   mirrored = vec2(at.x + finish.ripple * 5, horizon - below * 0.8 * (1 + finish.ripple * 0.6))
   glitter = exp(-(abs(at.x - light.orb_at.x) / (4 + below * 0.4)).powi(2))
     * smoothstep(0.08, 0.3, finish.ripple)
-  reflection = sky.color_at(mirrored, light, 0.7) + light.orb * (glitter * 1.1)
+  reflection =
+    sky.color_at(mirrored, light, 0.7) + light.orb * (glitter * smoothstep(0, 3, below) * 1.1)
   finish.color.mix(reflection, finish.gloss).mix(light.haze, exp(-below / 9) * 0.15)
 }
 

@@ -1,5 +1,5 @@
 // The cut face of the mud, in layers from the brown crust down to the blue clay that has no oxygen.
-import shading { Rgb, Rgba, Vec2, exp, noise, sin, smoothstep, srgb, vec2 }
+import shading { Rgb, Rgba, Vec2, abs, direction, exp, noise, sin, smoothstep, srgb, vec2 }
 import ./light { Light }
 import ./profile { Surface }
 import ./shapes { lumps, nearest_dot }
@@ -13,7 +13,7 @@ pub fn color_at(at: Vec2, surface: Surface, light: Light) -> Rgba {
     at.y + 9 + (surface.height - 9) * exp(-depth / 26) + (lumps(at * vec2(0.03, 0.07)) - 0.5) * 9
   var color =
     strata(level) * (0.86 + lumps(at * 1.1) * 0.2 + sin(level * 2.6 + noise(at * 0.2) * 3) * 0.04)
-  color = with_grit(color, at, light)
+  color = with_cockles(with_grit(color, at, light), at, light)
 
   film = 0.3 + surface.algae * (0.2 + noise(vec2(at.x * 1.3, 9)) * 0.8)
   color *= 1 - 0.3 * smoothstep(film + 1.6, film, depth)
@@ -48,4 +48,17 @@ fn with_grit(mud: Rgb, at: Vec2, light: Light) -> Rgb {
   crumb = nearest_dot(at / 1.7)
   shell = light.cover(crumb.offset.length() * 1.7 - 0.14) * smoothstep(0.7, 1, crumb.luck)
   (mud * (1 + shell * 1.4)).mix(stone, light.cover(edge) * smoothstep(0, 0.3, radius))
+}
+
+// Old cockle shells, each a ribbed fan that lies at its own angle.
+fn with_cockles(mud: Rgb, at: Vec2, light: Light) -> Rgb {
+  cockle = nearest_dot(at / 13 + vec2(0.4, 0.3))
+  if cockle.luck < 0.7 { return mud }
+  from_hinge = (cockle.offset * 13).rotate(direction(cockle.luck * 60)) + vec2(0, 1.1)
+  ribs = sin(from_hinge.x.atan2(from_hinge.y + 0.3) * 19)
+  edge = max(
+    from_hinge.length() - 2.3 - ribs * 0.06,
+    abs(from_hinge.x) * 0.75 - from_hinge.y * 0.7 - 0.25,
+  )
+  mud.mix(mud * (1.7 + ribs * 0.4) + srgb(0x403830), light.cover(edge) * smoothstep(42, 36, at.y))
 }

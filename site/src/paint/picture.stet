@@ -12,21 +12,40 @@ import ./eggs
 import ./fiddler { Fiddler }
 import ./gauge
 import ./light { Light }
+import ./mangrove
 import ./motes
 import ./mudskipper { Mudskipper }
 import ./nursery { Nursery }
 import ./profile { Profile }
 import ./sea
+import ./twig { Twig }
 
-pub fn draw(canvas: HTMLCanvasElement, world: World, camera: Camera2d) {
+// What's kept on the GPU from one frame to the next.
+pub type Scenery {
+  far_trees: gpu.Buffer<Twig>,
+  great_tree: gpu.Buffer<Twig>,
+  roots: gpu.Buffer<Twig>,
+}
+
+pub fn Scenery.new() -> Scenery {
+  Scenery {
+    far_trees: gpu.Buffer.of(mangrove.far_trees()),
+    great_tree: gpu.Buffer.of(mangrove.great_tree()),
+    roots: gpu.Buffer.of(mangrove.buried_roots()),
+  }
+}
+
+pub fn draw(canvas: HTMLCanvasElement, world: World, scenery: Scenery, camera: Camera2d) {
   var frame = Frame.new(canvas)
   light = Light.new(world.ticks, world.tide.level(), camera.size.y / F32(frame.height))
   profile = Profile.of(world.flats)
   scene = frame.render_to_texture(frame.width, frame.height, shading.transparent, (edit pass) => {
     pass.camera = camera
     draw_backdrop(edit pass, profile, light)
+    draw_twigs(edit pass, scenery.far_trees, light)
     draw_mudskippers(edit pass, cast.on_flats(world), light)
-    draw_cutaway(edit pass, profile, light)
+    draw_twigs(edit pass, scenery.great_tree, light)
+    draw_cutaway(edit pass, scenery, profile, light)
     draw_burrows(edit pass, world, profile, light)
     draw_crabs(edit pass, world, light)
     draw_mudskippers(edit pass, cast.at_cutaway(world), light)
@@ -52,11 +71,30 @@ fn draw_backdrop(edit pass: RenderPass, profile: Profile, light: Light) {
   })
 }
 
-fn draw_cutaway(edit pass: RenderPass, profile: Profile, light: Light) {
+fn draw_twigs(edit pass: RenderPass, twigs: gpu.Buffer<Twig>, light: Light) {
+  pass.draw_quads(
+    twigs,
+    :alpha,
+    twig => twig.quad(light),
+    (pixel, twig) => twig.color_at(pixel.position_2d(), light),
+  )
+}
+
+fn draw_cutaway(edit pass: RenderPass, scenery: Scenery, profile: Profile, light: Light) {
   pass.fill_with_alpha(:alpha, pixel => {
     at = pixel.position_2d()
     cutaway.color_at(at, profile.at(at.x), light)
   })
+
+  pass.draw_quads(
+    scenery.roots,
+    :alpha,
+    root => root.quad(light),
+    (pixel, root) => {
+      at = pixel.position_2d()
+      if at.y < 1 - profile.at(at.x).height { none } else { root.color_at(at, light) }
+    },
+  )
 }
 
 fn draw_burrows(edit pass: RenderPass, world: World, profile: Profile, light: Light) {
