@@ -3,6 +3,8 @@ import test_tabs { BrowserTab, css, open_blank_tab, open_tab, wait }
 import ./life/pose { Pose }
 import ./life/world { World }
 import ./paint/cast
+import ./paint/light { Light }
+import ./paint/passersby
 
 with test_tabs
 
@@ -50,6 +52,8 @@ test "the sun rises over brown mud and blue clay, and then the sea covers the fl
   expect look(tab, 12, 8).is_mud() and look(tab, 104, -17).is_mud()
   clay = look(tab, 12, 46)
   expect clay.b > clay.r + 10 and clay.b < 90
+  egret = passersby.egrets(Light.new(4, 0, 0.3))[3].from
+  expect is_near(tab, egret.x + 1, egret.y, seen => seen.r > 230 and seen.g > 215)
   expect is_near(tab, 204, -66, seen => seen.g > seen.r + 20 and seen.g > seen.b + 15)
 
   tab.set_gpu_drawing(false)
@@ -313,4 +317,18 @@ test "on a phone the controls fit, and keys alone can find a father and startle 
   expect tab.texts(css(".father-card header span")) == ["Hiding"]
   tab.press("left")
   expect tab.bounding_box("Wade").x > 150.0
+}
+
+test "at night the sky is dark, the nurseries still shine, and there are fireflies and a shoal" {
+  set_time_limit(3m)
+  (tab, twin) = open_when(world => world.ticks == 218 * 60)
+  sky = look(tab, 150, -72)
+  expect sky.b > sky.g and sky.r + sky.g + sky.b < 300
+  expect is_near(tab, 73.4, 19, seen => seen.is_silver())
+
+  light = Light.new(twin.ticks, twin.tide.level(), 0.3)
+  firefly = passersby.fireflies(light).max_by(one => one.at.y) else panic("no fireflies")
+  expect is_near(tab, firefly.at.x, firefly.at.y, seen => seen.g > 140 and seen.g > seen.b + 40)
+  fish = passersby.shoal(twin.flats, light).max_by(one => one.opacity) else panic("no shoal")
+  expect is_near(tab, fish.at.x, fish.at.y, seen => seen.r > 90 and seen.b > 140)
 }

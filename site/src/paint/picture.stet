@@ -13,9 +13,11 @@ import ./fiddler { Fiddler }
 import ./gauge
 import ./light { Light }
 import ./mangrove
+import ./minnow
 import ./motes
 import ./mudskipper { Mudskipper }
 import ./nursery { Nursery }
+import ./passersby
 import ./profile { Profile }
 import ./sea
 import ./twig { Twig }
@@ -42,6 +44,7 @@ pub fn draw(canvas: HTMLCanvasElement, world: World, scenery: Scenery, camera: C
   scene = frame.render_to_texture(frame.width, frame.height, shading.transparent, (edit pass) => {
     pass.camera = camera
     draw_backdrop(edit pass, profile, light)
+    draw_twigs(edit pass, gpu.Buffer.of(passersby.egrets(light)), light)
     draw_twigs(edit pass, scenery.far_trees, light)
     draw_mudskippers(edit pass, cast.on_flats(world), light)
     draw_twigs(edit pass, scenery.great_tree, light)
@@ -49,7 +52,7 @@ pub fn draw(canvas: HTMLCanvasElement, world: World, scenery: Scenery, camera: C
     draw_burrows(edit pass, world, profile, light)
     draw_crabs(edit pass, world, light)
     draw_mudskippers(edit pass, cast.at_cutaway(world), light)
-    draw_traces(edit pass, world, light)
+    draw_small_things(edit pass, world, light)
   })
 
   frame.render_to_screen(shading.black, (edit pass) => {
@@ -143,18 +146,18 @@ fn draw_crabs(edit pass: RenderPass, world: World, light: Light) {
   )
 }
 
-fn draw_traces(edit pass: RenderPass, world: World, light: Light) {
+fn draw_small_things(edit pass: RenderPass, world: World, light: Light) {
   pass.draw_quads(
-    gpu.Buffer.of(motes.of(world.traces, light)),
+    gpu.Buffer.of(motes.of(world.traces, light) + passersby.fireflies(light)),
     :alpha,
     mote => mote.quad(),
     (pixel, mote) => mote.color_at(pixel.position_2d(), light),
   )
   pass.draw_quads(
-    gpu.Buffer.of(motes.fry(world.traces)),
+    gpu.Buffer.of(passersby.shoal(world.flats, light) + minnow.fry(world.traces, light)),
     :premultiplied,
-    fry => fry.quad(),
-    (pixel, fry) => fry.color_at(pixel.position_2d(), light),
+    fish => fish.quad(),
+    (pixel, fish) => fish.color_at(pixel.position_2d(), light),
   )
 }
 
