@@ -63,6 +63,7 @@ pub fn Nest.breathe(edit self) {
   @chamber.release_stale(min(seepage, spare_air(@chamber)))
   if not is_suffocating {
     @brood.age = min(@brood.age + 1, ripe_age)
+    @gasps = 0
     return
   }
 
@@ -71,6 +72,8 @@ pub fn Nest.breathe(edit self) {
     @brood.eggs -= 1
     @lost += 1
   }
+
+  if @brood.eggs == 0 { @brood = Brood {} }
 }
 
 // Oxygen escapes through a broken seal. The top of the dome always holds its air.

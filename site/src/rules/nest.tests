@@ -40,3 +40,20 @@ test "a leak leaves enough air to cover the eggs" {
   nest.leak(1_000_000)
   expect (nest.chamber.oxygen, nest.chamber.released) == (120_000, 240_000)
 }
+
+test "a moment without oxygen kills no egg, however many such moments there have been" {
+  var nest = nest_with(1, 50, 0)
+  for _ in 0..40 {
+    while not nest.is_suffocating() { nest.breathe() }
+    nest.breathe()
+    nest.deliver_mouthful()
+  }
+
+  expect nest.lost == 0
+}
+
+test "when the last egg dies, the nest is as if it had no brood" {
+  var nest = nest_with(1, 50, 0)
+  for _ in 0..45 * second { nest.breathe() }
+  expect nest.brood == Brood {} and nest.lost == 50
+}
