@@ -43,7 +43,8 @@ pub fn Body.walk_to(edit self, x: F32, speed: F32) -> ignorable Bool {
 
 // Goes to a place along a burrow's route, by way of its porch.
 pub fn Body.go_in(edit self, route: Route, distance: F32, speed: F32) -> ignorable Bool {
-  if @is_on_surface() and (not @walk_to(route.burrow.porch(), speed * 0.5) or @lift > 0) {
+  is_leaping = @lift > 0 or @climb > 0
+  if @is_on_surface() and (not @walk_to(route.burrow.porch(), speed * 0.5) or is_leaping) {
     return false
   }
 

@@ -49,10 +49,12 @@ pub fn gather(edit rng: Rng) -> List<Wanderer> {
 pub fn answer(edit crowd: List<Wanderer>, host: Size, door_x: F32) {
   if crowd.any(other => other.visit?.host == host) { return }
   free =
-    List.filled_by(crowd.size, k => k).filter(k => crowd[k].is_female and crowd[k].visit is none)
+    List.filled_by(crowd.size, k => k).filter(k => crowd[k].is_free_to_lay())
   nearest = free.min_by(k => abs(crowd[k].body.x - door_x)) else return
   crowd[nearest].visit = Visit { host }
 }
+
+fn Wanderer.is_free_to_lay(self) -> Bool { @is_female and @visit is none and @panic_ticks == 0 }
 
 // Larger females lay more.
 fn Wanderer.clutch(self) -> EggCount { (@size * 100 - 32).to_int_clamped(1, most_eggs) }

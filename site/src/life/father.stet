@@ -52,7 +52,8 @@ pub type Father {
 }
 
 pub fn Father.new(name: Str, burrow: Burrow, nest: Nest, memory: Memory, belly: Belly) -> Father {
-  Father { name, burrow, nest, memory, belly, body: Body { x: burrow.porch() } }
+  swell = in_mouthfuls(nest.chamber.air())
+  Father { name, burrow, nest, memory, belly, body: Body { x: burrow.porch() }, swell }
 }
 
 pub fn Father.need(self) -> Size { expected_need(@nest.brood, @memory) }
