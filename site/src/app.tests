@@ -332,3 +332,14 @@ test "at night the sky is dark, the nurseries still shine, and there are firefli
   fish = passersby.shoal(twin.flats, light).max_by(one => one.opacity) else panic("no shoal")
   expect is_near(tab, fish.at.x, fish.at.y, seen => seen.r > 90 and seen.b > 140)
 }
+
+test "when the GPU is lost and comes back, the world goes on from where it was" {
+  set_time_limit(2m)
+  tab = open_world()
+  skip(tab, 34s)
+  tab.lose_gpu(missing_for: 3s)
+  wait(6s)
+  draw(tab)
+  expect tab.texts(css(".tally")) == ["104 hatched, 0 lost"]
+  expect look(tab, 104, -24).is_sea()
+}

@@ -48,8 +48,7 @@ pub fn gather(edit rng: Rng) -> List<Wanderer> {
 // A father who has been courting draws the nearest female who's free.
 pub fn answer(edit crowd: List<Wanderer>, host: Size, door_x: F32) {
   if crowd.any(other => other.visit?.host == host) { return }
-  free =
-    List.filled_by(crowd.size, k => k).filter(k => crowd[k].is_free_to_lay())
+  free = List.filled_by(crowd.size, k => k).filter(k => crowd[k].is_free_to_lay())
   nearest = free.min_by(k => abs(crowd[k].body.x - door_x)) else return
   crowd[nearest].visit = Visit { host }
 }

@@ -79,7 +79,7 @@ pub fn Father.is_confronting(self, x: F32) -> Bool {
 // `intruder` is the x of a crab that's at his door.
 pub fn Father.step(edit self, edit ground: Flats, sea_level: F32, intruder: F32? = none) {
   // Not a bite passes his lips while his expected need exceeds his store.
-  claim if old @need() > old @nest.chamber.oxygen { @belly <= old @belly }
+  claim if old @need() > old @nest.chamber.oxygen { @belly == max(old @belly - 1, 0) }
 
   // He lets no oxygen out, and nothing hatches, unless the eggs are ripe.
   claim if not old @nest.brood.is_ripe() {
@@ -91,6 +91,9 @@ pub fn Father.step(edit self, edit ground: Flats, sea_level: F32, intruder: F32?
     or (@nest.chamber.mouthfuls == old @nest.chamber.mouthfuls + 1
       and old @has_mouthful()
       and not @has_mouthful())
+
+  // He can't take a new mouthful while the sea is over his door.
+  claim if old @burrow.is_covered(ground, sea_level) { @gulp <= old @gulp }
 
   is_door_covered = @burrow.is_covered(ground, sea_level)
   @duty = duty.choose(@nest, @memory, @senses(is_door_covered, intruder))

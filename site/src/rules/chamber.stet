@@ -30,11 +30,7 @@ pub fn Chamber.new() -> Chamber {
 }
 
 // The size of the pocket.
-pub fn Chamber.air(self) -> Int {
-  claim result == @oxygen + @stale
-
-  @oxygen + @stale
-}
+pub fn Chamber.air(self) -> Int { @oxygen + @stale }
 
 pub fn Chamber.deliver_mouthful(edit self) {
   claim @oxygen == old @oxygen + mouthful and @mouthfuls == old @mouthfuls + 1

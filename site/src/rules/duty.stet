@@ -10,6 +10,9 @@ const welcome = 2 * mouthful
 // The oxygen that would see the brood through the tide that he expects. Eggs breathe harder as they
 // grow, so he goes by how they'll be at the end of it.
 pub fn expected_need(brood: Brood, memory: Memory) -> Size {
+  spec egg_ticks = brood.eggs * memory.expected_tide()
+  claim 2 * egg_ticks <= result <= 4 * egg_ticks
+
   brood.breath_after(memory.expected_tide()) * memory.expected_tide()
 }
 
