@@ -54,12 +54,18 @@ pub fn Body.go_in(edit self, route: Route, distance: F32, speed: F32) -> ignorab
 pub fn Body.go_out(edit self, speed: F32) -> ignorable Bool { @swim_to(0, speed) }
 
 fn Body.swim_to(edit self, distance: F32, speed: F32) -> Bool {
-  if @inside == distance { return true }
+  gap = abs(distance - @inside)
+
+  // A route's length changes as the mud settles, and that's no reason to turn round.
+  if gap < 0.1 {
+    @inside = distance
+    return true
+  }
+
   @heading = sign(distance - @inside)
   @stride += 22 * tick
 
   // It slows to turn round, and as it comes to a stop.
-  gap = abs(distance - @inside)
   pace = min(speed * max(@facing * @heading, 0.15), 9 + gap * 9) * tick
   @inside = if gap <= pace { distance } else { @inside + @heading * pace }
   @inside == distance

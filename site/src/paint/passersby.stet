@@ -75,7 +75,7 @@ pub fn shoal(ground: Flats, light: Light) -> List<Minnow> {
       heading: direction(cos(phase) * -0.2),
       size: 1.3 + random(k + 150) * 0.6,
       head: srgb(0xdcecf0) * light.underground(),
-      tail: srgb(0x35607a) * light.underground(),
+      tail: srgb(0x8fb4cc) * light.underground(),
       opacity: smoothstep(6, 10, light.sea_level - bed) * smoothstep(-40, -25, x) * 0.85,
       seed: F32(k),
     }
