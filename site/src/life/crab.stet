@@ -7,7 +7,7 @@ import ./chance { between }
 import ./father { Father }
 import ./flats { Flats }
 
-// The oxygen that escapes in each tick of digging. That's a mouthful in four seconds.
+// The air that escapes in each tick of digging. That's a mouthful in four seconds.
 const leak_rate = 500
 
 // It digs this far to the right of a door.

@@ -76,13 +76,17 @@ pub fn Nest.breathe(edit self) {
   if @brood.eggs == 0 { @brood = Brood {} }
 }
 
-// Oxygen escapes through a broken seal. The top of the dome always holds its air.
+// Air escapes through a broken seal, fresh and stale alike. The top of the dome always holds its
+// air.
 pub fn Nest.leak(edit self, amount: Size) {
   claim old @chamber.oxygen - amount <= @chamber.oxygen <= old @chamber.oxygen
   claim @chamber.mouthfuls == old @chamber.mouthfuls and @chamber.used == old @chamber.used
   claim identical(self, Nest { ..old self, chamber: @chamber })
 
-  @chamber.release_oxygen(min(amount, spare_air(@chamber)))
+  escaping = min(amount, spare_air(@chamber))
+  oxygen_share = min(escaping * @chamber.oxygen / max(@chamber.air(), 1), escaping)
+  @chamber.release_oxygen(oxygen_share)
+  @chamber.release_stale(escaping - oxygen_share)
 }
 
 // The father lets air out for one tick, the stale air first. When the last of it goes, the eggs

@@ -57,3 +57,11 @@ test "when the last egg dies, the nest is as if it had no brood" {
   for _ in 0..45 * second { nest.breathe() }
   expect nest.brood == Brood {} and nest.lost == 50
 }
+
+test "a leak takes fresh and stale air in proportion" {
+  var nest = nest_with(4, 50, 0)
+  for _ in 0..50 * second { nest.breathe() }
+  expect (nest.chamber.oxygen, nest.chamber.stale) == (180_000, 120_000)
+  nest.leak(100_000)
+  expect (nest.chamber.oxygen, nest.chamber.stale) == (120_000, 80_000)
+}
