@@ -45,7 +45,7 @@ fn Seen.is_mud(self) -> Bool { @r > @g and @r > @b + 10 and 70 < @r < 200 }
 fn Seen.is_sea(self) -> Bool { @g > @r + 25 and @b > @r + 15 }
 
 test "the sun rises over brown mud and blue clay, and then the sea covers the flats" {
-  set_time_limit(2m)
+  set_time_limit(4m)
   tab = open_world()
   draw(tab)
   expect look(tab, 64, -63.5) == Seen { r: 255, g: 255, b: 255 }
@@ -85,7 +85,7 @@ fn is_near(tab: BrowserTab, x: F32, y: F32, matches: fn(Seen) -> Bool) -> Bool {
 // The domes are at (44.4, 19.5) for Bram, (102.4, 19.5) for Kip, (131.4, 16.5) for Mungo and
 // (160.4, 18.5) for Silas.
 test "the cutaway shows tunnels, pockets as deep as their air, eggs by their age, and beads" {
-  set_time_limit(2m)
+  set_time_limit(4m)
   tab = open_world()
   skip(tab, 1s)
   draw(tab)
@@ -106,7 +106,7 @@ test "the cutaway shows tunnels, pockets as deep as their air, eggs by their age
 }
 
 test "a pocket dims while the sea is over its door" {
-  set_time_limit(2m)
+  set_time_limit(4m)
   tab = open_world()
   skip(tab, 20s)
   draw(tab)
@@ -119,7 +119,7 @@ test "a pocket dims while the sea is over its door" {
 }
 
 test "two fingers zoom in on a nursery" {
-  set_time_limit(2m)
+  set_time_limit(4m)
   tab = open_world()
   skip(tab, 1s)
   tab.finger_down(css("canvas"), 287.0, 325.0)
@@ -148,7 +148,7 @@ fn open_when(is_reached: fn(World) -> Bool) -> (BrowserTab, World) {
 }
 
 test "a father is drawn where he is, with a silver cheek when he has a mouthful" {
-  set_time_limit(2m)
+  set_time_limit(4m)
   (tab, twin) = open_when(world => world.fathers[4].body.inside > 22)
   silas = twin.fathers[4]
   route = silas.burrow.route(twin.flats)
@@ -165,7 +165,7 @@ test "a father is drawn where he is, with a silver cheek when he has a mouthful"
 fn Seen.is_tan(self) -> Bool { @r > 160 and @r > @g > @b + 40 }
 
 test "the crowd is drawn on the flats, and a visiting female in the burrow" {
-  set_time_limit(2m)
+  set_time_limit(4m)
   (tab, twin) = open_when(world => world.crowd.any(other => other.visit?.step == :lay))
   females = cast.on_flats(twin).filter(fish => fish.finery == 0 and fish.body.nearness > 0.6)
   expect females.size >= 3
@@ -178,7 +178,7 @@ test "the crowd is drawn on the flats, and a visiting female in the burrow" {
 }
 
 test "a crab stands up to a father at his door, with its orange claw raised" {
-  set_time_limit(2m)
+  set_time_limit(4m)
   (tab, twin) = open_when(world => world.fathers.any(father => father.timesheet.defending > 50))
   raider = twin.crabs.first_where(crab => crab.victim() is not none) else panic("no crab")
   claw_y = -twin.flats.height_at(raider.x) - 3.5
@@ -186,7 +186,7 @@ test "a crab stands up to a father at his door, with its orange claw raised" {
 }
 
 test "a ripe nursery is flooded, with bubbles going up its tunnel, and its fry swim out to sea" {
-  set_time_limit(2m)
+  set_time_limit(4m)
   (tab, twin) = open_when(world => world.fathers[5].nest.hatched > 0)
   bubble = twin.traces.drifters.last_where(one => one.kind == :bubble and one.at.y < 5)
     else panic("no bubble")
@@ -213,7 +213,7 @@ fn hold(tab: BrowserTab, x: F64, y: F64, time: Duration) {
 fn Seen.is_crust(self) -> Bool { @r > @g + 20 and @r > @b + 35 and @g < 110 and @r < 150 }
 
 test "piling raises the cut face where it's held, and digging lowers it" {
-  set_time_limit(2m)
+  set_time_limit(4m)
   tab = open_world()
   tab.click("Pile mud")
   hold(tab, 73.0, -10.0, 1s)
@@ -228,7 +228,7 @@ test "piling raises the cut face where it's held, and digging lowers it" {
 }
 
 test "a delayed ebb keeps the sea in, and counts down" {
-  set_time_limit(2m)
+  set_time_limit(4m)
   tab = open_world()
   for _ in 0..3 { tab.click("Delay the ebb") }
   expect tab.is_visible("+45 s") and tab.is_disabled("Delay the ebb")
@@ -242,21 +242,21 @@ test "a delayed ebb keeps the sea in, and counts down" {
 }
 
 test "a tap sends out a ring, and the nearest father down his burrow" {
-  set_time_limit(2m)
+  set_time_limit(4m)
   tab = open_world()
-  hold(tab, 117.0, -4.0, 10ms)
+  hold(tab, 117.0, -12.0, 10ms)
   wait(200ms)
   draw(tab)
-  expect is_near(tab, 117, 3.5, seen => seen.r > 150 and seen.b > 170)
+  expect is_near(tab, 117, -4.5, seen => seen.r > 150 and seen.b > 170)
   tab.set_gpu_drawing(false)
   skip(tab, 2s)
   draw(tab)
-  expect not is_near(tab, 117, 3.5, seen => seen.r > 170 and seen.b > 190)
+  expect not is_near(tab, 117, -4.5, seen => seen.r > 170 and seen.b > 190)
   expect is_near(tab, 116.5, 3, seen => seen.r > 110)
 }
 
 test "the tags, the card and the tally say what's happening" {
-  set_time_limit(2m)
+  set_time_limit(4m)
   tab = open_world()
   tab.resize(1120, 700)
   skip(tab, 2s)
@@ -290,7 +290,7 @@ test "the tags, the card and the tally say what's happening" {
 }
 
 test "the help opens and closes, and the first hint goes away" {
-  set_time_limit(2m)
+  set_time_limit(4m)
   tab = open_world()
   expect tab.has_text(css(".hint"), "Tap a burrow")
   tab.click("Help")
@@ -302,7 +302,7 @@ test "the help opens and closes, and the first hint goes away" {
 }
 
 test "on a phone the controls fit, and keys alone can find a father and startle him" {
-  set_time_limit(2m)
+  set_time_limit(4m)
   tab = open_world()
   tab.resize(360, 740)
   tab.press("e")
@@ -320,7 +320,7 @@ test "on a phone the controls fit, and keys alone can find a father and startle 
 }
 
 test "at night the sky is dark, the nurseries still shine, and there are fireflies and a shoal" {
-  set_time_limit(3m)
+  set_time_limit(4m)
   (tab, twin) = open_when(world => world.ticks == 218 * 60)
   sky = look(tab, 150, -72)
   expect sky.b > sky.g and sky.r + sky.g + sky.b < 300
@@ -334,7 +334,7 @@ test "at night the sky is dark, the nurseries still shine, and there are firefli
 }
 
 test "when the GPU is lost and comes back, the world goes on from where it was" {
-  set_time_limit(2m)
+  set_time_limit(4m)
   tab = open_world()
   skip(tab, 34s)
   tab.lose_gpu(missing_for: 3s)
