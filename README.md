@@ -28,7 +28,7 @@ These are proved.
 
 These are only tested.
 
-- A father does what he has chosen: he gulps at the surface, lets go under the dome, reaches his food, and drives crabs off.
+- A father notices the sea, frights and crabs, and does what he has chosen: he gulps at the surface, lets go under the dome, reaches his food, and drives crabs off.
 - Left alone for fifteen tides, three differently seeded colonies each raise brood after brood and lose no eggs. That isn't promised, since crabs can keep a father from his work.
 - A delayed ebb costs eggs at first, and far fewer once it's remembered. A higher door leads to a smaller expectation.
 - The tide's timing, the tools, courtship, the fry's way out, and the camera.

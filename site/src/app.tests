@@ -1,6 +1,7 @@
 import test_tabs { BrowserTab, css, open_blank_tab, open_tab, wait }
 
 import ./life/pose { Pose }
+import ./life/shore
 import ./life/world { World }
 import ./paint/cast
 import ./paint/light { Light }
@@ -227,7 +228,7 @@ test "piling raises the cut face where it's held, and digging lowers it" {
   expect not look(tab, 158, -10).is_crust() and look(tab, 158, -1).is_crust()
 }
 
-test "a delayed ebb keeps the sea in, and counts down" {
+test "a delayed ebb keeps the sea in, counts down, and turns airless eggs gray" {
   set_time_limit(4m)
   tab = open_world()
   for _ in 0..3 { tab.click("Delay the ebb") }
@@ -239,6 +240,11 @@ test "a delayed ebb keeps the sea in, and counts down" {
   expect tab.is_visible("+13 s")
   draw(tab)
   expect look(tab, 104, -20).is_sea()
+
+  // Mungo's oxygen has run out, and his yellow eggs have turned gray.
+  expect tab.texts(css(".tag small"))[3] == "Out of oxygen"
+  expect is_near(tab, 131.4, 10.5, seen => seen.r > 150)
+  expect not is_near(tab, 131.4, 10.5, seen => seen.r > seen.b + 70)
 }
 
 test "a tap sends out a ring, and the nearest father down his burrow" {
@@ -342,4 +348,15 @@ test "when the GPU is lost and comes back, the world goes on from where it was" 
   draw(tab)
   expect tab.texts(css(".tally")) == ["104 hatched, 0 lost"]
   expect look(tab, 104, -24).is_sea()
+}
+
+test "at high water the crowd floats on the sea" {
+  set_time_limit(4m)
+  (tab, twin) = open_when(world => world.tide.state() == :high)
+  females = twin.crowd.filter(one => one.is_female and one.body.nearness > 0.6 and one.body.x < 170)
+  expect females.size >= 2
+  for female in females {
+    waterline = shore.y_of(twin.tide.level(), female.body.nearness)
+    expect is_near(tab, female.body.x, waterline - 0.5, seen => seen.is_tan())
+  }
 }
