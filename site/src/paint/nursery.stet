@@ -92,8 +92,10 @@ fn Nursery.with_pocket(self, paint: Rgba, at: Vec2, hollow: F32, light: Light) -
     mix(0.84, 1, smoothstep(-0.5, 0.5, swirl)) * mix(0.42, 1.05, smoothstep(-11, -0.5, underside))
   tone = srgb(0x8fb0d8).mix(silver, mirror).mix(tarnish, smoothstep(0.95, 0.05, @shine)) * mirror
   rim = smoothstep(-0.55, -0.1, edge) * (0.15 + @shine * 0.7)
-  lit_water = silver
-    * (0.16 * @shine * saturate(@level * 3) * exp(-max(underside, 0) / 1.6) * light.cover(hollow))
+  lit_water = silver * (
+    0.16 * @shine * saturate(@level * 3) * exp(-max(underside, 0) / 1.6)
+      * smoothstep(1.15, 0.9, at.length()) * light.cover(hollow)
+  )
   coat(paint + lit_water.with_alpha(0), tone + silver * rim, light.cover(edge))
 }
 
