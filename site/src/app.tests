@@ -295,6 +295,57 @@ test "the tags, the card and the tally say what's happening" {
   expect tab.texts(css(".masthead p")) == ["Tide 1: coming in", "104 hatched, 0 lost"]
 }
 
+// Lets just this much time pass, counting the moment that `skip` adds.
+fn pass(tab: BrowserTab, time: Duration) { skip(tab, time - 200ms) }
+
+// What the open card says of the brood, and how full its ripeness bar is drawn, as a percentage.
+fn brood_shown(tab: BrowserTab) -> (Text, F64) {
+  filled = tab.bounding_box(css(".ripeness")).width
+  whole = tab.bounding_boxes(css(".father-card .bar"))[0].width
+  (tab.texts(css(".father-card dd"))[0], (filled / whole * 100.0).round())
+}
+
+test "the ripeness bar is empty before a first brood, and from a hatch until the next is laid" {
+  set_time_limit(4m)
+  tab = open_world()
+  tab.press_in("Mungo", "enter")
+  pass(tab, 5s)
+  expect brood_shown(tab) == ("No eggs", 0.0)
+  tab.press_in("Kip", "enter")
+  pass(tab, 15s)
+  expect brood_shown(tab) == ("56 eggs, ready to hatch", 100.0)
+  pass(tab, 40s)
+  expect brood_shown(tab) == ("No eggs", 0.0)
+  pass(tab, 20s)
+  expect brood_shown(tab) == ("No eggs", 0.0)
+  pass(tab, 40s)
+  expect brood_shown(tab) == ("52 eggs, newly laid", 22.0)
+  pass(tab, 30s)
+  expect tab.texts(css(".tally")) == ["206 hatched, 0 lost"]
+}
+
+test "the ripeness bar stays empty after a brood has died" {
+  set_time_limit(4m)
+  tab = open_world()
+  for _ in 0..3 { tab.click("Delay the ebb") }
+  tab.press_in("Silas", "enter")
+  pass(tab, 125s)
+  expect brood_shown(tab) == ("No eggs", 0.0)
+}
+
+test "the ripeness bar stays empty for a father who's kept from courting" {
+  set_time_limit(4m)
+  tab = open_world()
+  tab.press_in("Mungo", "enter")
+  tab.set_frame_rate(5)
+  for elapsed in 0..200 by 3 {
+    tab.press("u")
+    wait(1s * min(3, 200 - elapsed))
+  }
+
+  expect brood_shown(tab) == ("No eggs", 0.0)
+}
+
 test "the help opens and closes, and the first hint goes away" {
   set_time_limit(4m)
   tab = open_world()

@@ -58,6 +58,18 @@ test "when the last egg dies, the nest is as if it had no brood" {
   expect nest.brood == Brood {} and nest.lost == 50
 }
 
+test "a nest with no eggs doesn't ripen, whether it never had any, or they hatched or died" {
+  (eggs, age) = each((0, 0), (50, ripe_age), (50, 0))
+  var nest = nest_with(1, eggs, age)
+  while nest.brood.eggs > 0 {
+    nest.flood()
+    nest.breathe()
+  }
+
+  for _ in 0..ripe_age { nest.breathe() }
+  expect nest.brood == Brood {}
+}
+
 test "a leak takes fresh and stale air in proportion" {
   var nest = nest_with(4, 50, 0)
   for _ in 0..50 * second { nest.breathe() }
