@@ -1,7 +1,7 @@
 // A father, with his burrow and his nest. In each tick he chooses a duty afresh, and gets on with
 // it.
 import shading { abs, mix, saturate, sin }
-import ../rules/brood { EggCount }
+import ../rules/brood { EggCount, ripe_age }
 import ../rules/chamber { in_mouthfuls }
 import ../rules/clock { second, tick }
 import ../rules/duty { Duty, Senses, expected_need }
@@ -60,7 +60,12 @@ pub fn Father.need(self) -> Size { expected_need(@nest.brood, @memory) }
 
 pub fn Father.has_mouthful(self) -> Bool { @gulp >= gulp_ticks }
 
-pub fn Father.receive_eggs(edit self, eggs: EggCount) { @nest.lay(eggs) }
+pub fn Father.receive_eggs(edit self, eggs: EggCount) {
+  // New eggs begin from nothing, and a brood that's there already is left as it was.
+  claim if old @nest.brood.eggs == 0 { @nest.brood.age == 0 } else { identical(self, old self) }
+
+  @nest.lay(eggs)
+}
 
 // On the surface, a fright costs him whatever is in his mouth. Deep in his burrow he hardly
 // notices.
@@ -84,6 +89,15 @@ pub fn Father.step(edit self, edit ground: Flats, sea_level: F32, intruder: F32?
   // He lets no oxygen out, and nothing hatches, unless the eggs are ripe.
   claim if not old @nest.brood.is_ripe() {
     @nest.chamber.released == old @nest.chamber.released and @nest.hatched == old @nest.hatched
+  }
+
+  // Eggs ripen by one tick if they got all the oxygen that they wanted, and otherwise not at all.
+  claim if @nest.brood.eggs > 0 {
+    if @nest.chamber.used == old @nest.chamber.used + old @nest.brood.breath_after(0) {
+      @nest.brood.age == min(old @nest.brood.age + 1, ripe_age)
+    } else {
+      @nest.brood.age == old @nest.brood.age
+    }
   }
 
   // Oxygen arrives one mouthful at a time, and only one that he has gulped and carried.

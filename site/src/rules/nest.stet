@@ -22,6 +22,8 @@ pub type Nest {
   claim if @brood.eggs > 0 and @brood.age < ripe_age {
     @chamber.oxygen + @chamber.stale >= least_pocket
   }
+  // A nursery with no eggs has no ripeness.
+  claim if @brood.eggs == 0 { @brood.age == 0 }
   // Every egg is accounted for.
   claim @laid == @brood.eggs + @hatched + @lost
 
@@ -54,8 +56,9 @@ pub fn Nest.breathe(edit self) {
   claim @chamber.oxygen == max(old @chamber.oxygen - old @brood.breath_after(0), 0)
   claim @chamber.mouthfuls == old @chamber.mouthfuls and @chamber.released == old @chamber.released
   claim @hatched == old @hatched
-  claim if not old @is_suffocating() {
-    @brood.eggs == old @brood.eggs and @brood.age == min(old @brood.age + 1, ripe_age)
+  claim if not old @is_suffocating() { @brood.eggs == old @brood.eggs }
+  claim if not old @is_suffocating() and @brood.eggs > 0 {
+    @brood.age == min(old @brood.age + 1, ripe_age)
   }
 
   is_suffocating = @is_suffocating()
