@@ -23,6 +23,7 @@ These are proved.
 - **Air comes ahead of food.** A father eats nothing while his expected need exceeds his store. He chooses to carry air then, unless he's shut in, frightened or facing a crab. When none of those applies and the need is met, a hungry father chooses to feed.
 - **His judgment is sound.** If his store meets his expected need and nothing leaks, no egg is lost to a tide that's no longer than one that he remembers.
 - **Unripe eggs are never flooded.** He chooses to flood just when the eggs are ripe and his door is covered, and he lets no oxygen out before they're ripe. Whatever crabs or the viewer do, unripe eggs always have a pocket around them, though it may run out of oxygen.
+- **A nursery with no eggs has no ripeness,** whether it has never had a brood, or its last one hatched or died. The eggs that a female leaves with a father begin from nothing, and ripen only while they get all the oxygen that they want. That the bar on his card shows this is only tested.
 - **Every egg that's laid** is still in its nest, has hatched or is counted as lost.
 - **Mud is only ever moved.** Its total never changes, and each column stays between fixed heights.
 
@@ -32,7 +33,7 @@ These are only tested.
 - Left alone for fifteen tides, three differently seeded colonies each raise brood after brood and lose no eggs. That isn't promised, since crabs can keep a father from his work.
 - A delayed ebb costs eggs at first, and far fewer once it's remembered. A higher door leads to a smaller expectation.
 - The tide's timing, the tools, courtship, the fry's way out, and the camera.
-- The picture and the text. site/src/app.tests opens the page on a software GPU, looks for each kind of creature and for the pockets, eggs, beads and sea, and reads the tags, the card and the tally. It hasn't been run on a real GPU.
+- The picture and the text. site/src/app.tests opens the page on a software GPU, looks for each kind of creature and for the pockets, eggs, beads and sea, and reads the tags, the card, its ripeness bar and the tally. It hasn't been run on a real GPU.
 
 ## Where the brief was silent
 
@@ -40,7 +41,7 @@ These are only tested.
 - He expects the longest of his last four tides, and a fifth as long again. Under three seconds isn't a tide, and he stops counting at two minutes.
 - Eggs ripen after 170 seconds of breathing, and by then they use twice the oxygen that new ones do. Without any, two die each second.
 - Hunger slows a father and keeps him from courting, but no adult dies.
-- Nothing is saved, and every visit begins on the same morning.
+- Nothing is saved, and every visit begins on the same morning, with five broods already under way.
 
 ## The code
 

@@ -39,6 +39,7 @@ pub fn Nest.deliver_mouthful(edit self) {
 
 // Returns false if there's a brood already, or too little air to lay in.
 pub fn Nest.lay(edit self, eggs: EggCount, age: Age = 0) -> ignorable Bool {
+  proved require eggs > 0 or age == 0
   claim result == (old @brood.eggs == 0 and old @chamber.air() >= least_pocket)
   claim if result { @brood == Brood { eggs, age } } else { identical(self, old self) }
   claim identical(@chamber, old @chamber)
@@ -65,7 +66,7 @@ pub fn Nest.breathe(edit self) {
   @chamber.use_oxygen(@brood.breath_after(0))
   @chamber.release_stale(min(seepage, spare_air(@chamber)))
   if not is_suffocating {
-    @brood.age = min(@brood.age + 1, ripe_age)
+    if @brood.eggs > 0 { @brood.age = min(@brood.age + 1, ripe_age) }
     @gasps = 0
     return
   }
