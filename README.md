@@ -40,6 +40,7 @@ These are only tested.
 - The sea, a fright and a crab at the door all come ahead of air.
 - He expects the longest of his last four tides, and a fifth as long again. Under three seconds isn't a tide, and he stops counting at two minutes.
 - Eggs ripen after 170 seconds of breathing, and by then they use twice the oxygen that new ones do. Without any, two die each second.
+- Once he has begun to let the air out, it all goes and the eggs hatch, even if the ebb opens his door meanwhile. The fry then wait in the shaft for the next tide.
 - Hunger slows a father and keeps him from courting, but no adult dies.
 - Nothing is saved, and every visit begins on the same morning, with five broods already under way.
 

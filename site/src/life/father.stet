@@ -113,7 +113,7 @@ pub fn Father.step(edit self, edit ground: Flats, sea_level: F32, intruder: F32?
   @duty = duty.choose(@nest, @memory, @senses(is_door_covered, intruder))
   route = @burrow.route(ground)
   match @duty {
-    :flood => @flood(route)
+    :flood => if @go_to_nursery(route) { @nest.begin_flood() }
     :shelter => _ = @go_to_nursery(route)
     :hide => @body.go_in(route, hiding_depth, swimming_speed)
     :defend => @defend(intruder else @burrow.x)
@@ -122,6 +122,9 @@ pub fn Father.step(edit self, edit ground: Flats, sea_level: F32, intruder: F32?
     :court => @court()
     :rest => @keep_watch()
   }
+
+  // A flood goes on without him, since one that stopped would leave the eggs to suffocate.
+  if @nest.is_flooding { @nest.flood() }
 
   @note_time(is_door_covered)
   @memory.observe(is_door_covered)
@@ -159,10 +162,6 @@ fn Father.carry_air(edit self, route: Route) {
   } else if @come_out() and @body.walk_to(@burrow.porch(), 1.6 * walking_speed * @vigor()) {
     @gulp += 1
   }
-}
-
-fn Father.flood(edit self, route: Route) {
-  if @go_to_nursery(route) { @nest.flood() }
 }
 
 // Returns true once he's on the surface. His mouth is free for other work by then.

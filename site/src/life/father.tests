@@ -59,3 +59,14 @@ test "after a long tide he expects more, and starts a new timesheet" {
   live_for(edit father, 1, low_water)
   expect (father.need(), father.timesheet.feeding) == (20 * 4 * 48 * second, second)
 }
+
+// Six eggs used to suffocate if the door opened when he had let out nearly all of their air.
+test "a flood that the ebb interrupts goes on, and the whole brood hatches" {
+  ticks_of_flooding = each(1, 60, 152, 160, 165, 166)
+  nest = nest_with(5, 60, ripe_age - 29 * second + ticks_of_flooding)
+  var father = father_of(nest, full_belly)
+  expect father.nest.chamber.oxygen >= father.need()
+  live_for(edit father, 29, high_water)
+  live_for(edit father, 20, low_water)
+  expect (father.nest.hatched, father.nest.lost) == (60, 0)
+}

@@ -75,6 +75,19 @@ test "a father whose door is piled higher comes to expect shorter tides" {
     < plain.fathers[1].memory.expected_tide() - 5 * second
 }
 
+// Both tides are longer than any that Otto remembers, and the second outlasts his oxygen.
+test "a brood hatches if digging has its father begin the flood just as the sea leaves" {
+  (ticks_of_digging, lost) = each((46, 0), (68, 3))
+  var world = World.new()
+  for _ in 0..ticks_of_digging {
+    world.shape(59, -1)
+    world.step()
+  }
+
+  while world.tide.number == 1 { world.step() }
+  expect (world.fathers[1].nest.hatched, world.fathers[1].nest.lost) == (50 - lost, lost)
+}
+
 type Meddling = pile(u8) | dig(u8) | startle(u8) | delay | wait(u8)
 
 fn meddle(edit world: World, meddling: Meddling) {

@@ -17,7 +17,7 @@ pub fn describe(clutch: Brood) -> Text {
 
 // A flood empties the pocket on purpose, so that's no cause for alarm.
 pub fn is_in_danger(father: Father) -> Bool {
-  father.nest.is_suffocating() and father.duty != :flood
+  father.nest.is_suffocating() and father.duty != :flood and not father.nest.is_flooding
 }
 
 pub fn activity(father: Father) -> Str {

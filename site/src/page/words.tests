@@ -21,3 +21,19 @@ test "a hatching and a shortage are each announced once" {
 
   expect heard == ["Kip's 56 eggs have hatched.", "Silas's eggs have run out of oxygen."]
 }
+
+test "a flood that outlasts the tide is announced as a hatching, and never as a shortage" {
+  var world = World.new(), heard = List<Text>()
+  for _ in 0..each(46..68) {
+    world.shape(59, -1)
+    world.step()
+  }
+
+  while world.fathers[1].nest.hatched == 0 and world.tide.number == 1 {
+    before = copy world.fathers[1].nest
+    world.step()
+    if news(before, world.fathers[1]) is some(item) { heard.push(item.text) }
+  }
+
+  expect heard == ["Otto's 50 eggs have hatched."]
+}

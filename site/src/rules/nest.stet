@@ -10,18 +10,21 @@ const gasps_per_egg = second / 2
 const seepage = 60
 const flood_rate = 3000
 
+// `is_flooding` is true from when the father first lets air out until the eggs have hatched.
 pub type Nest {
   pub readonly chamber: Chamber,
   pub readonly brood: Brood = Brood {},
   pub readonly laid: Size = 0,
   pub readonly hatched: Size = 0,
   pub readonly lost: Size = 0,
+  pub readonly is_flooding: Bool = false,
   gasps: Size = 0,
 }
   // Eggs that aren't ready to hatch are never under water.
   claim if @brood.eggs > 0 and @brood.age < ripe_age {
     @chamber.oxygen + @chamber.stale >= least_pocket
   }
+  claim if @is_flooding { @brood.is_ripe() }
   // A nursery with no eggs has no ripeness.
   claim if @brood.eggs == 0 { @brood.age == 0 }
   // Every egg is accounted for.
@@ -77,7 +80,7 @@ pub fn Nest.breathe(edit self) {
     @lost += 1
   }
 
-  if @brood.eggs == 0 { @brood = Brood {} }
+  if @brood.eggs == 0 { (@brood, @is_flooding) = (Brood {}, false) }
 }
 
 // Air escapes through a broken seal, fresh and stale alike. The top of the dome always holds its
@@ -93,8 +96,15 @@ pub fn Nest.leak(edit self, amount: Size) {
   @chamber.release_stale(escaping - oxygen_share)
 }
 
-// The father lets air out for one tick, the stale air first. When the last of it goes, the eggs
-// hatch. Nothing happens unless they're ripe.
+// The father lets the water in. Nothing happens unless the eggs are ripe.
+pub fn Nest.begin_flood(edit self) {
+  claim identical(self, Nest { ..old self, is_flooding: old @brood.is_ripe() })
+
+  @is_flooding = @brood.is_ripe()
+}
+
+// Air leaves for one tick, the stale air first. When the last of it goes, the eggs hatch. Nothing
+// happens unless they're ripe.
 pub fn Nest.flood(edit self) {
   claim if not old @brood.is_ripe() { identical(self, old self) }
   claim if old @brood.is_ripe() { @chamber.air() == max(old @chamber.air() - flood_rate, 0) }
@@ -112,7 +122,7 @@ pub fn Nest.flood(edit self) {
   @chamber.release_stale(flood_rate)
   if @chamber.air() == 0 {
     @hatched += @brood.eggs
-    @brood = Brood {}
+    (@brood, @is_flooding) = (Brood {}, false)
   }
 }
 
