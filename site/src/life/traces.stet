@@ -34,7 +34,8 @@ pub fn Traces.record(edit self, before: Nest, father: Father, ground: Flats) {
     @drifters.push(Drifter.new(:fry, burrow.egg_place(egg), burrow, ground, edit @rng))
   }
 
-  is_losing_air = father.duty == :flood or now.is_flooding or now.chamber.released > before.chamber.released
+  is_losing_air =
+    father.duty == :flood or now.is_flooding or now.chamber.released > before.chamber.released
   if is_losing_air
       and now.chamber.air() / air_in_a_bubble < before.chamber.air() / air_in_a_bubble {
     @drifters.push(Drifter.new(:bubble, mouth, burrow, ground, edit @rng))

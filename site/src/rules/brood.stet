@@ -29,4 +29,11 @@ pub fn Brood.is_ripe(self) -> Bool {
 }
 
 // The oxygen that the whole brood will want in a tick, once it's this much older.
-pub fn Brood.breath_after(self, ticks: Size) -> Size { @eggs * stage_at(@age + ticks).breath }
+pub fn Brood.breath_after(self, ticks: Size) -> Size {
+  // A new egg uses two units, and by the time that it's ripe it uses twice that.
+  claim 2 * @eggs <= result <= 4 * @eggs
+  claim if @age + ticks == 0 { result == 2 * @eggs }
+  claim if @age + ticks >= 170 * second { result == 4 * @eggs }
+
+  @eggs * stage_at(@age + ticks).breath
+}

@@ -22,6 +22,12 @@ pub type Chamber {
 }
   // Oxygen changes only by whole mouthfuls delivered, and by amounts used or released.
   claim @oxygen == @mouthfuls * mouthful - @used - @released
+  // The books are never rewritten, and a delivery is one mouthful.
+  claim every method {
+    old @mouthfuls <= @mouthfuls <= old @mouthfuls + 1
+      and @used >= old @used
+      and @released >= old @released
+  }
 
 pub fn Chamber.new() -> Chamber {
   claim result.oxygen == 0 and result.stale == 0 and result.mouthfuls == 0

@@ -10,8 +10,13 @@ const welcome = 2 * mouthful
 // The oxygen that would see the brood through the tide that he expects. Eggs breathe harder as they
 // grow, so he goes by how they'll be at the end of it.
 pub fn expected_need(brood: Brood, memory: Memory) -> Size {
-  spec egg_ticks = brood.eggs * memory.expected_tide()
+  spec tide = memory.expected_tide()
+  spec egg_ticks = brood.eggs * tide
   claim 2 * egg_ticks <= result <= 4 * egg_ticks
+
+  // It's the hardest that they'll breathe in that tide, kept up for the whole of it.
+  claim every tick in 0..=tide { brood.breath_after(tick) * tide <= result }
+  claim any tick in 0..=tide { brood.breath_after(tick) * tide == result }
 
   brood.breath_after(memory.expected_tide()) * memory.expected_tide()
 }
@@ -64,6 +69,19 @@ pub fn choose(nest: Nest, memory: Memory, senses: Senses) -> Duty {
 
   // He floods only ripe eggs, and only when there's a sea for them to swim to.
   claim (result == :flood) == (nest.brood.is_ripe() and senses.is_door_covered)
+
+  // The sea, a fright and a crab come ahead of air, in that order.
+  claim (result is :flood | :shelter) == senses.is_door_covered
+  claim (result == :hide) == (senses.is_frightened and not senses.is_door_covered)
+  claim (result == :defend)
+    == (senses.sees_intruder and not senses.is_frightened and not senses.is_door_covered)
+
+  // He courts only when he's fed, has no eggs, and has two mouthfuls to offer.
+  claim (result == :court)
+    == (is_free
+      and not senses.is_hungry
+      and nest.brood.eggs == 0
+      and nest.chamber.oxygen >= 2 * mouthful)
 
   if senses.is_door_covered {
     return if nest.brood.is_ripe() { :flood } else { :shelter }

@@ -14,18 +14,19 @@ pub type Span = Int where 0 <= it <= longest_count
 // `tides` has the oldest first. `shut_for` counts the tide that's over the door now.
 pub type Memory { pub readonly tides: List<Span>, pub readonly shut_for: Span = 0 }
   where tides.size == tides_remembered
+  claim @tides.size == 4
 
 pub fn Memory.new(usual: Span) -> Memory { Memory { tides: List.filled(tides_remembered, usual) } }
 
 // One tick passes. When the door opens, the tide that shut it takes the place of the oldest.
 pub fn Memory.observe(edit self, is_door_covered: Bool) {
-  claim if not is_door_covered and old @shut_for >= shortest_tide {
+  claim if not is_door_covered and old @shut_for >= 3 * second {
     @tides == (old @tides)[1..] + [old @shut_for]
   } else {
     @tides == old @tides
   }
 
-  claim @shut_for == (if is_door_covered { min(old @shut_for + 1, longest_count) } else { 0 })
+  claim @shut_for == (if is_door_covered { min(old @shut_for + 1, 120 * second) } else { 0 })
 
   if is_door_covered {
     @shut_for = min(@shut_for + 1, longest_count)

@@ -17,6 +17,7 @@ pub type Height = Int where lowest <= it <= highest
 pub type Mud { pub readonly heights: List<Height>, pub readonly natural: List<Height> }
   where heights.size == column_count and natural.size == column_count
   claim @heights.sum() == @natural.sum()
+  claim every method { @natural == old @natural }
 
 pub fn Mud.new(height_of: fn(Column) -> Height) -> Mud {
   natural = List.filled_by(column_count, column => height_of(column))

@@ -29,15 +29,18 @@ pub type Nest {
   claim if @brood.eggs == 0 { @brood.age == 0 }
   // Every egg is accounted for.
   claim @laid == @brood.eggs + @hatched + @lost
+  // Eggs gasp only for as long as there's no oxygen at all.
+  claim @gasps == 0 or @chamber.oxygen == 0
 
 pub fn Nest.new() -> Nest { Nest { chamber: Chamber.new() } }
 
 pub fn Nest.deliver_mouthful(edit self) {
   claim @chamber.oxygen == old @chamber.oxygen + chamber.mouthful
   claim @chamber.used == old @chamber.used and @chamber.released == old @chamber.released
-  claim identical(self, Nest { ..old self, chamber: @chamber })
+  claim identical(self, Nest { ..old self, chamber: @chamber, gasps: 0 })
 
   @chamber.deliver_mouthful()
+  @gasps = 0
 }
 
 // Returns false if there's a brood already, or too little air to lay in.
@@ -64,6 +67,11 @@ pub fn Nest.breathe(edit self) {
   claim if not old @is_suffocating() and @brood.eggs > 0 {
     @brood.age == min(old @brood.age + 1, ripe_age)
   }
+
+  // Without oxygen, an egg dies at the end of each unbroken half second.
+  claim @gasps
+    == (if old @chamber.oxygen < old @brood.breath_after(0) { old @gasps + 1 } else { 0 })
+  claim @lost == old @lost + (if @gasps > 0 and @gasps % (second / 2) == 0 { 1 } else { 0 })
 
   is_suffocating = @is_suffocating()
   @chamber.use_oxygen(@brood.breath_after(0))

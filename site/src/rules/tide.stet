@@ -41,7 +41,11 @@ pub fn Tide.step(edit self) {
 }
 
 // Holds the sea longer at its next high water.
-pub fn Tide.delay_ebb(edit self) { @delay = min(@delay + delay_step, longest_delay) }
+pub fn Tide.delay_ebb(edit self) {
+  claim identical(self, Tide { ..old self, delay: min(old @delay + 15 * second, 45 * second) })
+
+  @delay = min(@delay + delay_step, longest_delay)
+}
 
 // The height of the sea. It lingers far out, and then crosses the flats in a rush.
 pub fn Tide.level(self) -> F32 {
