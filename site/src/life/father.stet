@@ -9,6 +9,7 @@ import ../rules/memory { Memory }
 import ../rules/nest { Nest }
 import ./body { Body, Expression }
 import ./burrow { Burrow, Route }
+import ./conduct
 import ./flats { Flats }
 
 // He burns one unit of food in a tick, and swallows `bite` of them while he grazes.
@@ -45,13 +46,20 @@ pub type Father {
   pub readonly duty: Duty = :rest,
   pub readonly timesheet: Timesheet = Timesheet {},
   pub readonly swell: F32 = 0,
-  gulp: Size = 0,
-  fright: Size = 0,
+  pub readonly gulp: Size = 0,
+  pub readonly fright: Size = 0,
   pasture: F32? = none,
   ticks: Size = 0,
 }
+  claim every pub method { conduct.is_proper(old self, self) }
+  claim every pub method except [suffer_leak] { conduct.keeps_air_in(old self, self) }
+  claim every pub method except [step, suffer_leak, receive_eggs] {
+    conduct.is_untouched(old self, self)
+  }
 
 pub fn Father.new(name: Str, burrow: Burrow, nest: Nest, memory: Memory, belly: Belly) -> Father {
+  claim result.gulp == 0 and identical(result.nest, nest)
+
   swell = in_mouthfuls(nest.chamber.air())
   Father { name, burrow, nest, memory, belly, body: Body { x: burrow.porch() }, swell }
 }
@@ -64,18 +72,29 @@ pub fn Father.receive_eggs(edit self, eggs: EggCount) {
   // New eggs begin from nothing, and a brood that's there already is left as it was.
   claim if old @nest.brood.eggs == 0 { @nest.brood.age == 0 } else { identical(self, old self) }
 
+  // She brings him nothing but eggs.
+  claim identical(self, Father { ..old self, nest: @nest })
+  claim identical(@nest.chamber, old @nest.chamber)
+
   @nest.lay(eggs)
 }
 
 // On the surface, a fright costs him whatever is in his mouth. Deep in his burrow he hardly
 // notices.
 pub fn Father.startle(edit self) {
+  claim if old @body.is_on_surface() { @gulp == 0 and @fright > 0 }
+
   if @body.inside > hiding_depth { return }
   (@fright, @gulp) = (fright_ticks, 0)
   @body.leap(4)
 }
 
-pub fn Father.suffer_leak(edit self, amount: Size) { @nest.leak(amount) }
+pub fn Father.suffer_leak(edit self, amount: Size) {
+  claim identical(self, Father { ..old self, nest: @nest })
+  claim @nest.brood == old @nest.brood and @nest.chamber.oxygen >= old @nest.chamber.oxygen - amount
+
+  @nest.leak(amount)
+}
 
 pub fn Father.is_confronting(self, x: F32) -> Bool {
   @duty == :defend and @body.is_on_surface() and abs(x - @body.x) < standoff + 2
@@ -108,6 +127,37 @@ pub fn Father.step(edit self, edit ground: Flats, sea_level: F32, intruder: F32?
 
   // He can't take a new mouthful while the sea is over his door.
   claim if old @burrow.is_covered(ground, sea_level) { @gulp <= old @gulp }
+
+  // He notices the sea, a fright and a crab, which come ahead of air in that order.
+  spec is_covered = old @burrow.is_covered(ground, sea_level)
+  spec is_frightened = old @fright > 0
+  spec is_facing_crab = intruder is not none and old @body.is_on_surface()
+  spec is_free = not (is_covered or is_frightened or is_facing_crab)
+  claim (@memory.shut_for > 0) == is_covered
+  claim (@duty is :flood | :shelter) == is_covered
+  claim (@duty == :flood) == (is_covered and old @nest.brood.is_ripe())
+  claim (@duty == :hide) == (is_frightened and not is_covered)
+  claim (@duty == :defend) == (is_facing_crab and not is_frightened and not is_covered)
+
+  // When he's free, air comes first and then food. Hunger keeps him from courting.
+  spec is_short = old expected_need(@nest.brood, @memory) > old @nest.chamber.oxygen
+  spec is_hungry = old @belly < full_belly * 70 / 100
+  claim if is_free and is_short { @duty == :carry_air }
+  claim if is_free and not is_short and is_hungry { @duty == :feed }
+  claim if is_hungry { @duty != :court }
+
+  // He can't hold a mouthful while he defends the doorway, feeds, courts or keeps watch.
+  claim if @duty is :defend | :feed | :court | :rest { @gulp == 0 }
+
+  // A flood begins only by his choice.
+  claim if @duty != :flood and not old @nest.is_flooding {
+    not @nest.is_flooding
+      and @nest.chamber.released == old @nest.chamber.released
+      and @nest.hatched == old @nest.hatched
+  }
+
+  // Grazing moves no mud.
+  claim identical(ground.mud, old ground.mud)
 
   is_door_covered = @burrow.is_covered(ground, sea_level)
   @duty = duty.choose(@nest, @memory, @senses(is_door_covered, intruder))
