@@ -54,6 +54,43 @@ pub spec fn keeps_air_in(was: Father, now: Father) -> Bool {
   was.nest.brood.is_ripe() or now.nest.chamber.released == was.nest.chamber.released
 }
 
+// Whether his eggs will last for what's left of the tide that he expects.
+spec fn is_provided_for(father: Father) -> Bool {
+  father.nest.will_last(max(father.memory.expected_tide() - father.memory.shut_for, 0))
+}
+
+// His door is shut now, and hadn't yet been shut for as long as in some tide that he remembers.
+spec fn is_in_familiar_tide(was: Father, now: Father) -> Bool {
+  now.memory.shut_for > 0 and was.memory.tides.any(tide => was.memory.shut_for < tide)
+}
+
+// In a familiar tide, a father who's provided for loses no egg. He's still provided for afterward,
+// unless he has been left a new brood. Only a crab may break this rule.
+pub spec fn rides_out_the_tide(was: Father, now: Father) -> Bool {
+  if is_provided_for(was) and is_in_familiar_tide(was, now) {
+    now.nest.lost == was.nest.lost and (is_provided_for(now) or now.nest.laid > was.nest.laid)
+  }
+}
+
+// His judgment is sound. `moments` is a father from tick to tick, beginning whenever his store
+// meets his expected need. However long he's then shut in by a familiar tide, he loses none of that
+// brood.
+pub proof fn judgment_is_sound(moments: [Father]) {
+  require moments.size > 0 and moments[0].nest.chamber.oxygen >= moments[0].need()
+  require every k in 1..moments.size {
+    rides_out_the_tide(moments[k - 1], moments[k])
+      and is_in_familiar_tide(moments[k - 1], moments[k])
+      and moments[k].nest.laid == moments[0].nest.laid
+  }
+
+  claim every now in moments { now.nest.lost == moments[0].nest.lost }
+
+  prove is_provided_for(moments[0])
+  prove every k in 0..moments.size {
+    is_provided_for(moments[k]) and moments[k].nest.lost == moments[0].nest.lost
+  }
+}
+
 // Nothing has happened to his nest, his belly or his memory, and he has gulped nothing.
 pub spec fn is_untouched(was: Father, now: Father) -> Bool {
   identical(now.nest, was.nest)

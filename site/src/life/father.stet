@@ -52,7 +52,9 @@ pub type Father {
   ticks: Size = 0,
 }
   claim every pub method { conduct.is_proper(old self, self) }
-  claim every pub method except [suffer_leak] { conduct.keeps_air_in(old self, self) }
+  claim every pub method except [suffer_leak] {
+    conduct.keeps_air_in(old self, self) and conduct.rides_out_the_tide(old self, self)
+  }
   claim every pub method except [step, suffer_leak, receive_eggs] {
     conduct.is_untouched(old self, self)
   }
@@ -173,12 +175,9 @@ pub fn Father.step(edit self, edit ground: Flats, sea_level: F32, intruder: F32?
     :rest => @keep_watch()
   }
 
-  // A flood goes on without him, since one that stopped would leave the eggs to suffocate.
-  if @nest.is_flooding { @nest.flood() }
-
   @note_time(is_door_covered)
   @memory.observe(is_door_covered)
-  @nest.breathe()
+  @nest.step()
   @belly = max(@belly - 1, 0)
   @body.settle(@expression())
   @swell = mix(@swell, in_mouthfuls(@nest.chamber.air()), 5 * tick)

@@ -22,8 +22,8 @@ pub fn expected_need(brood: Brood, memory: Memory) -> Size {
 }
 
 // The nest after a tide in which nobody touches it. The page never calls this. It's here for its
-// claim, which says that his judgment is sound: if his store meets his expected need, no egg is
-// lost to a tide that's no longer than one that he remembers.
+// claim, which says that the expected need is enough for a tide that's no longer than one that he
+// remembers. life/conduct.stet says the same of the ticks that he really lives through.
 pub fn after_a_familiar_tide(stocked: Nest, memory: Memory, tide: Size) -> Nest {
   require stocked.chamber.oxygen >= expected_need(stocked.brood, memory)
   require memory.tides.any(remembered => tide <= remembered)

@@ -1,5 +1,5 @@
 // A chamber and the brood that lives on its air.
-import ./brood { Age, Brood, EggCount, ripe_age }
+import ./brood { Age, Brood, EggCount, most_eggs, ripe_age }
 import ./chamber { Chamber, least_pocket }
 import ./clock { second }
 
@@ -58,7 +58,25 @@ pub fn Nest.lay(edit self, eggs: EggCount, age: Age = 0) -> ignorable Bool {
 
 pub fn Nest.is_suffocating(self) -> Bool { @chamber.oxygen < @brood.breath_after(0) }
 
-// One tick passes. Eggs that have enough oxygen grow, and those that don't begin to die.
+// Whether the eggs can go this long with no more air. Either there's oxygen enough, or a flood has
+// let out the stale air, so that they'll hatch as the oxygen ends.
+pub spec fn Nest.will_last(self, ticks: Size) -> Bool {
+  @chamber.oxygen >= @brood.breath_after(ticks) * ticks
+    or (@is_flooding and @chamber.stale <= 4 * most_eggs)
+}
+
+// One tick passes, in which any flood goes on. It doesn't wait for the father, since a flood that
+// stopped would leave the eggs to suffocate.
+pub fn Nest.step(edit self) {
+  claim every ticks: Size {
+    if ticks > 0 and old @will_last(ticks) { @lost == old @lost and @will_last(ticks - 1) }
+  }
+
+  if @is_flooding { @flood() }
+  @breathe()
+}
+
+// Eggs that have enough oxygen for one tick grow, and those that don't begin to die.
 pub fn Nest.breathe(edit self) {
   claim @chamber.oxygen == max(old @chamber.oxygen - old @brood.breath_after(0), 0)
   claim @chamber.mouthfuls == old @chamber.mouthfuls and @chamber.released == old @chamber.released
