@@ -2,6 +2,7 @@
 import widgets/shortcuts
 import widgets/toasts
 import widgets/tooltips
+import ./life/world { World }
 import ./page/card { Card }
 import ./page/help { Help, Hint }
 import ./page/masthead { Masthead }
@@ -9,6 +10,16 @@ import ./page/session
 import ./page/stage { Stage }
 import ./page/tags { Tags }
 import ./page/toolbar { Toolbar }
+import ./rules/chamber { Chamber }
+import ./rules/nest { Nest }
+
+// The world's claims are about its methods, so no handler may reach a nest by any other way.
+claim never uses Chamber.deliver_mouthful except [World.new, World.step]
+claim never uses Chamber.release_oxygen except [World.step]
+claim never uses Nest.lay except [World.new, World.step]
+
+// Nothing is saved.
+claim never uses Storage
 
 view Page() {
   var listener = shortcuts.Listener()

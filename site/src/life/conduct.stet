@@ -1,7 +1,8 @@
 // The rules that compare a father as he `was` with how he is `now`, after one tick or one of the
 // viewer's deeds. Father and World claim them of their methods. None of this is ever run.
 import ../rules/clock { second }
-import ./father { Father }
+import ../rules/duty { expected_need }
+import ./father { Father, full_belly }
 
 // The rules that have no exception.
 pub spec fn is_proper(was: Father, now: Father) -> Bool {
@@ -25,8 +26,12 @@ pub spec fn gulps_only_in_open_air(was: Father, now: Father) -> Bool {
     or (now.gulp == was.gulp + 1 and now.memory.shut_for == 0 and now.body.inside == 0)
 }
 
+spec fn is_short_of_air(father: Father) -> Bool {
+  expected_need(father.nest.brood, father.memory) > father.nest.chamber.oxygen
+}
+
 pub spec fn puts_air_ahead_of_food(was: Father, now: Father) -> Bool {
-  if was.need() > was.nest.chamber.oxygen { now.belly <= was.belly }
+  if is_short_of_air(was) { now.belly <= was.belly }
 }
 
 // No count runs backward, and only what the eggs breathe is counted as used.
@@ -54,6 +59,47 @@ pub spec fn keeps_air_in(was: Father, now: Father) -> Bool {
   was.nest.brood.is_ripe() or now.nest.chamber.released == was.nest.chamber.released
 }
 
+// Nothing has happened to his nest, his belly or his memory, and he has gulped nothing.
+pub spec fn is_untouched(was: Father, now: Father) -> Bool {
+  identical(now.nest, was.nest)
+    and identical(now.memory, was.memory)
+    and identical(now.burrow, was.burrow)
+    and now.belly == was.belly
+    and now.gulp <= was.gulp
+}
+
+// ## What he does in a tick
+
+pub spec fn chooses_rightly(was: Father, now: Father, has_crab_at_door: Bool) -> Bool {
+  is_shut_in = now.memory.shut_for > 0
+  is_frightened = was.fright > 0 and not is_shut_in
+  is_facing_crab = has_crab_at_door and was.body.inside == 0 and not (is_shut_in or is_frightened)
+  is_free = not (is_shut_in or is_frightened or is_facing_crab)
+  is_hungry = was.belly < full_belly * 70 / 100
+
+  // The sea, a fright and a crab come ahead of air, air ahead of food, and food ahead of courting.
+  (now.duty == :flood) == (is_shut_in and was.nest.brood.is_ripe())
+    and (now.duty == :shelter) == (is_shut_in and not was.nest.brood.is_ripe())
+    and (now.duty == :hide) == is_frightened
+    and (now.duty == :defend) == is_facing_crab
+    and (if is_free and is_short_of_air(was) { now.duty == :carry_air })
+    and (if is_free and not is_short_of_air(was) and is_hungry { now.duty == :feed })
+    and (if is_hungry { now.duty != :court })
+    and keeps_to_his_duty(was, now)
+}
+
+// He eats only when he's feeding, and begins a flood only when he has chosen to. He holds no air in
+// his mouth while he defends the doorway, feeds, courts or keeps watch.
+spec fn keeps_to_his_duty(was: Father, now: Father) -> Bool {
+  (if now.duty != :feed { now.belly == max(was.belly - 1, 0) })
+    and (if now.duty != :flood and not was.nest.is_flooding {
+      not now.nest.is_flooding and now.nest.hatched == was.nest.hatched
+    })
+    and (if now.duty is :defend | :feed | :court | :rest { now.gulp == 0 })
+}
+
+// ## His judgment
+
 // Whether his eggs will last for what's left of the tide that he expects.
 spec fn is_provided_for(father: Father) -> Bool {
   father.nest.will_last(max(father.memory.expected_tide() - father.memory.shut_for, 0))
@@ -76,7 +122,7 @@ pub spec fn rides_out_the_tide(was: Father, now: Father) -> Bool {
 // meets his expected need. However long he's then shut in by a familiar tide, he loses none of that
 // brood.
 pub proof fn judgment_is_sound(moments: [Father]) {
-  require moments.size > 0 and moments[0].nest.chamber.oxygen >= moments[0].need()
+  require moments.size > 0 and not is_short_of_air(moments[0])
   require every k in 1..moments.size {
     rides_out_the_tide(moments[k - 1], moments[k])
       and is_in_familiar_tide(moments[k - 1], moments[k])
@@ -91,11 +137,30 @@ pub proof fn judgment_is_sound(moments: [Father]) {
   }
 }
 
-// Nothing has happened to his nest, his belly or his memory, and he has gulped nothing.
-pub spec fn is_untouched(was: Father, now: Father) -> Bool {
-  identical(now.nest, was.nest)
-    and identical(now.memory, was.memory)
+// ## What other creatures may do to him
+
+spec fn is_changed_only_in_nest(was: Father, now: Father) -> Bool {
+  identical(now.memory, was.memory)
     and identical(now.burrow, was.burrow)
-    and now.belly == was.belly
-    and now.gulp <= was.gulp
+    and identical(now.body, was.body)
+    and (now.belly, now.gulp, now.duty) == (was.belly, was.gulp, was.duty)
+    and now.nest.hatched == was.nest.hatched
+    and now.nest.lost == was.nest.lost
+    and now.nest.is_flooding == was.nest.is_flooding
+}
+
+// A crab may let air out, and that's all.
+pub spec fn has_at_most_leaked(was: Father, now: Father) -> Bool {
+  is_changed_only_in_nest(was, now)
+    and now.nest.brood == was.nest.brood
+    and now.nest.chamber.mouthfuls == was.nest.chamber.mouthfuls
+    and now.nest.chamber.used == was.nest.chamber.used
+    and now.nest.chamber.released >= was.nest.chamber.released
+}
+
+// A female may lay new eggs in an empty nest, and that's all.
+pub spec fn has_at_most_received_eggs(was: Father, now: Father) -> Bool {
+  is_changed_only_in_nest(was, now)
+    and identical(now.nest.chamber, was.nest.chamber)
+    and (now.nest.brood == was.nest.brood or (was.nest.brood.eggs == 0 and now.nest.brood.age == 0))
 }

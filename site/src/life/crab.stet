@@ -4,6 +4,7 @@ import random { Rng }
 import shading { abs, saturate, sign }
 import ../rules/clock { second, tick }
 import ./chance { between }
+import ./conduct
 import ./father { Father }
 import ./flats { Flats }
 
@@ -46,6 +47,16 @@ pub fn Crab.step(
   sea_level: F32,
   edit rng: Rng,
 ) {
+  // It only harms the father at whose door it was digging, and only by a leak.
+  claim fathers.size == old fathers.size
+  claim every host, was in old fathers {
+    if old @mood == :digging(host) {
+      conduct.has_at_most_leaked(was, fathers[host])
+    } else {
+      identical(fathers[host], was)
+    }
+  }
+
   @patience = max(@patience - 1, 0)
   if sea_level > ground.height_at(@x) { (@mood, @patience) = (:buried, max(@patience, second)) }
   @risen = saturate(@risen + (if @mood == :buried { -2.5 } else { 1.2 }) * tick)

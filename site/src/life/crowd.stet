@@ -6,6 +6,7 @@ import ../rules/brood { EggCount, most_eggs }
 import ../rules/clock { second, tick }
 import ./body { Body, Expression }
 import ./chance { between, either_way }
+import ./conduct
 import ./father { Father }
 import ./flats { Flats }
 import ./shore
@@ -78,6 +79,9 @@ pub fn Wanderer.step(
   sea_level: F32,
   edit rng: Rng,
 ) {
+  claim fathers.size == old fathers.size
+  claim every host, was in old fathers { conduct.has_at_most_received_eggs(was, fathers[host]) }
+
   is_afloat = @is_afloat(ground, sea_level)
   if @visit is some(visit) {
     @visit = @call_on(edit fathers[visit.host], visit, ground, sea_level)

@@ -75,8 +75,7 @@ pub fn Father.receive_eggs(edit self, eggs: EggCount) {
   claim if old @nest.brood.eggs == 0 { @nest.brood.age == 0 } else { identical(self, old self) }
 
   // She brings him nothing but eggs.
-  claim identical(self, Father { ..old self, nest: @nest })
-  claim identical(@nest.chamber, old @nest.chamber)
+  claim conduct.has_at_most_received_eggs(old self, self)
 
   @nest.lay(eggs)
 }
@@ -92,8 +91,8 @@ pub fn Father.startle(edit self) {
 }
 
 pub fn Father.suffer_leak(edit self, amount: Size) {
-  claim identical(self, Father { ..old self, nest: @nest })
-  claim @nest.brood == old @nest.brood and @nest.chamber.oxygen >= old @nest.chamber.oxygen - amount
+  claim conduct.has_at_most_leaked(old self, self)
+  claim @nest.chamber.oxygen >= old @nest.chamber.oxygen - amount
 
   @nest.leak(amount)
 }
@@ -130,32 +129,13 @@ pub fn Father.step(edit self, edit ground: Flats, sea_level: F32, intruder: F32?
   // He can't take a new mouthful while the sea is over his door.
   claim if old @burrow.is_covered(ground, sea_level) { @gulp <= old @gulp }
 
-  // He notices the sea, a fright and a crab, which come ahead of air in that order.
-  spec is_covered = old @burrow.is_covered(ground, sea_level)
-  spec is_frightened = old @fright > 0
-  spec is_facing_crab = intruder is not none and old @body.is_on_surface()
-  spec is_free = not (is_covered or is_frightened or is_facing_crab)
-  claim (@memory.shut_for > 0) == is_covered
-  claim (@duty is :flood | :shelter) == is_covered
-  claim (@duty == :flood) == (is_covered and old @nest.brood.is_ripe())
-  claim (@duty == :hide) == (is_frightened and not is_covered)
-  claim (@duty == :defend) == (is_facing_crab and not is_frightened and not is_covered)
+  // He notices the sea and the intruder that he's given.
+  claim (@memory.shut_for > 0) == old @burrow.is_covered(ground, sea_level)
+  claim conduct.chooses_rightly(old self, self, intruder is not none)
 
-  // When he's free, air comes first and then food. Hunger keeps him from courting.
-  spec is_short = old expected_need(@nest.brood, @memory) > old @nest.chamber.oxygen
-  spec is_hungry = old @belly < full_belly * 70 / 100
-  claim if is_free and is_short { @duty == :carry_air }
-  claim if is_free and not is_short and is_hungry { @duty == :feed }
-  claim if is_hungry { @duty != :court }
-
-  // He can't hold a mouthful while he defends the doorway, feeds, courts or keeps watch.
-  claim if @duty is :defend | :feed | :court | :rest { @gulp == 0 }
-
-  // A flood begins only by his choice.
+  // Even ripe eggs keep their air until he chooses to flood them.
   claim if @duty != :flood and not old @nest.is_flooding {
-    not @nest.is_flooding
-      and @nest.chamber.released == old @nest.chamber.released
-      and @nest.hatched == old @nest.hatched
+    @nest.chamber.released == old @nest.chamber.released
   }
 
   // Grazing moves no mud.

@@ -17,6 +17,7 @@ const tool_reach: F32 = 30
 
 // `algae` runs from 0 to 1 for each column.
 pub type Flats { pub readonly mud: Mud, pub readonly algae: List<F32> }
+  claim every method { @mud.natural == old @mud.natural }
 
 pub fn Flats.new() -> Flats {
   Flats {

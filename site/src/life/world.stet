@@ -4,6 +4,7 @@ import shading { Vec2, vec2 }
 import ../rules/clock { second }
 import ../rules/tide { Tide }
 import ./colony
+import ./conduct
 import ./crab { Crab }
 import ./crowd { Wanderer }
 import ./father { Father }
@@ -24,6 +25,30 @@ pub type World {
   pub readonly traces: Traces = Traces.new(),
   rng: Rng,
 }
+  // The page changes the world only by its methods, so these hold whatever the viewer does.
+  claim every method {
+    @fathers.size == old @fathers.size and @crowd.size == old @crowd.size
+  }
+  claim every method { @flats.mud.heights.sum() == old @flats.mud.heights.sum() }
+  claim every method {
+    every host, was in old @fathers { conduct.is_proper(was, @fathers[host]) }
+  }
+  // Air stays in and his judgment is sound, unless a crab was digging at his door.
+  claim every method {
+    every host, was in old @fathers {
+      is_leaking(old @crabs, host)
+        or (conduct.keeps_air_in(was, @fathers[host])
+          and conduct.rides_out_the_tide(was, @fathers[host]))
+    }
+  }
+  // Only the passing of time changes a nest, a belly or a memory.
+  claim every method except [step] {
+    every host, was in old @fathers { conduct.is_untouched(was, @fathers[host]) }
+  }
+
+spec fn is_leaking(crabs: [Crab], host: Size) -> Bool {
+  any crab in crabs { crab.mood == :digging(host) }
+}
 
 // It begins at low water, with the sea about to turn.
 pub fn World.new(seed: Int = 1) -> World {
@@ -40,6 +65,16 @@ pub fn World.new(seed: Int = 1) -> World {
 }
 
 pub fn World.step(edit self) {
+  // A father counts himself shut in just when the sea that's drawn is over his door.
+  claim every father in @fathers {
+    (father.memory.shut_for > 0) == father.burrow.is_covered(@flats, @tide.level())
+  }
+
+  // Each father chooses by the sea and the crabs that are really at his own door.
+  claim every host, was in old @fathers {
+    conduct.chooses_rightly(was, @fathers[host], old @crabs.any(crab => crab.victim() == host))
+  }
+
   @ticks += 1
   @tide.step()
   sea_level = @tide.level()
@@ -87,6 +122,18 @@ pub fn World.shape(edit self, x: F32, lift: F32) {
 
 // Sends the crowd skipping, the fathers down their burrows and the crabs under the mud.
 pub fn World.startle(edit self, at: Vec2) {
+  claim every host, was in old @fathers {
+    if not is_within_reach(was.body.x, at, @flats) {
+      identical(@fathers[host], was)
+    } else if was.body.is_on_surface() {
+      @fathers[host].gulp == 0 and @fathers[host].fright > 0
+    }
+  }
+
+  claim every crab in @crabs {
+    if is_within_reach(crab.x, at, @flats) { crab.mood == :buried }
+  }
+
   @traces.scatter(:shock, at, 1)
   for edit father in @fathers {
     if is_within_reach(father.body.x, at, @flats) { father.startle() }
