@@ -175,7 +175,13 @@ fn Father.senses(self, is_door_covered: Bool, intruder: F32?) -> Senses {
 }
 
 // Hunger slows him, but never stops him.
-fn Father.vigor(self) -> F32 { mix(0.75, 1, saturate(F32(@belly) / F32(full_belly / 4))) }
+fn Father.vigor(self) -> F32 {
+  claim 0.75 <= result <= 1
+  claim (result < 1) == (@belly < full_belly / 4)
+  claim if @belly == 0 { result == 0.75 }
+
+  mix(0.75, 1, saturate(F32(@belly) / F32(full_belly / 4)))
+}
 
 // Returns true once he's under the dome, where he lets go of any air that he has brought.
 fn Father.go_to_nursery(edit self, route: Route) -> Bool {

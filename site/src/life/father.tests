@@ -70,3 +70,114 @@ test "a flood that the ebb interrupts goes on, and the whole brood hatches" {
   live_for(edit father, 20, low_water)
   expect (father.nest.hatched, father.nest.lost) == (60, 0)
 }
+
+// The ticks that pass at low water until something is true of him.
+fn ticks_until(edit father: Father, is_reached: fn(Father) -> Bool, intruder: F32? = none) -> Int {
+  var ground = Flats.new(), ticks = 0
+  while not is_reached(father) {
+    expect ticks < 30 * second
+    father.step(edit ground, low_water, intruder: intruder)
+    ticks += 1
+  }
+
+  ticks
+}
+
+// He has eggs that need air, and is on his porch with a mouthful for them.
+fn father_with_mouthful() -> Father {
+  var father = father_of(nest_with(1, 50, 120 * second), full_belly)
+  expect ticks_until(edit father, one => one.has_mouthful()) == second / 2
+  father
+}
+
+test "he drops his mouthful to defend the doorway, and has to gulp another" {
+  var father = father_with_mouthful(), ground = Flats.new()
+  father.step(edit ground, low_water, intruder: 90)
+  expect father.duty == :defend and not father.has_mouthful()
+  expect ticks_until(edit father, one => one.has_mouthful()) == second / 2
+  expect father.nest.chamber.mouthfuls == 1
+}
+
+test "a crab doesn't turn back a father who's already on his way down" {
+  var father = father_with_mouthful()
+  _ = ticks_until(edit father, one => not one.body.is_on_surface())
+  _ = ticks_until(edit father, one => one.nest.chamber.mouthfuls == 2, intruder: 96)
+  expect father.timesheet.defending == 0
+  _ = ticks_until(edit father, one => one.duty == :defend, intruder: 96)
+  expect father.body.is_on_surface()
+}
+
+test "a fright costs him his mouthful, and sends him part of the way down for four seconds" {
+  var father = father_with_mouthful()
+  father.startle()
+  live_for(edit father, 4, low_water)
+  expect (father.duty, father.body.inside, father.has_mouthful()) == (:hide, 17, false)
+  expect ticks_until(edit father, one => one.duty == :carry_air) == 1
+}
+
+test "a startle reaches him in the mouth of his burrow, and not deep in it" {
+  (depth, is_noticed) = each((F32(10), true), (F32(20), false))
+  var father = father_with_mouthful()
+  _ = ticks_until(edit father, one => one.body.inside > depth)
+  father.startle()
+  live_for(edit father, 1, low_water)
+  expect (father.duty == :hide) == is_noticed
+  live_for(edit father, 1, low_water)
+  expect father.nest.chamber.mouthfuls == (if is_noticed { 1 } else { 2 })
+}
+
+test "a mouthful that he has when the sea comes is delivered, and half of one isn't" {
+  (gulped_for, mouthfuls) = each((second / 2, 2), (second / 2 - 1, 1))
+  var father = father_of(nest_with(1, 50, 120 * second), full_belly)
+  _ = ticks_until(edit father, one => one.gulp == gulped_for)
+  live_for(edit father, 5, high_water)
+  expect father.nest.chamber.mouthfuls == mouthfuls
+}
+
+type Errand = walk_to_porch | swim_down | swim_up | charge_crab | walk_to_food
+
+fn ticks_taken(errand: Errand, belly: Belly) -> Int {
+  var father = father_of(nest_with(1, 50, 120 * second), belly)
+  match errand {
+    :walk_to_porch => {
+      father.body.x = 30
+      ticks_until(edit father, one => one.gulp > 0)
+    }
+    :swim_down => {
+      father.gulp = gulp_ticks
+      ticks_until(edit father, one => one.body.inside > 50)
+    }
+    :swim_up => {
+      father.body = Body { x: 83, inside: 60, heading: -1, facing: -1 }
+      ticks_until(edit father, one => one.body.inside < 10)
+    }
+    :charge_crab => ticks_until(edit father, one => one.is_confronting(160), intruder: 160)
+    :walk_to_food => {
+      (father.nest, father.pasture) = (nest_with(9, 10, 0), 120)
+      ticks_until(edit father, one => one.body.x == 120)
+    }
+  }
+}
+
+test "a starving father takes about a third longer over each errand" {
+  errand = Errand.all[each(0..Errand.all.size)]
+  (fed, starving) = (ticks_taken(errand, full_belly / 2), ticks_taken(errand, 0))
+  expect 125 <= starving * 100 / fed <= 140
+}
+
+test "hunger keeps him from courting, and a meal goes on until he's nearly full" {
+  var father = father_of(nest_with(2, 0, 0), full_belly * 70 / 100)
+  expect ticks_until(edit father, one => one.duty == :court) == 1
+  expect ticks_until(edit father, one => one.duty == :feed) == 1
+  _ = ticks_until(edit father, one => one.duty != :feed)
+  expect (father.duty, father.belly * 100 / full_belly) == (:court, 95)
+}
+
+test "a store that just meets the need sees the eggs through the longest tide that he remembers" {
+  age = each(100 * second, ripe_age - 25 * second, ripe_age - second, ripe_age)
+  var father = father_of(nest_with(3, 50, age), full_belly)
+  father.memory = Memory.new(25 * second)
+  expect father.nest.chamber.oxygen == father.need()
+  live_for(edit father, 25, high_water)
+  expect father.nest.lost == 0 and father.nest.brood.eggs + father.nest.hatched == 50
+}
