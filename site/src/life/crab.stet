@@ -32,6 +32,10 @@ pub fn Crab.new(x: F32, patience: Size) -> Crab { Crab { x, goal: x, patience } 
 
 // The door that it's at.
 pub fn Crab.victim(self) -> Size? {
+  claim every host: Size {
+    (result == host) == (@mood == :digging(host) or @mood == :squabbling(host))
+  }
+
   match @mood {
     :digging(host) | :squabbling(host) => host
     else => none

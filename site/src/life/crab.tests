@@ -34,3 +34,28 @@ test "a crab waits out the tide under the mud" {
   for _ in 0..2 * second { crab.step(edit fathers, ground, 0, edit rng) }
   expect crab.risen == 1
 }
+
+test "a startled crab stops digging, and stays under the mud for eight seconds" {
+  var fathers = one_father(), crab = Crab.new(100, 0), rng = random.new(1)
+  ground = Flats.new()
+  while crab.victim() is none { crab.step(edit fathers, ground, 0, edit rng) }
+  expect crab.x == 96
+  crab.burrow_down()
+  for _ in 1..8 * second { crab.step(edit fathers, ground, 0, edit rng) }
+  expect (crab.mood, crab.risen, fathers[0].nest.chamber.released) == (:buried, 0, 0)
+  crab.step(edit fathers, ground, 0, edit rng)
+  expect crab.mood == :strolling
+}
+
+test "a crab goes back to digging if the father stops facing it" {
+  var fathers = one_father(), crab = Crab.new(100, 0), rng = random.new(1), ground = Flats.new()
+  while crab.mood != :squabbling(0) {
+    fathers[0].step(edit ground, 0, intruder: crab.victim().map(_ => crab.x))
+    crab.step(edit fathers, ground, 0, edit rng)
+  }
+
+  fathers[0].startle()
+  fathers[0].step(edit ground, 0, intruder: crab.x)
+  crab.step(edit fathers, ground, 0, edit rng)
+  expect crab.mood == :digging(0)
+}

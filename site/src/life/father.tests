@@ -181,3 +181,38 @@ test "a store that just meets the need sees the eggs through the longest tide th
   live_for(edit father, 25, high_water)
   expect father.nest.lost == 0 and father.nest.brood.eggs + father.nest.hatched == 50
 }
+
+test "he goes down to the dome before he lets any air out" {
+  var father = father_of(nest_with(4, 50, ripe_age), full_belly), ground = Flats.new()
+  while father.nest.chamber.released == 0 { father.step(edit ground, high_water) }
+  expect father.body.inside > father.burrow.route(ground).length()
+}
+
+test "he chooses no pasture that's under water" {
+  var father = father_of(nest_with(9, 10, 0), 0), ground = Flats.new()
+  sea_level = ground.height_at(88) - 0.1
+  father.body.x = 75
+  for _ in 0..10 * second {
+    father.step(edit ground, sea_level)
+    if father.pasture is some(x) { expect ground.height_at(x) > sea_level }
+  }
+
+  expect father.belly > 0
+}
+
+test "the timesheet counts each tick under its own job, and leaves out hiding and keeping watch" {
+  var father = father_of(nest_with(1, 50, 0), full_belly * 72 / 100), ground = Flats.new()
+  var duties = List<Duty>()
+  father.startle()
+  for ticks in 0..60 * second {
+    father.step(edit ground, low_water, intruder: if ticks < 6 * second { 96 } else { none })
+    duties.push(father.duty)
+  }
+
+  expect [Duty.hide, :defend, :carry_air, :feed, :rest].all(job => duties.has(job))
+  expect father.timesheet == Timesheet {
+    feeding: duties.count(job => job == :feed),
+    defending: duties.count(job => job == :defend),
+    stocking: duties.count(job => job == :carry_air),
+  }
+}
