@@ -411,3 +411,24 @@ test "at high water the crowd floats on the sea" {
     expect is_near(tab, female.body.x, waterline - 0.5, seen => seen.is_tan())
   }
 }
+
+test "a pause stops the world until it's touched, and a new visit begins the morning again" {
+  set_time_limit(4m)
+  tab = open_world()
+  tab.press_in("Silas", "enter")
+  pass(tab, 2s)
+  tab.click("Pause")
+  paused = tab.texts(css(".father-card dd"))
+  expect paused[5] == "2 carried, 0.2 used, 0.0 released"
+  pass(tab, 5s)
+  expect tab.texts(css(".father-card dd")) == paused
+
+  hold(tab, 20.0, -30.0, 10ms)
+  expect tab.attribute("Pause", "aria-pressed") == "false"
+  pass(tab, 30s)
+  expect tab.texts(css(".tally")) == ["104 hatched, 0 lost"]
+
+  tab.reload()
+  wait(50ms)
+  expect tab.texts(css(".masthead p")) == ["Tide 1: low water", "0 hatched, 0 lost"]
+}

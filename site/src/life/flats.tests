@@ -48,3 +48,12 @@ test "grazed algae grow back faster under water" {
   for ticks in 0..1800 { flats.step(10, ticks) }
   expect flats.algae_at(30) > 0.4 and 0 < flats.algae_at(170) < 0.2
 }
+
+test "a mound that's too steep slides at once" {
+  var flats = Flats.new()
+  flats.mud.shift(50, 9000)
+  for _ in 0..30 { flats.step(0, 1) }
+  for left in 0..column_count - 1 {
+    expect (flats.mud.heights[left] - flats.mud.heights[left + 1]).abs() < 2000
+  }
+}

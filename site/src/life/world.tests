@@ -1,4 +1,7 @@
+import ../rules/mud
 import ../rules/tide { period }
+import ./burrow
+import ./shore
 
 pub fn run_for(edit world: World, ticks: Int) {
   for _ in 0..ticks { world.step() }
@@ -86,6 +89,63 @@ test "a brood hatches if digging has its father begin the flood just as the sea 
 
   while world.tide.number == 1 { world.step() }
   expect (world.fathers[1].nest.hatched, world.fathers[1].nest.lost) == (50 - lost, lost)
+}
+
+test "every visit begins at low water, with six fathers and five broods under way" {
+  world = World.new()
+  expect world.tide.state() == :low
+  expect world.fathers.map(father => father.nest.brood.eggs) == [44, 50, 56, 0, 52, 48]
+}
+
+test "a startle is felt just as far in the air as along the mud, and no farther" {
+  (offset, is_felt) = each((F32(35), true), (F32(37), false))
+  direction = each(vec2(1, 0), vec2(0, -1))
+  var world = World.new()
+  x = copy world.fathers[4].body.x
+  world.startle(vec2(x, -world.flats.height_at(x)) + direction * offset)
+  world.step()
+  expect (world.fathers[4].duty == :hide) == is_felt
+}
+
+test "a startle makes the near part of the crowd leap, and leaves the rest alone" {
+  var world = World.new()
+  world.startle(vec2(40, -15))
+  leaping = world.crowd.filter(wanderer => wanderer.body.climb > 0)
+  expect leaping.size >= 3 and leaping.all(wanderer => wanderer.body.x < 76)
+}
+
+test "a place belongs to a father if it's under the mud, between his shaft and his dome" {
+  world = World.new()
+  expect [26.5, 54, 55.5, 102, 199].map(x => world.owner_of(vec2(F32(x), 20))) == [0, 0, 1, 2, 5]
+  expect [vec2(25, 20), vec2(201, 20), vec2(88, -8)].all(at => world.owner_of(at) is none)
+}
+
+test "no female comes to a father who's kept from courting" {
+  var world = World.new()
+  for _ in 0..20 * second {
+    world.fathers[3].startle()
+    world.step()
+    expect world.crowd.all(wanderer => wanderer.visit is none)
+  }
+}
+
+test "the algae grow back fastest where the world's own sea is" {
+  var world = World.new()
+  for _ in 0..3 * second {
+    world.flats.graze(2)
+    world.flats.graze(222)
+  }
+
+  run_for(edit world, 5 * second)
+  expect world.flats.algae_at(2) > 0.06 and world.flats.algae_at(222) < 0.03
+}
+
+test "the lowest that mud can be is over every dome, and the highest is under the horizon" {
+  for father in World.new().fathers {
+    expect F32(-mud.lowest) / 1000 < father.burrow.dome_center().y - burrow.dome_radii.y
+  }
+
+  expect F32(-mud.highest) / 1000 > shore.horizon
 }
 
 type Meddling = pile(u8) | dig(u8) | startle(u8) | delay | wait(u8)
