@@ -1,5 +1,6 @@
 // The rules that compare a father as he `was` with how he is `now`, after one tick or one of the
 // viewer's deeds. Father and World claim them of their methods. None of this is ever run.
+import ../rules/chamber { mouthful }
 import ../rules/clock { second }
 import ../rules/duty { expected_need }
 import ./father { Father, full_belly }
@@ -98,7 +99,30 @@ spec fn keeps_to_his_duty(was: Father, now: Father) -> Bool {
     and (if now.duty is :defend | :feed | :court | :rest { now.gulp == 0 })
 }
 
+// Wherever he is, air goes on leaving a flooded nursery until that brood is gone.
+pub spec fn flood_goes_on(was: Father, now: Father) -> Bool {
+  (before, after) = (was.nest, now.nest)
+  delivered = (after.chamber.mouthfuls - before.chamber.mouthfuls) * mouthful
+  if before.is_flooding {
+    after.hatched + after.lost == before.laid
+      or (after.is_flooding and after.chamber.air() < before.chamber.air() + delivered)
+  }
+}
+
 // ## His judgment
+
+// He counts each tick for which he's shut in, up to two minutes. When his door opens, a count of
+// three seconds or more takes the place of the oldest tide.
+pub spec fn remembers_the_tide(was: Father, now: Father, is_door_covered: Bool) -> Bool {
+  (before, after) = (was.memory, now.memory)
+  has_tide_ended = not is_door_covered and before.shut_for >= 3 * second
+  after.shut_for == (if is_door_covered { min(before.shut_for + 1, 120 * second) } else { 0 })
+    and (if has_tide_ended {
+      after.tides == before.tides[1..] + [before.shut_for]
+    } else {
+      after.tides == before.tides
+    })
+}
 
 // Whether his eggs will last for what's left of the tide that he expects.
 spec fn is_provided_for(father: Father) -> Bool {
@@ -156,6 +180,7 @@ pub spec fn has_at_most_leaked(was: Father, now: Father) -> Bool {
     and now.nest.chamber.mouthfuls == was.nest.chamber.mouthfuls
     and now.nest.chamber.used == was.nest.chamber.used
     and now.nest.chamber.released >= was.nest.chamber.released
+    and now.nest.chamber.stale <= was.nest.chamber.stale
 }
 
 // A female may lay new eggs in an empty nest, and that's all.

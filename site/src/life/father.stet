@@ -130,13 +130,15 @@ pub fn Father.step(edit self, edit ground: Flats, sea_level: F32, intruder: F32?
   claim if old @burrow.is_covered(ground, sea_level) { @gulp <= old @gulp }
 
   // He notices the sea and the intruder that he's given.
-  claim (@memory.shut_for > 0) == old @burrow.is_covered(ground, sea_level)
+  claim conduct.remembers_the_tide(old self, self, old @burrow.is_covered(ground, sea_level))
   claim conduct.chooses_rightly(old self, self, intruder is not none)
 
   // Even ripe eggs keep their air until he chooses to flood them.
   claim if @duty != :flood and not old @nest.is_flooding {
     @nest.chamber.released == old @nest.chamber.released
   }
+
+  claim conduct.flood_goes_on(old self, self)
 
   // Grazing moves no mud.
   claim identical(ground.mud, old ground.mud)

@@ -66,14 +66,16 @@ pub fn World.new(seed: Int = 1) -> World {
 
 pub fn World.step(edit self) {
   // A father counts himself shut in just when the sea that's drawn is over his door.
-  claim every father in @fathers {
-    (father.memory.shut_for > 0) == father.burrow.is_covered(@flats, @tide.level())
+  claim every host, was in old @fathers {
+    conduct.remembers_the_tide(was, @fathers[host], was.burrow.is_covered(@flats, @tide.level()))
   }
 
   // Each father chooses by the sea and the crabs that are really at his own door.
   claim every host, was in old @fathers {
     conduct.chooses_rightly(was, @fathers[host], old @crabs.any(crab => crab.victim() == host))
   }
+
+  claim every host, was in old @fathers { conduct.flood_goes_on(was, @fathers[host]) }
 
   @ticks += 1
   @tide.step()
