@@ -7,7 +7,7 @@ Six mudskipper fathers keep their eggs in pockets of air under a tidal flat. At 
 - **Delay the ebb** by up to 45 seconds at a time, and see how the fathers prepare for the next tide.
 - Tap a burrow or a name to see what that father knows. Scroll or pinch to look closer, hurry or pause, and press `?` for the keys.
 
-A silver bead above a nursery is a mouthful in store, and an amber ring is one that the father still lacks.
+A silver bead above a nursery is a mouthful in store. While his door is open, an amber ring is one that the father still lacks.
 
 It's written in Stet, and needs a browser that has WebGPU.
 
@@ -17,22 +17,32 @@ It's written in Stet, and needs a browser that has WebGPU.
 
 ## The rules that it keeps
 
-These are proved.
+These are proved for every father, through each tick of the world and each thing that the viewer can do to it. A method that's added to the world has to leave every nest, belly and memory alone, and keep the mud's total.
 
-- **Oxygen is accounted for.** What's in a chamber always equals the whole mouthfuls delivered, less what has been used or released. A father delivers only a mouthful that he has gulped, and he can't gulp while the sea is over his door.
-- **Air comes ahead of food.** A father eats nothing while his expected need exceeds his store. He chooses to carry air then, unless he's shut in, frightened or facing a crab. When none of those applies and the need is met, a hungry father chooses to feed.
-- **His judgment is sound.** If his store meets his expected need and nothing leaks, no egg is lost to a tide that's no longer than one that he remembers.
-- **Unripe eggs are never flooded.** He chooses to flood just when the eggs are ripe and his door is covered, and he lets no oxygen out before they're ripe. Whatever crabs or the viewer do, unripe eggs always have a pocket around them, though it may run out of oxygen.
+- **Oxygen is accounted for.** What's in a chamber always equals the whole mouthfuls delivered, less what has been used or released, and no more is counted as used than the eggs breathe. Apart from the air that the nests begin with, a mouthful is delivered only if its father has spent half a second gulping it, and it then leaves his mouth. He gulps only on the surface, and never while the sea is over his door.
+- **Air comes ahead of food.** A father eats nothing while his expected need exceeds his store. He chooses to carry air then, unless he's shut in, frightened or on the surface with a crab at his door. When none of those applies and the need is met, a father whose belly is under 70% full chooses to feed. Such a father never courts.
+- **His judgment is sound.** He remembers for how long the sea really covered his door. If his store meets his expected need, he loses no egg of that brood while he's shut in by a tide that's no longer than one that he remembers, even if he floods the nursery meanwhile. That leaves out a tide in which a crab digs at his door, and the time that he takes to bring more air afterward.
+- **Unripe eggs are never flooded.** He chooses to flood just when the eggs are ripe and his door is covered. No flood begins in any other way, and one that has begun doesn't stop until the brood is gone. No oxygen leaves before the eggs are ripe, unless a crab is digging at that door. Whatever crabs or the viewer do, unripe eggs always have a pocket around them, though it may run out of oxygen.
 - **A nursery with no eggs has no ripeness,** whether it has never had a brood, or its last one hatched or died. The eggs that a female leaves with a father begin from nothing, and ripen only while they get all the oxygen that they want. That the bar on his card shows this is only tested.
-- **Every egg that's laid** is still in its nest, has hatched or is counted as lost.
+- **Every egg that's laid** is still in its nest, has hatched or is counted as lost. Eggs hatch only when they're ripe, and die only when there's no oxygen. The numbers of fathers and of the crowd never change.
 - **Mud is only ever moved.** Its total never changes, and each column stays between fixed heights.
+- **The viewer's tools change no nest, belly or memory** by themselves. A startle buries the crabs within its reach, frightens each father who's on the surface there and empties his mouth, and leaves the fathers beyond it alone.
+- **A father holds no air in his mouth** while he defends the doorway, feeds, courts or keeps watch.
+
+The proofs stop at these places.
+
+- They say what a father chooses and what he never does. That he gets anywhere is only tested, so none of them says that a mouthful arrives or a flood begins.
+- They take the height of the sea and of a door, and the reach of a startle, as the code works them out. The same goes for a crab that says it's digging at a door.
+- They're about the world, and not the page. The compiler checks that no handler adds oxygen or eggs to a nest or lets oxygen out, except by stepping the world or making a new one, and that none uses the browser's storage. That the page keeps one world, steps it at the right pace and draws it truly is only tested.
+- They don't rule out a panic. Indexes and counters that the compiler can't prove safe are checked at run time.
 
 These are only tested.
 
-- A father notices the sea, frights and crabs, and does what he has chosen: he gulps at the surface, lets go under the dome, reaches his food, and drives crabs off.
+- A father does what he has chosen: he gulps at his porch, lets go and floods under the dome, reaches dry food, hides for four seconds, and drives crabs off. A starving one takes about a third longer over each errand.
 - Left alone for fifteen tides, three differently seeded colonies each raise brood after brood and lose no eggs. That isn't promised, since crabs can keep a father from his work.
-- A delayed ebb costs eggs at first, and far fewer once it's remembered. A higher door leads to a smaller expectation.
-- The tide's timing, the tools, courtship, the fry's way out, and the camera.
+- A delayed ebb costs eggs at first, and far fewer once it's remembered. A higher door leads to a smaller expectation. A stocked father whose flood outlasts the tide loses no eggs.
+- The tide's timing, the mud tools, how a crab behaves and how fast it lets air out, courtship, the fry's way out, and the camera.
+- The beads and rings count what they should, and the smallest pocket is drawn over every egg.
 - The picture and the text. site/src/app.tests opens the page on a software GPU, looks for each kind of creature and for the pockets, eggs, beads and sea, and reads the tags, the card, its ripeness bar and the tally. It hasn't been run on a real GPU.
 
 ## Where the brief was silent
@@ -41,7 +51,7 @@ These are only tested.
 - He expects the longest of his last four tides, and a fifth as long again. Under three seconds isn't a tide, and he stops counting at two minutes.
 - Eggs ripen after 170 seconds of breathing, and by then they use twice the oxygen that new ones do. Without any, two die each second.
 - Once he has begun to let the air out, it all goes and the eggs hatch, even if the ebb opens his door meanwhile. The fry then wait in the shaft for the next tide.
-- Hunger slows a father and keeps him from courting, but no adult dies.
+- Hunger keeps a father from courting. Once his belly is under a quarter full it slows him too, except when he bolts for cover, but no adult dies.
 - Nothing is saved, and every visit begins on the same morning, with five broods already under way.
 
 ## The code
@@ -50,8 +60,8 @@ It's all in site/src.
 
 | Folder | What's in it |
 |-|-|
-| rules/ | Oxygen, eggs, memory, the choice of duty, mud and the tide. The state is in whole numbers, and most of the claims are here. |
-| life/ | The creatures and how they move. Start with world.stet and father.stet. |
+| rules/ | Oxygen, eggs, memory, the choice of duty, mud and the tide. The state is in whole numbers. |
+| life/ | The creatures and how they move. Start with world.stet and father.stet. The rules that they claim are in conduct.stet. |
 | paint/ | The shaders. Start with picture.stet. There are no images, since each shape is cut out of a quad. |
 | page/ | The frame loop, the camera and the controls. |
 
