@@ -432,3 +432,22 @@ test "a pause stops the world until it's touched, and a new visit begins the mor
   wait(50ms)
   expect tab.texts(css(".masthead p")) == ["Tide 1: low water", "0 hatched, 0 lost"]
 }
+
+// Whether Otto's door has been dug so deep that it's under water before the tide has come in.
+fn is_otto_dug_under(tab: BrowserTab) -> Bool {
+  pass(tab, 13s)
+  expect tab.texts(css(".tide")) == ["Tide 1: low water"]
+  tab.texts(css(".tag small"))[1] == "Waiting out the tide"
+}
+
+test "the key's digging stops, though the card is closed and the key is pressed again" {
+  set_time_limit(4m)
+  tab = open_world()
+  tab.press_in("Otto", "enter")
+  tab.press("d")
+  tab.press("u")
+  wait(100ms)
+  tab.click("Close")
+  tab.press("u")
+  expect not is_otto_dug_under(tab)
+}
