@@ -451,3 +451,49 @@ test "the key's digging stops, though the card is closed and the key is pressed 
   tab.press("u")
   expect not is_otto_dug_under(tab)
 }
+
+type Distraction = close_card | startle | change_tool | choose_another | zoom
+
+// Digs at Otto's door with the key, and returns what his card says of the tides after the first.
+fn dig_despite(tab: BrowserTab, distraction: Distraction) -> Text {
+  for key in ["+", "+", "d"] { tab.press(key) }
+  tab.press_in("Otto", "enter")
+  tab.press("u")
+  wait(50ms)
+  match distraction {
+    :close_card => {
+      tab.click("Close")
+      tab.press("u")
+      tab.press_in("Otto", "enter")
+    }
+    :startle => for key in ["s", "u", "d"] { tab.press(key) }
+    :change_tool => tab.press("m")
+    :choose_another => tab.press_in("Wade", "enter")
+    :zoom => for key in ["-", "-", "right"] { tab.press(key) }
+  }
+
+  pass(tab, 1s)
+  if distraction == :choose_another { tab.press_in("Otto", "enter") }
+  tab.press("h")
+  pass(tab, 18s)
+  tab.texts(css(".father-card dd"))[4]
+}
+
+test "the key works the mud at one door for half a second, whatever is done meanwhile" {
+  set_time_limit(4m)
+
+  // The deeper his door was dug, the longer the first tide has kept it shut.
+  var twin = World.new()
+  for ticks in 0..75 * 60 {
+    if ticks < 30 { twin.shape(59, -1) }
+    twin.step()
+  }
+
+  shut_for = twin.fathers[1].memory.tides[3] / 60
+  tab = open_world()
+  for distraction in Distraction.all {
+    expect dig_despite(tab, distraction) == "Shut in for 36 s, 36 s, 36 s, {shut_for} s"
+    tab.reload()
+    wait(50ms)
+  }
+}
