@@ -37,8 +37,12 @@ pub var camera = Camera.new()
 // The father whose card is open.
 pub var watched: Size? = none
 
-// The spot in the window where a tool is held down.
+// The spot in the window where the pointer holds a tool down.
 pub var hand: Vec2? = none
+
+// The work that a key has given a mud tool. It runs out by itself, since there's nothing to let go.
+data Stroke { x: F32, lift: F32, ticks_left: Size }
+var stroke = Stroke { x: 0, lift: 0, ticks_left: 0 }
 
 pub fn show_on(canvas: HTMLCanvasElement) { @screen = canvas }
 
@@ -65,14 +69,11 @@ pub fn watch(father: Size?) {
 }
 
 // This stands in for the pointer, for someone who has only keys.
-pub action use_tool_at_door() {
-  restart if running
-
+pub fn use_tool_at_door() {
   door = @world.fathers[@watched else return].burrow.door(@world.flats)
   if @tool == :startle { return tap(@camera.spot_of(door)) }
-  hold_tool(@camera.spot_of(door))
-  await sleep(500ms)
-  hold_tool(none)
+  @stroke = Stroke { x: door.x, lift: @tool.lift, ticks_left: second / 2 }
+  wake()
 }
 
 // A tap on a burrow opens its father's card, and any other startles.
@@ -88,8 +89,16 @@ fn wake() {
   if @pace == :paused { @pace = :natural }
 }
 
+fn work_the_mud() {
+  if @hand is some(spot) { @world.shape(@camera.place_at(spot).x, @tool.lift) }
+  if @stroke.ticks_left > 0 {
+    @world.shape(@stroke.x, @stroke.lift)
+    @stroke.ticks_left -= 1
+  }
+}
+
 fn take_tick() {
-  if @hand is some(spot) and @pace != :paused { @world.shape(@camera.place_at(spot).x, @tool.lift) }
+  if @pace != :paused { work_the_mud() }
   before = @world.fathers.map(father => father.nest)
   for _ in 0..@pace.steps { @world.step() }
   for index, father in @world.fathers {
