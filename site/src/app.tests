@@ -372,8 +372,9 @@ test "on a phone the controls fit, and keys alone can find a father and startle 
   tab.press("u")
   wait(100ms)
   expect tab.texts(css(".father-card header span")) == ["Hiding"]
+  before = tab.bounding_box("Wade").x
   tab.press("left")
-  expect tab.bounding_box("Wade").x > 150.0
+  expect (tab.bounding_box("Wade").x - before - 36.0).abs() < 1.0
 }
 
 test "at night the sky is dark, the nurseries still shine, and there are fireflies and a shoal" {
@@ -496,4 +497,14 @@ test "the key works the mud at one door for half a second, whatever is done mean
     tab.reload()
     wait(50ms)
   }
+}
+
+test "the arrow keys still move the view after a button has been clicked" {
+  set_time_limit(4m)
+  tab = open_world()
+  tab.press("+")
+  tab.click("Pause")
+  before = tab.bounding_box("Kip").x
+  tab.press("left")
+  expect (tab.bounding_box("Kip").x - before - 67.2).abs() < 1.0
 }
