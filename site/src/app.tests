@@ -508,3 +508,24 @@ test "the arrow keys still move the view after a button has been clicked" {
   tab.press("left")
   expect (tab.bounding_box("Kip").x - before - 67.2).abs() < 1.0
 }
+
+// Where Kip's tag is after each of the view's keys in turn.
+fn steer_from(tab: BrowserTab, control: Str?) -> List<(F64, F64)> {
+  ["+", "left", "up", "right", "down", "-", "0"].map(key => {
+    if control is some(label) { tab.press_in(label, key) } else { tab.press(key) }
+    box = tab.bounding_box("Kip")
+    (box.x.round(), box.y.round())
+  })
+}
+
+test "each of the view's keys does the same, wherever the focus is" {
+  set_time_limit(4m)
+  tab = open_world()
+  tab.press("p")
+  unfocused = steer_from(tab, none)
+  for k in 1..6 { expect unfocused[k] != unfocused[k - 1] }
+  tab.click("Kip")
+  for control in ["Startle", "Dig", "Delay the ebb", "Pause", "Help", "Bram", "Kip", "Close"] {
+    expect steer_from(tab, control) == unfocused
+  }
+}
