@@ -44,9 +44,10 @@ fn cancel(event: PointerEvent) {
   @pointers.cancel(event)
 }
 
-// The arrows pan, and + and - zoom.
+// The arrows pan, and + and - zoom. gestures.key would leave them to whatever has the focus, but no
+// control here has a use for them.
 pub fn steer(key: KeyEvent) {
-  motion = gestures.key(key, 1.0, 1.0) else return
+  motion = gestures.key(KeyEvent { ..key, target_is_self: true }, 1.0, 1.0) else return
   to = vec2(F32(motion.x), F32(motion.y))
   session.drag_camera(to - vec2(F32(motion.dx), F32(motion.dy)), to, F32(motion.scale))
 }
