@@ -529,3 +529,14 @@ test "each of the view's keys does the same, wherever the focus is" {
     expect steer_from(tab, control) == unfocused
   }
 }
+
+test "a right click startles nobody" {
+  set_time_limit(4m)
+  tab = open_world()
+  tab.right_click(css("canvas"))
+  wait(100ms)
+  expect not tab.texts(css(".tag small")).has("Hiding")
+  tab.click(css("canvas"))
+  wait(100ms)
+  expect tab.texts(css(".tag small")).has("Hiding")
+}
