@@ -540,3 +540,17 @@ test "a right click startles nobody" {
   wait(100ms)
   expect tab.texts(css(".tag small")).has("Hiding")
 }
+
+// Any use of a tool wakes a paused world.
+test "each tool answers to the main button, and not to the menu's" {
+  set_time_limit(4m)
+  tab = open_world()
+  for tool in ["Pile mud", "Dig", "Startle"] {
+    tab.click(tool)
+    tab.click("Pause")
+    tab.right_click(css("canvas"))
+    expect tab.attribute("Pause", "aria-pressed") == "true"
+    tab.click(css("canvas"))
+    expect tab.attribute("Pause", "aria-pressed") == "false"
+  }
+}
