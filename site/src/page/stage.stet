@@ -18,7 +18,9 @@ fn move_camera(motion: Motion, event: PointerEvent) {
 // One finger works a mud tool, and a second turns that into a pinch.
 fn is_shaping() -> Bool { session.tool != :startle and @pointers.count() == 1 }
 
+// Only the main button counts. The browser's menu may swallow another's release.
 fn press(event: PointerEvent) {
+  if event.button != 0 { return }
   @pointers.press(event)
   session.hold_tool(if is_shaping() { spot_of(event.x, event.y, event) } else { none })
 }
