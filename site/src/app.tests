@@ -554,3 +554,20 @@ test "each tool answers to the main button, and not to the menu's" {
     expect tab.attribute("Pause", "aria-pressed") == "false"
   }
 }
+
+// Kip is defending his doorway and Mungo is leaping for a mate, which make the two widest tags.
+fn open_with_wide_tags() -> BrowserTab {
+  tab = open_world()
+  pass(tab, 8s)
+  tab.press("p")
+  expect tab.texts(css(".tag small"))[2..4] == ["Defending the doorway", "Leaping for a mate"]
+  tab
+}
+
+test "on a phone that's on its side, neighbors' tags stay apart" {
+  set_time_limit(4m)
+  tab = open_with_wide_tags()
+  tab.resize(844, 390)
+  wait(50ms)
+  expect not tab.bounding_box("Kip").overlaps(tab.bounding_box("Mungo"))
+}
