@@ -571,3 +571,20 @@ test "on a phone that's on its side, neighbors' tags stay apart" {
   wait(50ms)
   expect not tab.bounding_box("Kip").overlaps(tab.bounding_box("Mungo"))
 }
+
+test "in a window of any shape, no text falls off the bottom or overlaps other text" {
+  set_time_limit(4m)
+  tab = open_with_wide_tags()
+  upright = [(320, 568), (360, 740), (768, 1024)]
+  sideways = [(568, 320), (667, 375), (844, 390), (900, 500), (1024, 600), (1366, 650), (1440, 790)]
+  for (width, height) in upright.list() + sideways.list() {
+    tab.resize(width, height)
+    wait(50ms)
+    boxes = tab.bounding_boxes(css(".masthead, .toolbar, .hint, .tag"))
+    expect boxes.size == 9
+    for k, box in boxes {
+      expect box.y >= 0.0 and box.y + box.height <= F64(height)
+      for other in boxes[..k] { expect not box.overlaps(other) }
+    }
+  }
+}
