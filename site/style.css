@@ -33,9 +33,9 @@ canvas.dig { cursor: s-resize; }
 .lacking, .hide { --job: #ffb347; }
 .ripeness, .court, .flood { --job: #ffa9c0; }
 
-.tags .tag { position: fixed; translate: -50%; display: grid; gap: 0; width: auto; padding: 3px 10px; border-radius: 10px; text-align: center; line-height: 1.25; white-space: nowrap; color: #f2f5fa; }
+.tags .tag { position: fixed; translate: -50%; display: grid; grid-template-columns: minmax(0, 1fr); gap: 0; width: max-content; padding: 3px 4px; border-radius: 10px; text-align: center; line-height: 1.25; white-space: nowrap; color: #f2f5fa; }
 .tag strong { font: 500 16px/1.25 var(--font-heading); }
-.tag small { font-size: 12px; color: var(--job, #97a3bb); }
+.tag small { overflow: hidden; text-overflow: ellipsis; font-size: 12px; color: var(--job, #97a3bb); }
 .tags .tag:hover, .tags .tag[aria-pressed="true"] { background: rgb(165 232 220 / 0.18); }
 
 .father-card { position: fixed; top: 74px; right: 12px; width: 372px; max-height: calc(100% - 86px); overflow: auto; padding: 8px 8px 12px 14px; font-size: 13px; font-variant-numeric: tabular-nums; }
@@ -54,9 +54,24 @@ dialog.help { width: 38rem; background: #171e32; }
 dialog.help p { color: inherit; }
 dialog.help h2 { font: 500 24px/1.3 var(--font-heading); }
 
+/* Under the burrows, these windows have no room for the hint. */
+@media (max-height: 760px), (max-width: 760px) and (orientation: portrait) {
+  .hint { top: 98px; bottom: auto; padding: 6px 12px; border-radius: 14px; background: rgb(16 22 38 / 0.8); }
+}
+
+/* A tag that's too long wraps where there's room below it, and elsewhere is cut short. */
+@media (min-height: 640px) and (orientation: portrait) {
+  .tags .tag { white-space: normal; }
+}
+
+@media (max-height: 480px) {
+  .tags .tag { padding: 0 2px; }
+  .tag strong { font-size: 13px; line-height: 1.1; }
+  .tag small { font-size: 11px; line-height: 1.2; }
+}
+
 @media (max-width: 760px) and (orientation: portrait) {
   .toolbar output { top: auto; bottom: calc(100% + 1px); }
-  .hint { top: 98px; bottom: auto; padding: 6px 12px; border-radius: 14px; background: rgb(16 22 38 / 0.8); }
   .father-card { top: 12px; max-width: calc(100% - 24px); background: rgb(16 22 38 / 0.95); }
   .toasts { --toasts-inset: auto auto 66px 12px; }
   .toolbar { top: auto; right: 50%; bottom: 10px; translate: 50%; }
