@@ -40,3 +40,12 @@ test "a held tide goes through every state in order" {
 
   expect states == [:low, :rising, :high, :held, :high, :ebbing, :low]
 }
+
+test "a delay that's asked for late in high water holds this tide, and not the next" {
+  var free = Tide.new(high_water + each(1, 2 * second, 5 * second - 1)), held = copy free
+  expect held.state() == :high
+  held.delay_ebb()
+  expect held.state() == :held
+  expect time_above(edit held, 10) - time_above(edit free, 10) == 15 * second
+  expect time_above(edit held, 10) == time_above(edit free, 10)
+}
