@@ -24,6 +24,14 @@ pub type Tide {
   pub readonly delay: Delay = 0,
   stand: Size = 0,
 }
+  // High water doesn't end while any delay is left, and a delay is used up only by holding the sea.
+  claim every method {
+    if old @delay > 0 and old @state() is :high | :held { @state() is :high | :held }
+  }
+  claim every method {
+    @delay >= old @delay
+      or (old @state() == :held and identical(self, Tide { ..old self, delay: old @delay - 1 }))
+  }
 
 pub fn Tide.new(phase: Phase) -> Tide { Tide { phase } }
 
