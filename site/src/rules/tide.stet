@@ -38,7 +38,7 @@ pub fn Tide.new(phase: Phase) -> Tide { Tide { phase } }
 pub fn Tide.step(edit self) {
   if @phase == high_water and @stand > 0 {
     @stand -= 1
-  } else if @phase == high_water and @delay > 0 {
+  } else if @state() == :held {
     @delay -= 1
   } else if @phase < period - 1 {
     @phase += 1
@@ -48,7 +48,7 @@ pub fn Tide.step(edit self) {
   }
 }
 
-// Holds the sea longer at its next high water.
+// Holds the sea longer at this high water, or at the next if this one is over.
 pub fn Tide.delay_ebb(edit self) {
   claim identical(self, Tide { ..old self, delay: min(old @delay + 15 * second, 45 * second) })
 
@@ -71,8 +71,10 @@ pub table State | label: Str {
 
 pub fn Tide.state(self) -> State {
   from_high = @phase - high_water
-  if from_high == 0 and @delay > 0 { return :held }
-  if from_high.abs() < 5 * second { return :high }
+  if from_high.abs() < 5 * second {
+    return if from_high >= 0 and @delay > 0 { :held } else { :high }
+  }
+
   if from_high.abs() > 24 * second { return :low }
   if from_high < 0 { :rising } else { :ebbing }
 }
