@@ -216,3 +216,38 @@ test "the timesheet counts each tick under its own job, and leaves out hiding an
     stocking: duties.count(job => job == :carry_air),
   }
 }
+
+// The flats with a mound at this place, and a sea that stops just short of the door.
+fn flooded_slope(mound_x: F32) -> (Flats, F32) {
+  var ground = Flats.new()
+  for _ in 0..2 * second { ground.shape(mound_x, 1) }
+  (ground, ground.height_at(88) - 0.1)
+}
+
+test "he leaves a pasture that the sea has covered since he chose it, and eats at a dry one" {
+  var father = father_of(nest_with(9, 10, 0), 0)
+  (slope, sea_level) = flooded_slope(98)
+  var ground = slope
+  father.pasture = 78
+  for _ in 0..10 * second {
+    belly = copy father.belly
+    father.step(edit ground, sea_level)
+    if father.belly > belly { expect ground.height_at(father.body.x) > sea_level }
+  }
+
+  expect father.belly > 0
+}
+
+test "if the sea is over his porch and not his door, he climbs out of it to gulp" {
+  var father = father_of(nest_with(1, 50, 120 * second), full_belly)
+  (slope, sea_level) = flooded_slope(98)
+  var ground = slope
+  expect sea_level > ground.height_at(father.burrow.porch()) + 3
+  for _ in 0..15 * second {
+    gulp = copy father.gulp
+    father.step(edit ground, sea_level)
+    if father.gulp > gulp { expect ground.height_at(father.body.x) > sea_level }
+  }
+
+  expect father.nest.chamber.mouthfuls >= 4
+}
