@@ -4,6 +4,7 @@ import ../rules/chamber { mouthful }
 import ../rules/clock { second }
 import ../rules/duty { expected_need }
 import ./father { Father, full_belly }
+import ./flats { Flats }
 
 // The rules that have no exception.
 pub spec fn is_proper(was: Father, now: Father) -> Bool {
@@ -97,6 +98,16 @@ spec fn keeps_to_his_duty(was: Father, now: Father) -> Bool {
       not now.nest.is_flooding and now.nest.hatched == was.nest.hatched
     })
     and (if now.duty is :defend | :feed | :court | :rest { now.gulp == 0 })
+}
+
+// He takes neither air nor food at a place that the sea is over, even if his door is open.
+pub spec fn takes_nothing_from_the_sea(
+  was: Father,
+  now: Father,
+  ground: Flats,
+  sea_level: F32,
+) -> Bool {
+  if sea_level > ground.height_at(now.body.x) { now.gulp <= was.gulp and now.belly <= was.belly }
 }
 
 // Wherever he is, air goes on leaving a flooded nursery until that brood is gone.

@@ -128,6 +128,7 @@ pub fn Father.step(edit self, edit ground: Flats, sea_level: F32, intruder: F32?
 
   // He can't take a new mouthful while the sea is over his door.
   claim if old @burrow.is_covered(ground, sea_level) { @gulp <= old @gulp }
+  claim conduct.takes_nothing_from_the_sea(old self, self, ground, sea_level)
 
   // He notices the sea and the intruder that he's given.
   claim conduct.remembers_the_tide(old self, self, old @burrow.is_covered(ground, sea_level))

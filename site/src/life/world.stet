@@ -76,6 +76,9 @@ pub fn World.step(edit self) {
   }
 
   claim every host, was in old @fathers { conduct.flood_goes_on(was, @fathers[host]) }
+  claim every host, was in old @fathers {
+    conduct.takes_nothing_from_the_sea(was, @fathers[host], @flats, @tide.level())
+  }
 
   @ticks += 1
   @tide.step()
