@@ -33,12 +33,18 @@ pub fn Body.face(edit self, x: F32) {
 // A mudskipper swings itself along on its fins as if they were crutches, so it moves in lurches.
 // This and the next two return true once it has arrived.
 pub fn Body.walk_to(edit self, x: F32, speed: F32) -> ignorable Bool {
-  if @x == x { return true }
-  @face(x)
-  @stride += (7 + speed * 0.45) * tick
-  pace = speed * tick * (if @lift > 0 { 1.3 } else { 1 + 0.85 * sin(@stride) })
-  @x = if abs(x - @x) <= pace { x } else { @x + @heading * pace }
-  @x == x
+  if @x != x {
+    @face(x)
+    @stride += (7 + speed * 0.45) * tick
+    pace = speed * tick * (if @lift > 0 { 1.3 } else { 1 + 0.85 * sin(@stride) })
+    if abs(x - @x) > pace {
+      @x += @heading * pace
+      return false
+    }
+  }
+
+  @x = x
+  true
 }
 
 // Goes to a place along a burrow's route, by way of its porch.

@@ -152,7 +152,7 @@ pub fn Father.step(edit self, edit ground: Flats, sea_level: F32, intruder: F32?
     :shelter => _ = @go_to_nursery(route)
     :hide => @body.go_in(route, hiding_depth, swimming_speed)
     :defend => @defend(intruder else @burrow.x)
-    :carry_air => @carry_air(route)
+    :carry_air => @carry_air(route, @gulping_place(ground, sea_level))
     :feed => @feed(edit ground, sea_level)
     :court => @court()
     :rest => @keep_watch()
@@ -194,10 +194,15 @@ fn Father.go_to_nursery(edit self, route: Route) -> Bool {
   true
 }
 
-fn Father.carry_air(edit self, route: Route) {
+// On a slope, the sea can be over his porch while his door is still open.
+fn Father.gulping_place(self, ground: Flats, sea_level: F32) -> F32 {
+  if sea_level > ground.height_at(@burrow.porch()) { @burrow.x } else { @burrow.porch() }
+}
+
+fn Father.carry_air(edit self, route: Route, gulping_place: F32) {
   if @has_mouthful() {
     _ = @go_to_nursery(route)
-  } else if @come_out() and @body.walk_to(@burrow.porch(), 1.6 * walking_speed * @vigor()) {
+  } else if @come_out() and @body.walk_to(gulping_place, 1.6 * walking_speed * @vigor()) {
     @gulp += 1
   }
 }
@@ -224,6 +229,11 @@ fn Father.feed(edit self, edit ground: Flats, sea_level: F32) {
   if not @come_out() { return }
   spot = @pasture else {
     @pasture = @best_pasture(ground, sea_level)
+    return
+  }
+
+  if sea_level > ground.height_at(spot) {
+    @pasture = none
     return
   }
 
