@@ -59,3 +59,21 @@ test "a crab goes back to digging if the father stops facing it" {
   crab.step(edit fathers, ground, 0, edit rng)
   expect crab.mood == :digging(0)
 }
+
+// Its place on the rim is still dry when the sea is over a door that's been dug.
+test "a crab costs no eggs to a father who has met their need and is shut in by a familiar tide" {
+  var ground = Flats.new(), crab = Crab.new(100, 0), rng = random.new(1)
+  for _ in 0..second { ground.shape(88, -1) }
+  sea_level = ground.height_at(88) + 1
+  expect sea_level < ground.height_at(88 + rim)
+
+  (burrow, nest) = (Burrow { x: 88, bend_y: 28 }, nest_with(3, 50, 120 * second))
+  var fathers = [Father.new("Otto", burrow, nest, Memory.new(25 * second), full_belly)].list()
+  expect fathers[0].nest.chamber.oxygen == fathers[0].need()
+  for _ in 0..25 * second {
+    fathers[0].step(edit ground, sea_level, intruder: crab.victim().map(_ => crab.x))
+    crab.step(edit fathers, ground, sea_level, edit rng)
+  }
+
+  expect (fathers[0].nest.lost, fathers[0].nest.chamber.released) == (0, 0)
+}
