@@ -56,7 +56,7 @@ pub spec fn eggs_live_on_oxygen(was: Father, now: Father) -> Bool {
     and (after.lost == before.lost or after.chamber.oxygen == 0)
 }
 
-// No oxygen goes out unless the eggs are ripe. Only a crab may break this rule.
+// No oxygen goes out unless the eggs are ripe. Only a crab at an open door may break this rule.
 pub spec fn keeps_air_in(was: Father, now: Father) -> Bool {
   was.nest.brood.is_ripe() or now.nest.chamber.released == was.nest.chamber.released
 }
@@ -146,7 +146,7 @@ spec fn is_in_familiar_tide(was: Father, now: Father) -> Bool {
 }
 
 // In a familiar tide, a father who's provided for loses no egg. He's still provided for afterward,
-// unless he has been left a new brood. Only a crab may break this rule.
+// unless he has been left a new brood.
 pub spec fn rides_out_the_tide(was: Father, now: Father) -> Bool {
   if is_provided_for(was) and is_in_familiar_tide(was, now) {
     now.nest.lost == was.nest.lost and (is_provided_for(now) or now.nest.laid > was.nest.laid)

@@ -51,10 +51,10 @@ pub fn Crab.step(
   sea_level: F32,
   edit rng: Rng,
 ) {
-  // It only harms the father at whose door it was digging, and only by a leak.
+  // It only harms the father at whose door it was digging, only by a leak, and not if he's shut in.
   claim fathers.size == old fathers.size
   claim every host, was in old fathers {
-    if old @mood == :digging(host) {
+    if old @mood == :digging(host) and was.memory.shut_for == 0 {
       conduct.has_at_most_leaked(was, fathers[host])
     } else {
       identical(fathers[host], was)

@@ -51,10 +51,10 @@ pub type Father {
   pasture: F32? = none,
   ticks: Size = 0,
 }
-  claim every pub method { conduct.is_proper(old self, self) }
-  claim every pub method except [suffer_leak] {
-    conduct.keeps_air_in(old self, self) and conduct.rides_out_the_tide(old self, self)
+  claim every pub method {
+    conduct.is_proper(old self, self) and conduct.rides_out_the_tide(old self, self)
   }
+  claim every pub method except [suffer_leak] { conduct.keeps_air_in(old self, self) }
   claim every pub method except [step, suffer_leak, receive_eggs] {
     conduct.is_untouched(old self, self)
   }
@@ -91,6 +91,7 @@ pub fn Father.startle(edit self) {
 }
 
 pub fn Father.suffer_leak(edit self, amount: Size) {
+  proved require @memory.shut_for == 0
   claim conduct.has_at_most_leaked(old self, self)
   claim @nest.chamber.oxygen >= old @nest.chamber.oxygen - amount
 

@@ -33,12 +33,14 @@ pub type World {
   claim every method {
     every host, was in old @fathers { conduct.is_proper(was, @fathers[host]) }
   }
-  // Air stays in and his judgment is sound, unless a crab was digging at his door.
+  claim every method {
+    every host, was in old @fathers { conduct.rides_out_the_tide(was, @fathers[host]) }
+  }
+  // Air stays in, unless a crab was digging at his door and the door is open.
   claim every method {
     every host, was in old @fathers {
-      is_leaking(old @crabs, host)
-        or (conduct.keeps_air_in(was, @fathers[host])
-          and conduct.rides_out_the_tide(was, @fathers[host]))
+      conduct.keeps_air_in(was, @fathers[host])
+        or (is_leaking(old @crabs, host) and @fathers[host].memory.shut_for == 0)
     }
   }
   // Only the passing of time changes a nest, a belly or a memory.
