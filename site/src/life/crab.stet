@@ -1,5 +1,5 @@
 // A fiddler crab. It picks at a doorway for what has settled there, and that breaks the burrow's
-// seal, so oxygen leaks until the father drives it off.
+// seal, so oxygen leaks until the father drives it off or the sea covers the door.
 import random { Rng }
 import shading { abs, saturate, sign }
 import ../rules/clock { second, tick }
@@ -105,7 +105,7 @@ fn Crab.amble(edit self, fathers: [Father], edit rng: Rng) {
 fn Crab.dig(edit self, edit father: Father, host: Size, edit rng: Rng) {
   if father.is_confronting(@x) {
     (@mood, @patience) = (:squabbling(host), second + rng.below(2 * second))
-  } else if @patience == 0 {
+  } else if @patience == 0 or father.memory.shut_for > 0 {
     @flee(edit rng)
   } else {
     @stride += 14 * tick
