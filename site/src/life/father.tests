@@ -251,3 +251,10 @@ test "if the sea is over his porch and not his door, he climbs out of it to gulp
 
   expect father.nest.chamber.mouthfuls >= 4
 }
+
+test "he charges a crab on either side, stops twelve units short, and faces it" {
+  (crab_x, side) = each((F32(120), F32(1)), (F32(50), F32(-1)))
+  var father = father_of(nest_with(9, 10, 0), full_belly), ground = Flats.new()
+  for _ in 0..3 * second { father.step(edit ground, low_water, intruder: crab_x) }
+  expect 11 < (crab_x - father.body.x) * side <= 12 and father.body.heading == side
+}

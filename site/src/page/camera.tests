@@ -24,3 +24,12 @@ test "a phone can be dragged to either end of the flats" {
   camera.drag(vec2(9, 0), vec2(0, 0), 1)
   expect camera.place_at(vec2(1, 0)).x == 224
 }
+
+// The view is 112 wide, and begins with 112 at its middle.
+test "a place is brought to the middle only if it's near the edge of the view or beyond it" {
+  (x, middle) = each((112, 112), (147, 112), (77, 112), (149, 149), (75, 75), (220, 168))
+  var camera = Camera.new()
+  camera.drag(vec2(0.5, 0.5), vec2(0.5, 0.5), 2)
+  camera.bring_into_view(F32(x))
+  expect camera.place_at(vec2(0.5, 0.5)).x == F32(middle)
+}

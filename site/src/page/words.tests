@@ -37,3 +37,16 @@ test "a flood that outlasts the tide is announced as a hatching, and never as a 
 
   expect heard == ["Otto's 50 eggs have hatched."]
 }
+
+test "a tag says that the oxygen is out only while he's shut in, and otherwise what he's doing" {
+  var world = World.new(), said = List<(Text, Bool)>()
+  for _ in 0..2 { world.delay_ebb() }
+  while world.tide.number == 1 {
+    world.step()
+    silas = world.fathers[4]
+    now = (Text(activity(silas)), silas.nest.is_suffocating())
+    if (silas.duty == :shelter or now.1) and said.last() != now { said.push(now) }
+  }
+
+  expect said == [("Waiting out the tide", false), ("Out of oxygen", true), ("Carrying air", true)]
+}

@@ -72,6 +72,11 @@ pub fn Nest.step(edit self) {
     if ticks > 0 and old @will_last(ticks) { @lost == old @lost and @will_last(ticks - 1) }
   }
 
+  // A tick is one breath, so eggs that have no oxygen die at the pace that `breathe` claims.
+  claim @gasps == 0 or @gasps == old @gasps + 1
+  claim if not old @is_flooding { (@gasps > 0) == old @is_suffocating() }
+  claim @lost == old @lost + (if @gasps > 0 and @gasps % (second / 2) == 0 { 1 } else { 0 })
+
   if @is_flooding { @flood() }
   @breathe()
 }
