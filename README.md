@@ -4,8 +4,8 @@ Six mudskipper fathers keep their eggs in pockets of air under a tidal flat. At 
 
 - **Startle** the crowd with a tap. Crabs dig in, and a father who's near drops his mouthful and hides.
 - **Pile mud** or **dig**, to change how long a door stays open. The flats slowly settle back.
-- **Delay the ebb** by up to 45 seconds at a time, and see how the fathers prepare for the next tide.
-- Tap a burrow or a name to see what that father knows. Scroll or pinch to look closer, hurry or pause, and press `?` for the keys.
+- **Delay the ebb** by up to 45 seconds at a time, and see how the fathers prepare for the next tide. Once the sea is going out, it's the next high water that's held.
+- Tap a name, or a burrow while Startle is chosen, to see what that father knows. Scroll or pinch to look closer, hurry or pause, and press `?` for the keys.
 
 A silver bead above a nursery is a mouthful in store. While his door is open, an amber ring is one that the father still lacks.
 
@@ -15,39 +15,49 @@ It's written in Stet, and needs a browser that has WebGPU.
     stet prove    # proves the claims
     stet test     # runs the tests, some of them in Chromium
 
+## Open questions
+
+1. **Should a father stock for a whole clutch before he courts?** He courts once he has two mouthfuls, whatever tides he remembers, and a female who's already in the burrow lays even if the sea has shut the door. Two mouthfuls last sixty new eggs 33 seconds. That seldom matters in a colony that's left alone, but with two seconds of digging at Bram's door in each of 25 tides, 118 eggs died this way. Stocking first would save them, and he'd court less often.
+2. **Should his need include the trip for the next mouthful?** His margin is a fifth of a tide, and the trip takes about four seconds. So if he remembers only short tides, as behind a door that's been piled high, he can meet his need and still lose eggs just after the ebb: three, for a tide of eight seconds.
+3. **Should the keys reach the whole of the flats?** `U` uses the tool at the chosen father's door, and does nothing if none is chosen. Only a pointer can shape the mud between doors, or startle the crowd or a crab from a distance. The alternative is a cursor that the keys move.
+4. **Should a delay stop an ebb that has begun?** It holds the sea only at high water. It could instead hold it wherever it has fallen to.
+
 ## The rules that it keeps
 
-These are proved for every father, through each tick of the world and each thing that the viewer can do to it. A method that's added to the world has to leave every nest, belly and memory alone, and keep the mud's total.
+These are proved for every father, through each tick of the world and each thing that the viewer can do to it. A method that's added to edit the world has to leave every nest, belly and memory alone, and keep the mud's total.
 
-- **Oxygen is accounted for.** What's in a chamber always equals the whole mouthfuls delivered, less what has been used or released, and no more is counted as used than the eggs breathe. Apart from the air that the nests begin with, a mouthful is delivered only if its father has spent half a second gulping it, and it then leaves his mouth. He gulps only on the surface, and never while the sea is over his door.
-- **Air comes ahead of food.** A father eats nothing while his expected need exceeds his store. He chooses to carry air then, unless he's shut in, frightened or on the surface with a crab at his door. When none of those applies and the need is met, a father whose belly is under 70% full chooses to feed. Such a father never courts.
-- **His judgment is sound.** He remembers for how long the sea really covered his door. If his store meets his expected need, he loses no egg of that brood while he's shut in by a tide that's no longer than one that he remembers, even if he floods the nursery meanwhile. That leaves out a tide in which a crab digs at his door, and the time that he takes to bring more air afterward.
-- **Unripe eggs are never flooded.** He chooses to flood just when the eggs are ripe and his door is covered. No flood begins in any other way, and one that has begun doesn't stop until the brood is gone. No oxygen leaves before the eggs are ripe, unless a crab is digging at that door. Whatever crabs or the viewer do, unripe eggs always have a pocket around them, though it may run out of oxygen.
+- **Oxygen is accounted for.** What's in a chamber always equals the whole mouthfuls delivered, less what has been used or released, and no more is counted as used than the eggs breathe. Apart from the air that the nests begin with, a mouthful is delivered only if its father has spent half a second gulping it, and it then leaves his mouth. He gulps only on the surface, and never while the sea is over his door or the mud where he stands.
+- **Air comes ahead of food.** A father eats nothing while his expected need exceeds his store, or where the sea is over the mud. He chooses to carry air then, unless he's shut in, frightened or on the surface with a crab at his door. When none of those applies and the need is met, a father whose belly is under 70% full chooses to feed. Such a father never courts.
+- **His judgment is sound.** He remembers for how long the sea really covered his door. If his store meets his expected need, he loses no egg of that brood while he's shut in by a tide that's no longer than one that he remembers, even if he floods the nursery meanwhile, and whatever the crabs do. That leaves out eggs that are laid later, and the time that he takes to bring more air afterward.
+- **Unripe eggs are never flooded.** He chooses to flood just when the eggs are ripe and his door is covered. No flood begins in any other way, and one that has begun doesn't stop until the brood is gone. No oxygen leaves before the eggs are ripe, unless a crab is digging at that door while it's open. Whatever crabs or the viewer do, unripe eggs always have a pocket around them, though it may run out of oxygen.
 - **A nursery with no eggs has no ripeness,** whether it has never had a brood, or its last one hatched or died. The eggs that a female leaves with a father begin from nothing, and ripen only while they get all the oxygen that they want. That the bar on his card shows this is only tested.
 - **Every egg that's laid** is still in its nest, has hatched or is counted as lost. Eggs hatch only when they're ripe, and die only when there's no oxygen. The numbers of fathers and of the crowd never change.
 - **Mud is only ever moved.** Its total never changes, and each column stays between fixed heights.
+- **High water doesn't end while any delay is left,** and a delay is used up only by holding the sea still.
 - **The viewer's tools change no nest, belly or memory** by themselves. A startle buries the crabs within its reach, frightens each father who's on the surface there and empties his mouth, and leaves the fathers beyond it alone.
 - **A father holds no air in his mouth** while he defends the doorway, feeds, courts or keeps watch.
 
 The proofs stop at these places.
 
 - They say what a father chooses and what he never does. That he gets anywhere is only tested, so none of them says that a mouthful arrives or a flood begins.
-- They take the height of the sea and of a door, and the reach of a startle, as the code works them out. The same goes for a crab that says it's digging at a door.
+- They take the height of the sea and of the mud, when it's high water, and the reach of a startle, as the code works them out. The same goes for a crab that says it's digging at a door.
+- They bind the methods that edit a world. They wouldn't bind a plain function that's added to world.stet to edit one, or anything that builds a new one.
 - They're about the world, and not the page. The compiler checks that no handler adds oxygen or eggs to a nest or lets oxygen out, except by stepping the world or making a new one, and that none uses the browser's storage. That the page keeps one world, steps it at the right pace and draws it truly is only tested.
 - They don't rule out a panic. Indexes and counters that the compiler can't prove safe are checked at run time.
 
 These are only tested.
 
-- A father does what he has chosen: he gulps at his porch, lets go and floods under the dome, reaches dry food, hides for four seconds, and drives crabs off. A starving one takes about a third longer over each errand.
-- Left alone for fifteen tides, three differently seeded colonies each raise brood after brood and lose no eggs. That isn't promised, since crabs can keep a father from his work.
+- A father does what he has chosen: he gulps at his porch, or at his door if the porch is under water, lets go and floods under the dome, reaches dry food, hides for four seconds, and drives crabs off. A starving one takes about a third longer over each errand.
+- Left alone for fifteen tides, three differently seeded colonies each raise brood after brood and lose no eggs. That isn't promised, since a tide can outlast his memory, eggs can be laid as the door shuts, and crabs can keep him from his work.
 - A delayed ebb costs eggs at first, and far fewer once it's remembered. A higher door leads to a smaller expectation. A stocked father whose flood outlasts the tide loses no eggs.
 - The tide's timing, the mud tools, how a crab behaves and how fast it lets air out, courtship, the fry's way out, and the camera.
+- The view's keys work wherever the focus is, one press of `U` is half a second of a mud tool, and only the pointer's main button uses a tool. In windows of ten shapes, the tags, the hint, the title and the toolbar stay apart.
 - The beads and rings count what they should, and the smallest pocket is drawn over every egg.
 - The picture and the text. site/src/app.tests opens the page on a software GPU, looks for each kind of creature and for the pockets, eggs, beads and sea, and reads the tags, the card, its ripeness bar and the tally. It hasn't been run on a real GPU.
 
 ## Where the brief was silent
 
-- The sea, a fright and a crab at the door all come ahead of air.
+- The sea, a fright and a crab at the door all come ahead of air. A crab leaves a door that the sea has covered.
 - He expects the longest of his last four tides, and a fifth as long again. Under three seconds isn't a tide, and he stops counting at two minutes.
 - Eggs ripen after 170 seconds of breathing, and by then they use twice the oxygen that new ones do. Without any, two die each second.
 - Once he has begun to let the air out, it all goes and the eggs hatch, even if the ebb opens his door meanwhile. The fry then wait in the shaft for the next tide.
