@@ -17,7 +17,7 @@ It's written in Stet, and needs a browser that has WebGPU.
 
 ## Open questions
 
-1. **Should a father stock for a whole clutch before he courts?** He courts once he has two mouthfuls, whatever tides he remembers, and a female who's already in the burrow lays even if the sea has shut the door. Two mouthfuls last sixty new eggs 33 seconds. That seldom matters in a colony that's left alone, but with two seconds of digging at Bram's door in each of 25 tides, 118 eggs died this way. Stocking first would save them, and he'd court less often.
+1. **Should a father stock for a whole clutch before he courts?** He courts once he has two mouthfuls, whatever tides he remembers, and a female who's already in the burrow lays even if the sea has shut the door. Two mouthfuls last sixty new eggs 33 seconds. That seldom matters in a colony that's left alone, but with two seconds of digging at Bram's door in each of 25 tides, 118 eggs died this way. The alternative is to stock first, and court less often.
 2. **Should his need include the trip for the next mouthful?** His margin is a fifth of a tide, and the trip takes about four seconds. So if he remembers only short tides, as behind a door that's been piled high, he can meet his need and still lose eggs just after the ebb: three, for a tide of eight seconds.
 3. **Should the keys reach the whole of the flats?** `U` uses the tool at the chosen father's door, and does nothing if none is chosen. Only a pointer can shape the mud between doors, or startle the crowd or a crab from a distance. The alternative is a cursor that the keys move.
 4. **Should a delay stop an ebb that has begun?** It holds the sea only at high water. It could instead hold it wherever it has fallen to.
