@@ -1,11 +1,11 @@
-import ../rules/memory { Memory }
-import ../rules/nest { nest_with }
+import ../rules/memory { Memory, Span }
+import ../rules/nest { nest_holding }
 import ./burrow { Burrow }
 import ./father { full_belly }
 
-fn suitor() -> List<Father> {
+fn suitor(oxygen: Size = 240_000, tide: Span = 30 * second) -> List<Father> {
   burrow = Burrow { x: 88, bend_y: 28 }
-  [Father.new("Otto", burrow, nest_with(2, 0, 0), Memory.new(30 * second), full_belly)]
+  [Father.new("Otto", burrow, nest_holding(oxygen), Memory.new(tide), full_belly)]
 }
 
 fn fish_at(x: F32, is_female: Bool = true) -> Wanderer {
@@ -63,4 +63,25 @@ test "she lays under the dome, and brings no air, whatever the size of her clutc
   while fathers[0].nest.laid == 0 { female.step(edit fathers, ground, -4, edit rng) }
   expect female.body.inside > fathers[0].burrow.route(ground).length()
   expect (fathers[0].nest.brood.eggs, fathers[0].nest.chamber.mouthfuls) == (eggs, 2)
+}
+
+// After a tide of 75 seconds, her fifty eggs would need 810,000 units.
+test "she lays only if he has enough for her clutch when she gets there, whatever the sea does" {
+  (leaked, eggs) = each((162_000, 50), (162_001, 0))
+  sea_level = each(F32(-4), F32(28))
+  var fathers = suitor(oxygen: 972_000, tide: 75 * second)
+  var female = Wanderer { ..visitor_at(:descend, edit fathers), size: 0.825 }
+  fathers[0].suffer_leak(leaked)
+  go_on(edit female, edit fathers, sea_level)
+  expect (fathers[0].nest.brood.eggs, fathers[0].nest.laid, fathers[0].nest.lost) == (eggs, eggs, 0)
+  expect female.is_free_to_lay() and female.body.is_on_surface()
+}
+
+test "a female who finds too little air turns back at once, and leaves him as he was" {
+  before = suitor(oxygen: 809_999, tide: 75 * second)
+  var fathers = copy before, rng = random.new(1)
+  var female = Wanderer { ..visitor_at(:descend, edit fathers), size: 0.825 }
+  ground = Flats.new()
+  while female.visit?.step == :descend { female.step(edit fathers, ground, -4, edit rng) }
+  expect female.visit?.step == :leave and fathers[0].nest == before[0].nest
 }

@@ -66,6 +66,49 @@ test "a long delay of the ebb costs eggs, but the fathers learn from it" {
   expect losses[0] > 40 and losses[2] + losses[3] < losses[0] / 4
 }
 
+// Runs to the end of this tide, and returns the number of broods that were laid short of oxygen.
+fn finish_tide(edit world: World) -> Int {
+  number = copy world.tide.number
+  var short_broods = 0
+  while world.tide.number == number {
+    laid = world.fathers.map(father => father.nest.laid)
+    world.step()
+    for host, father in world.fathers {
+      if father.nest.laid > laid[host] and father.nest.chamber.oxygen < father.need() {
+        short_broods += 1
+      }
+    }
+  }
+
+  short_broods
+}
+
+test "when every ebb is long delayed, no brood is laid short, and few eggs die after the first" {
+  set_time_limit(2m)
+  var world = World.new(), short_broods = 0, lost_at_first = 0
+  for number in 1..=25 {
+    for _ in 0..3 { world.delay_ebb() }
+    short_broods += finish_tide(edit world)
+    if number == 1 { lost_at_first = total_lost(world) }
+  }
+
+  expect total_lost(world) - lost_at_first < 80 and short_broods == 0
+  for father in world.fathers { expect father.nest.hatched >= 200 }
+}
+
+test "no brood is laid short behind a door that's dug in every tide" {
+  set_time_limit(2m)
+  var world = World.new()
+  for _ in 0..25 {
+    for _ in 0..2 * second {
+      world.shape(88, -1)
+      world.step()
+    }
+
+    expect finish_tide(edit world) == 0
+  }
+}
+
 test "a father whose door is piled higher comes to expect shorter tides" {
   var raised = World.new(), plain = World.new()
   for _ in 0..5 {

@@ -1,5 +1,5 @@
 import ./clock { second }
-import ./nest { nest_with }
+import ./nest { nest_holding, nest_with }
 
 const peckish = Senses {
   is_door_covered: false,
@@ -27,6 +27,14 @@ test "a fed father with no eggs stocks his chamber, and then courts" {
   (memory, fed) = (Memory.new(25 * second), Senses { ..peckish, is_hungry: false })
   expect choose(nest_with(1, 0, 0), memory, fed) == :carry_air
   expect choose(nest_with(2, 0, 0), memory, fed) == :court
+}
+
+test "he courts with just enough for sixty new eggs, and never with less than two mouthfuls" {
+  (tide, wanted) = each((75 * second, 972_000), (32 * second, 276_480), (20 * second, 240_000))
+  (memory, fed) = (Memory.new(tide), Senses { ..peckish, is_hungry: false })
+  expect choose(nest_holding(wanted - 1), memory, fed) == :carry_air
+  expect choose(nest_holding(wanted), memory, fed) == :court
+  expect choose(nest_holding(wanted - 1), memory, peckish) == :feed
 }
 
 test "danger comes ahead of air" {

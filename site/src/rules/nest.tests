@@ -5,6 +5,14 @@ pub fn nest_with(mouthfuls: Int, eggs: EggCount, age: Age) -> Nest {
   nest
 }
 
+// An empty nest that holds just this much air.
+pub fn nest_holding(oxygen: Size, stale: Size = 0) -> Nest {
+  var nest = nest_with((oxygen + stale).ceil_div(chamber.mouthful), 0, 0)
+  nest.chamber.use_oxygen(stale)
+  nest.chamber.release_oxygen(nest.chamber.oxygen - oxygen)
+  nest
+}
+
 test "nobody lays in a flooded chamber, or on top of another brood" {
   expect nest_with(0, 40, 0).brood.eggs == 0
   var nest = nest_with(1, 40, 0)
