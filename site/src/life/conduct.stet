@@ -11,6 +11,7 @@ pub spec fn is_proper(was: Father, now: Father) -> Bool {
   delivers_only_what_he_gulped(was, now)
     and gulps_only_in_open_air(was, now)
     and puts_air_ahead_of_food(was, now)
+    and takes_only_eggs_he_can_keep(was, now)
     and keeps_honest_books(was, now)
     and eggs_live_on_oxygen(was, now)
     and identical(now.burrow, was.burrow)
@@ -34,6 +35,11 @@ spec fn is_short_of_air(father: Father) -> Bool {
 
 pub spec fn puts_air_ahead_of_food(was: Father, now: Father) -> Bool {
   if is_short_of_air(was) { now.belly <= was.belly }
+}
+
+// No brood is laid with less oxygen in store than he then expects it to need.
+pub spec fn takes_only_eggs_he_can_keep(was: Father, now: Father) -> Bool {
+  if now.nest.laid > was.nest.laid { not is_short_of_air(now) }
 }
 
 // No count runs backward, and only what the eggs breathe is counted as used.
@@ -146,22 +152,21 @@ spec fn is_in_familiar_tide(was: Father, now: Father) -> Bool {
 }
 
 // In a familiar tide, a father who's provided for loses no egg. He's still provided for afterward,
-// unless he has been left a new brood.
+// even if he has been left a new brood.
 pub spec fn rides_out_the_tide(was: Father, now: Father) -> Bool {
   if is_provided_for(was) and is_in_familiar_tide(was, now) {
-    now.nest.lost == was.nest.lost and (is_provided_for(now) or now.nest.laid > was.nest.laid)
+    now.nest.lost == was.nest.lost and is_provided_for(now)
   }
 }
 
 // His judgment is sound. `moments` is a father from tick to tick, beginning whenever his store
-// meets his expected need. However long he's then shut in by a familiar tide, he loses none of that
-// brood.
+// meets his expected need. However long he's then shut in by a familiar tide, he loses no egg,
+// not even one that's laid meanwhile.
 pub proof fn judgment_is_sound(moments: [Father]) {
   require moments.size > 0 and not is_short_of_air(moments[0])
   require every k in 1..moments.size {
     rides_out_the_tide(moments[k - 1], moments[k])
       and is_in_familiar_tide(moments[k - 1], moments[k])
-      and moments[k].nest.laid == moments[0].nest.laid
   }
 
   claim every now in moments { now.nest.lost == moments[0].nest.lost }
@@ -194,9 +199,10 @@ pub spec fn has_at_most_leaked(was: Father, now: Father) -> Bool {
     and now.nest.chamber.stale <= was.nest.chamber.stale
 }
 
-// A female may lay new eggs in an empty nest, and that's all.
+// A female may lay new eggs in an empty nest that has the oxygen for them, and that's all.
 pub spec fn has_at_most_received_eggs(was: Father, now: Father) -> Bool {
   is_changed_only_in_nest(was, now)
     and identical(now.nest.chamber, was.nest.chamber)
     and (now.nest.brood == was.nest.brood or (was.nest.brood.eggs == 0 and now.nest.brood.age == 0))
+    and takes_only_eggs_he_can_keep(was, now)
 }
