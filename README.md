@@ -27,8 +27,9 @@ It's written in Stet, and needs a browser that has WebGPU.
 These are proved for every father, through each tick of the world and each thing that the viewer can do to it. A method that's added to edit the world has to leave every nest, belly and memory alone, and keep the mud's total.
 
 - **Oxygen is accounted for.** What's in a chamber always equals the whole mouthfuls delivered, less what has been used or released, and no more is counted as used than the eggs breathe. Apart from the air that the nests begin with, a mouthful is delivered only if its father has spent half a second gulping it, and it then leaves his mouth. He gulps only on the surface, and never while the sea is over his door or the mud where he stands.
+- **No brood is laid short.** A father courts only when his store is at least what he'd expect to need for sixty new eggs, by the tides that he remembers now, and at least two mouthfuls. Until then he carries air when he would otherwise court. He takes a female's clutch just when his nursery is empty, has a pocket, and holds what he'd expect to need for those eggs, whether or not his door is shut. Otherwise nothing of his changes. The five broods that the morning begins with are left out.
 - **Air comes ahead of food.** A father eats nothing while his expected need exceeds his store, or where the sea is over the mud. He chooses to carry air then, unless he's shut in, frightened or on the surface with a crab at his door. When none of those applies and the need is met, a father whose belly is under 70% full chooses to feed. Such a father never courts.
-- **His judgment is sound.** He remembers for how long the sea really covered his door. If his store meets his expected need, he loses no egg of that brood while he's shut in by a tide that's no longer than one that he remembers, even if he floods the nursery meanwhile, and whatever the crabs do. That leaves out eggs that are laid later, and the time that he takes to bring more air afterward.
+- **His judgment is sound.** He remembers for how long the sea really covered his door. If his store meets his expected need, he loses no egg while he's shut in by a tide that's no longer than one that he remembers, even if he floods the nursery or is left a new brood meanwhile, and whatever the crabs do. That leaves out the time that he takes to bring more air afterward.
 - **Unripe eggs are never flooded.** He chooses to flood just when the eggs are ripe and his door is covered. No flood begins in any other way, and one that has begun doesn't stop until the brood is gone. No oxygen leaves before the eggs are ripe, unless a crab is digging at that door while it's open. Whatever crabs or the viewer do, unripe eggs always have a pocket around them, though it may run out of oxygen.
 - **A nursery with no eggs has no ripeness,** whether it has never had a brood, or its last one hatched or died. The eggs that a female leaves with a father begin from nothing, and ripen only while they get all the oxygen that they want. That the bar on his card shows this is only tested.
 - **Every egg that's laid** is still in its nest, has hatched or is counted as lost. Eggs hatch only when they're ripe, and die only when there's no oxygen. The numbers of fathers and of the crowd never change.
@@ -48,8 +49,9 @@ The proofs stop at these places.
 These are only tested.
 
 - A father does what he has chosen: he gulps at his porch, or at his door if the porch is under water, lets go and floods under the dome, reaches dry food, hides for four seconds, and drives crabs off. A starving one takes about a third longer over each errand.
-- Left alone for fifteen tides, three differently seeded colonies each raise brood after brood and lose no eggs. That isn't promised, since a tide can outlast his memory, eggs can be laid as the door shuts, and crabs can keep him from his work.
-- A delayed ebb costs eggs at first, and far fewer once it's remembered. A higher door leads to a smaller expectation. A stocked father whose flood outlasts the tide loses no eggs.
+- Left alone for fifteen tides, three differently seeded colonies each raise brood after brood and lose no eggs. That isn't promised, since a tide can outlast his memory, and crabs can keep him from his work.
+- A female who finds too little oxygen goes straight back up, and is free to answer anyone later.
+- A delayed ebb costs eggs at first, and far fewer once it's remembered: under 80 in the 24 tides after the first, when each is delayed by 45 seconds. A higher door leads to a smaller expectation. A stocked father whose flood outlasts the tide loses no eggs.
 - The tide's timing, the mud tools, how a crab behaves and how fast it lets air out, courtship, the fry's way out, and the camera.
 - The view's keys work wherever the focus is, one press of `U` is half a second of a mud tool, and only the pointer's main button uses a tool. In windows of ten shapes, the tags, the hint, the title and the toolbar stay apart.
 - The beads and rings count what they should, and the smallest pocket is drawn over every egg.

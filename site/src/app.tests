@@ -150,7 +150,14 @@ fn open_when(is_reached: fn(World) -> Bool) -> (BrowserTab, World) {
 
 test "a father is drawn where he is, with a silver cheek when he has a mouthful" {
   set_time_limit(4m)
-  (tab, twin) = open_when(world => world.fathers[4].body.inside > 22)
+  (tab, twin) = open_when(world => {
+    (mungo, silas) = (world.fathers[3], world.fathers[4])
+    silas.has_mouthful()
+      and silas.body.inside > 22
+      and mungo.duty == :court
+      and mungo.body.inside == 0
+  })
+
   silas = twin.fathers[4]
   route = silas.burrow.route(twin.flats)
   (cheek, ahead) = (route.at(silas.body.inside + 4), route.at(silas.body.inside + 14))
@@ -316,10 +323,10 @@ test "the ripeness bar is empty before a first brood, and from a hatch until the
   expect brood_shown(tab) == ("56 eggs, ready to hatch", 100.0)
   pass(tab, 40s)
   expect brood_shown(tab) == ("No eggs", 0.0)
-  pass(tab, 20s)
+  pass(tab, 18s)
   expect brood_shown(tab) == ("No eggs", 0.0)
-  pass(tab, 40s)
-  expect brood_shown(tab) == ("52 eggs, newly laid", 22.0)
+  pass(tab, 42s)
+  expect brood_shown(tab) == ("50 eggs, newly laid", 23.0)
   pass(tab, 30s)
   expect tab.texts(css(".tally")) == ["206 hatched, 0 lost"]
 }
@@ -558,7 +565,7 @@ test "each tool answers to the main button, and not to the menu's" {
 // Kip is defending his doorway and Mungo is leaping for a mate, which make the two widest tags.
 fn open_with_wide_tags() -> BrowserTab {
   tab = open_world()
-  pass(tab, 8s)
+  pass(tab, 11s)
   tab.press("p")
   expect tab.texts(css(".tag small"))[2..4] == ["Defending the doorway", "Leaping for a mate"]
   tab

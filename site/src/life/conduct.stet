@@ -2,7 +2,7 @@
 // viewer's deeds. Father and World claim them of their methods. None of this is ever run.
 import ../rules/chamber { mouthful }
 import ../rules/clock { second }
-import ../rules/duty { expected_need }
+import ../rules/duty { expected_need, welcome }
 import ./father { Father, full_belly }
 import ./flats { Flats }
 
@@ -84,6 +84,7 @@ pub spec fn chooses_rightly(was: Father, now: Father, has_crab_at_door: Bool) ->
   is_facing_crab = has_crab_at_door and was.body.inside == 0 and not (is_shut_in or is_frightened)
   is_free = not (is_shut_in or is_frightened or is_facing_crab)
   is_hungry = was.belly < full_belly * 70 / 100
+  is_too_poor_to_court = was.nest.brood.eggs == 0 and was.nest.chamber.oxygen < welcome(was.memory)
 
   // The sea, a fright and a crab come ahead of air, air ahead of food, and food ahead of courting.
   (now.duty == :flood) == (is_shut_in and was.nest.brood.is_ripe())
@@ -92,7 +93,8 @@ pub spec fn chooses_rightly(was: Father, now: Father, has_crab_at_door: Bool) ->
     and (now.duty == :defend) == is_facing_crab
     and (if is_free and is_short_of_air(was) { now.duty == :carry_air })
     and (if is_free and not is_short_of_air(was) and is_hungry { now.duty == :feed })
-    and (if is_hungry { now.duty != :court })
+    and (if is_hungry or was.nest.brood.eggs > 0 { now.duty != :court })
+    and (if is_free and is_too_poor_to_court { now.duty is :carry_air | :feed })
     and keeps_to_his_duty(was, now)
 }
 

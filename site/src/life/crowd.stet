@@ -14,7 +14,8 @@ import ./shore
 const crowd_size = 18
 const laying_ticks = 2 * second
 
-// A visit goes through its steps in this order. `host` is the father's place in the colony.
+// A visit goes through its steps in this order, but skips `lay` if she finds too little oxygen.
+// `host` is the father's place in the colony.
 pub type Step = approach | descend | lay | leave
 pub data Visit { host: Size, step: Step = :approach }
 
@@ -146,7 +147,7 @@ fn Wanderer.call_on(
     :approach if father.burrow.is_covered(ground, sea_level) => return none
     :approach if @travel(father.burrow.porch(), 1, 20) => return Visit { ..visit, step: :descend }
     :descend if @body.go_in(route, route.length() + 2, 36) => {
-      father.receive_eggs(@clutch())
+      if not father.receive_eggs(@clutch()) { return Visit { ..visit, step: :leave } }
       @wait = laying_ticks
       return Visit { ..visit, step: :lay }
     }

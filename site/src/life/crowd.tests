@@ -3,7 +3,7 @@ import ../rules/nest { nest_holding }
 import ./burrow { Burrow }
 import ./father { full_belly }
 
-fn suitor(oxygen: Size = 240_000, tide: Span = 30 * second) -> List<Father> {
+fn suitor(oxygen: Size = 360_000, tide: Span = 30 * second) -> List<Father> {
   burrow = Burrow { x: 88, bend_y: 28 }
   [Father.new("Otto", burrow, nest_holding(oxygen), Memory.new(tide), full_belly)]
 }
@@ -62,7 +62,7 @@ test "she lays under the dome, and brings no air, whatever the size of her clutc
   ground = Flats.new()
   while fathers[0].nest.laid == 0 { female.step(edit fathers, ground, -4, edit rng) }
   expect female.body.inside > fathers[0].burrow.route(ground).length()
-  expect (fathers[0].nest.brood.eggs, fathers[0].nest.chamber.mouthfuls) == (eggs, 2)
+  expect (fathers[0].nest.brood.eggs, fathers[0].nest.chamber.mouthfuls) == (eggs, 3)
 }
 
 // After a tide of 75 seconds, her fifty eggs would need 810,000 units.

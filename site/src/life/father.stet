@@ -1,8 +1,8 @@
 // A father, with his burrow and his nest. In each tick he chooses a duty afresh, and gets on with
 // it.
 import shading { abs, mix, saturate, sin }
-import ../rules/brood { EggCount, ripe_age }
-import ../rules/chamber { in_mouthfuls }
+import ../rules/brood { Brood, EggCount, ripe_age }
+import ../rules/chamber { in_mouthfuls, least_pocket }
 import ../rules/clock { second, tick }
 import ../rules/duty { Duty, Senses, expected_need }
 import ../rules/memory { Memory }
@@ -70,13 +70,20 @@ pub fn Father.need(self) -> Size { expected_need(@nest.brood, @memory) }
 
 pub fn Father.has_mouthful(self) -> Bool { @gulp >= gulp_ticks }
 
-pub fn Father.receive_eggs(edit self, eggs: EggCount) {
-  // New eggs begin from nothing, and a brood that's there already is left as it was.
-  claim if old @nest.brood.eggs == 0 { @nest.brood.age == 0 } else { identical(self, old self) }
+// Returns false if she lays nothing, because his nursery isn't ready for a clutch of this size.
+pub fn Father.receive_eggs(edit self, eggs: EggCount) -> Bool {
+  claim result
+    == (old @nest.brood.eggs == 0
+      and old @nest.chamber.air() >= least_pocket
+      and old @nest.chamber.oxygen >= expected_need(Brood { eggs }, old @memory))
+
+  // New eggs begin from nothing, and otherwise he's left as he was.
+  claim if result { @nest.brood == Brood { eggs, age: 0 } } else { identical(self, old self) }
 
   // She brings him nothing but eggs.
   claim conduct.has_at_most_received_eggs(old self, self)
 
+  if @nest.chamber.oxygen < expected_need(Brood { eggs }, @memory) { return false }
   @nest.lay(eggs)
 }
 

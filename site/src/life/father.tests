@@ -166,7 +166,7 @@ test "a starving father takes about a third longer over each errand" {
 }
 
 test "hunger keeps him from courting, and a meal goes on until he's nearly full" {
-  var father = father_of(nest_with(2, 0, 0), full_belly * 70 / 100)
+  var father = father_of(nest_with(3, 0, 0), full_belly * 70 / 100)
   expect ticks_until(edit father, one => one.duty == :court) == 1
   expect ticks_until(edit father, one => one.duty == :feed) == 1
   _ = ticks_until(edit father, one => one.duty != :feed)

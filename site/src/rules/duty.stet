@@ -1,11 +1,8 @@
 // How a father judges his brood's need, and chooses what to do next.
-import ./brood { Brood }
+import ./brood { Brood, EggCount, most_eggs }
 import ./chamber { mouthful }
 import ./memory { Memory }
 import ./nest { Nest }
-
-// He won't court until he has this much oxygen to offer.
-const welcome = 2 * mouthful
 
 // The oxygen that would see the brood through the tide that he expects. Eggs breathe harder as they
 // grow, so he goes by how they'll be at the end of it.
@@ -19,6 +16,16 @@ pub fn expected_need(brood: Brood, memory: Memory) -> Size {
   claim any tick in 0..=tide { brood.breath_after(tick) * tide == result }
 
   brood.breath_after(memory.expected_tide()) * memory.expected_tide()
+}
+
+// He won't court until he has this much oxygen to offer.
+pub fn welcome(memory: Memory) -> Size {
+  claim result == max(expected_need(Brood { eggs: 60 }, memory), 2 * mouthful)
+
+  // It's enough for whichever female answers him.
+  claim every eggs: EggCount { result >= expected_need(Brood { eggs }, memory) }
+
+  max(expected_need(Brood { eggs: most_eggs }, memory), 2 * mouthful)
 }
 
 // The nest after a tide in which nobody touches it. The page never calls this. It's here for its
@@ -76,12 +83,10 @@ pub fn choose(nest: Nest, memory: Memory, senses: Senses) -> Duty {
   claim (result == :defend)
     == (senses.sees_intruder and not senses.is_frightened and not senses.is_door_covered)
 
-  // He courts only when he's fed, has no eggs, and has two mouthfuls to offer.
-  claim (result == :court)
-    == (is_free
-      and not senses.is_hungry
-      and nest.brood.eggs == 0
-      and nest.chamber.oxygen >= 2 * mouthful)
+  // He courts only when he's fed, has no eggs, and has enough to offer. Until then he carries air.
+  spec wants_a_mate = is_free and not senses.is_hungry and nest.brood.eggs == 0
+  claim (result == :court) == (wants_a_mate and nest.chamber.oxygen >= welcome(memory))
+  claim if wants_a_mate and result != :court { result == :carry_air }
 
   if senses.is_door_covered {
     return if nest.brood.is_ripe() { :flood } else { :shelter }
@@ -92,5 +97,5 @@ pub fn choose(nest: Nest, memory: Memory, senses: Senses) -> Duty {
   if expected_need(nest.brood, memory) > nest.chamber.oxygen { return :carry_air }
   if senses.is_hungry { return :feed }
   if nest.brood.eggs > 0 { return :rest }
-  if nest.chamber.oxygen < welcome { :carry_air } else { :court }
+  if nest.chamber.oxygen < welcome(memory) { :carry_air } else { :court }
 }
