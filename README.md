@@ -7,7 +7,7 @@ Six mudskipper fathers keep their eggs in pockets of air under a tidal flat. At 
 - **Delay the ebb** by up to 45 seconds at a time, and see how the fathers prepare for the next tide. Once the sea is going out, it's the next high water that's held.
 - Tap a name, or a burrow while Startle is chosen, to see what that father knows. Scroll or pinch to look closer, hurry or pause, and press `?` for the keys.
 
-A silver bead above a nursery is a mouthful in store. While his door is open, an amber ring is one that the father still lacks.
+A silver bead above a nursery is a mouthful in store. While his door is open, an amber ring is one that the father still lacks for his eggs. With no eggs he has no rings, and his card says how much he wants before he courts.
 
 It's written in Stet, and needs a browser that has WebGPU.
 

@@ -302,6 +302,17 @@ test "the tags, the card and the tally say what's happening" {
   expect tab.texts(css(".masthead p")) == ["Tide 1: coming in", "104 hatched, 0 lost"]
 }
 
+test "Mungo's card says what he wants before he courts, and he carries air until he has it" {
+  set_time_limit(4m)
+  tab = open_world()
+  tab.press_in("Mungo", "enter")
+  expect tab.texts(css(".father-card dd"))[1] == "2.0 mouthfuls, and he wants 2.3 before he courts"
+  expect tab.texts(css(".father-card header span")) == ["Carrying air"]
+  skip(tab, 2s)
+  expect tab.texts(css(".father-card dd"))[1] == "3.0 mouthfuls, enough to court"
+  expect tab.texts(css(".father-card header span")) == ["Leaping for a mate"]
+}
+
 // Lets just this much time pass, counting the moment that `skip` adds.
 fn pass(tab: BrowserTab, time: Duration) { skip(tab, time - 200ms) }
 

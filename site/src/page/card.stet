@@ -21,10 +21,7 @@ pub view Card(father: Father, on.close) {
       <Fact label="Brood" text={words.describe(father.nest.brood)}>
         <Bar kind="ripeness" part={father.nest.brood.age} whole={ripe_age}/>
       </Fact>
-      <Fact
-        label="Oxygen"
-        text="{mouthfuls(oxygen)} mouthfuls, and he expects to need {mouthfuls(need)}"
-      >
+      <Fact label="Oxygen" text={words.store(father)}>
         <Bar kind="stocking" part={oxygen} whole={max(oxygen, need)}/>
         <Bar kind="lacking" part={max(need - oxygen, 0)} whole={need}/>
       </Fact>

@@ -3,6 +3,7 @@ import ../life/father { Father }
 import ../rules/brood { Brood, stage_at }
 import ../rules/chamber { in_mouthfuls }
 import ../rules/clock { second }
+import ../rules/duty { welcome }
 import ../rules/nest { Nest }
 
 pub fn mouthfuls(oxygen: Int) -> Text { in_mouthfuls(oxygen).to_fixed(1) }
@@ -13,6 +14,20 @@ pub fn describe(clutch: Brood) -> Text {
   if clutch.eggs == 0 { return "No eggs" }
   state = if clutch.is_ripe() { "ready to hatch" } else { stage_at(clutch.age).label }
   "{clutch.eggs.with_noun("egg", "eggs")}, {state}"
+}
+
+// The oxygen that he has, and what he's working toward.
+pub fn store(father: Father) -> Text {
+  (oxygen, wanted) = (father.nest.chamber.oxygen, welcome(father.memory))
+  goal = if father.nest.brood.eggs > 0 {
+    "and he expects to need {mouthfuls(father.need())}"
+  } else if oxygen < wanted {
+    "and he wants {mouthfuls(wanted)} before he courts"
+  } else {
+    "enough to court"
+  }
+
+  "{mouthfuls(oxygen)} mouthfuls, {goal}"
 }
 
 // A flood empties the pocket on purpose, so that's no cause for alarm.

@@ -1,11 +1,31 @@
+import ../life/burrow { Burrow }
+import ../life/father { full_belly }
 import ../life/world { World }
 import ../rules/brood { ripe_age }
+import ../rules/memory { Memory, Span }
+import ../rules/nest { nest_holding, nest_with }
+
+fn father_of(nest: Nest, tide: Span) -> Father {
+  Father.new("Otto", Burrow { x: 88, bend_y: 28 }, nest, Memory.new(tide), full_belly)
+}
 
 test "a brood is described by its size and its stage" {
   expect describe(Brood {}) == "No eggs"
   expect describe(Brood { eggs: 1 }) == "1 egg, newly laid"
   expect describe(Brood { eggs: 40, age: ripe_age - 1 }) == "40 eggs, wriggling"
   expect describe(Brood { eggs: 40, age: ripe_age }) == "40 eggs, ready to hatch"
+}
+
+test "a store is measured against his eggs' need, or else against what he wants before he courts" {
+  (nest, seconds_shut_in, text) = each(
+    (nest_holding(0), 20, "0.0 mouthfuls, and he wants 2.0 before he courts"),
+    (nest_holding(240_000), 20, "2.0 mouthfuls, enough to court"),
+    (nest_holding(971_999), 75, "8.1 mouthfuls, and he wants 8.1 before he courts"),
+    (nest_holding(972_000), 75, "8.1 mouthfuls, enough to court"),
+    (nest_with(9, 40, 0), 75, "9.0 mouthfuls, and he expects to need 5.4"),
+  )
+
+  expect store(father_of(nest, seconds_shut_in * second)) == text
 }
 
 test "a hatching and a shortage are each announced once" {

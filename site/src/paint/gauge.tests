@@ -26,6 +26,10 @@ test "a part of a mouthful is ringed only if he needs the rest of it" {
   expect beads_of(father_of(nest)) == [(1, false), (0.5, is_lacking)]
 }
 
+test "there are no rings for what he wants before he courts" {
+  expect beads_of(father_of(nest_with(1, 0, 0))) == [(1, false)]
+}
+
 test "there are no rings while his door is shut" {
   var father = father_of(nest_with(1, 50, 120 * second)), ground = Flats.new()
   father.step(edit ground, 28)
