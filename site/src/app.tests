@@ -364,6 +364,29 @@ test "the ripeness bar stays empty for a father who's kept from courting" {
   expect brood_shown(tab) == ("No eggs", 0.0)
 }
 
+test "eggs that suffocate during a flood get a warning and a marked tag, even in a hurry" {
+  set_time_limit(4m)
+  tab = open_world()
+  tab.press_in("Silas", "enter")
+  tab.press("h")
+  pass(tab, 18750ms)
+  tab.set_frame_rate(20)
+  for _ in 0..12 {
+    tab.press("u")
+    wait(750ms)
+  }
+
+  // That's 111 seconds of the world's time, and he's on his way down.
+  expect tab.count(css(".tag.in-danger")) == 0 and tab.count(css(".toast")) == 0
+  wait(750ms)
+  expect tab.texts(css(".tag.in-danger small")) == ["Flooding the nursery"]
+  expect tab.is_visible("Silas's eggs have run out of oxygen.")
+  wait(750ms)
+  expect tab.count(css(".tag.in-danger")) == 0
+  expect tab.count(css(".toast[data-kind=warning]")) == 1
+  expect tab.is_visible("Silas's 46 eggs have hatched.")
+}
+
 test "the help opens and closes, and the first hint goes away" {
   set_time_limit(4m)
   tab = open_world()

@@ -1,5 +1,6 @@
 import ../life/burrow { Burrow }
 import ../life/father { full_belly }
+import ../life/flats { Flats }
 import ../life/world { World }
 import ../rules/brood { ripe_age }
 import ../rules/memory { Memory, Span }
@@ -69,4 +70,61 @@ test "a tag says that the oxygen is out only while he's shut in, and otherwise w
   }
 
   expect said == [("Waiting out the tide", false), ("Out of oxygen", true), ("Carrying air", true)]
+}
+
+// What the viewer has been told of one father, and the words that his tag has had while in danger.
+data Told { heard: List<Text> = [], marked: List<Text> = [] }
+
+// Takes in one tick. No egg may die before there has been news of it, or while his tag is calm.
+fn Told.follow(edit self, was: Father, now: Father) {
+  if now.nest.lost > was.nest.lost { expect is_in_danger(was) and not @heard.is_empty() }
+  if news(was.nest, now) is some(item) { @heard.push(item.text) }
+  words = Text(activity(now))
+  if is_in_danger(now) and @marked.last() != words { @marked.push(words) }
+}
+
+// He begins on his porch with fifty ripe eggs. The sea covers his door for ten seconds, from this
+// tick.
+fn flood_with(oxygen: Size, stale: Size, covered_at: Int = 0) -> (Told, Nest) {
+  var nest = nest_holding(oxygen, stale: stale), told = Told {}, ground = Flats.new()
+  nest.lay(50, age: ripe_age)
+  var father = father_of(nest, 30 * second)
+  for ticks in 0..covered_at + 10 * second {
+    was = copy father
+    father.step(edit ground, if ticks < covered_at { -4 } else { 28 })
+    told.follow(was, father)
+  }
+
+  (told, father.nest)
+}
+
+// The oxygen ends on his way down, or once he's flooding, or before the sea has come.
+test "ripe eggs that run out of oxygen get one warning, and then the news of those that hatch" {
+  (oxygen, covered_at, marked) = each(
+    (6000, 0, "Flooding the nursery"),
+    (30_000, 0, "Flooding the nursery"),
+    (1000, 20, "Carrying air, Flooding the nursery"),
+  )
+
+  (told, nest) = flood_with(oxygen, 600_000, covered_at: covered_at)
+  expect 0 < nest.lost < 50 and told.marked.join(", ") == marked
+  expect told.heard
+    == ["Otto's eggs have run out of oxygen.", "Otto's {50 - nest.lost} eggs have hatched."]
+}
+
+// The last of the oxygen is let out with the last of the air, so a final breath can fall short.
+test "a flood whose oxygen outlasts its stale air raises no alarm, however its last breath falls" {
+  (told, _) = flood_with(60_000 + 50 * each(0..60), 120_000)
+  expect told == Told { heard: ["Otto's 50 eggs have hatched."] }
+}
+
+test "Kip's flood in the first tide raises no alarm" {
+  var world = World.new(), told = Told {}
+  while world.tide.number == 1 {
+    was = copy world.fathers[2]
+    world.step()
+    told.follow(was, world.fathers[2])
+  }
+
+  expect told == Told { heard: ["Kip's 56 eggs have hatched."] }
 }
