@@ -14,6 +14,7 @@ pub spec fn is_proper(was: Father, now: Father) -> Bool {
     and takes_only_eggs_he_can_keep(was, now)
     and keeps_honest_books(was, now)
     and eggs_live_on_oxygen(was, now)
+    and shows_danger_in_time(was, now)
     and identical(now.burrow, was.burrow)
 }
 
@@ -60,6 +61,11 @@ pub spec fn eggs_live_on_oxygen(was: Father, now: Father) -> Bool {
     and after.brood.age <= before.brood.age + (if has_breathed { 1 } else { 0 })
     and (after.hatched == before.hatched or before.brood.is_ripe())
     and (after.lost == before.lost or after.chamber.oxygen == 0)
+}
+
+// An egg dies only in a brood that's already shown to be in danger.
+pub spec fn shows_danger_in_time(was: Father, now: Father) -> Bool {
+  if now.nest.lost > was.nest.lost { was.is_in_danger() }
 }
 
 // No oxygen goes out unless the eggs are ripe. Only a crab at an open door may break this rule.

@@ -30,13 +30,12 @@ pub fn store(father: Father) -> Text {
   "{mouthfuls(oxygen)} mouthfuls, {goal}"
 }
 
-// A flood empties the pocket on purpose, so that's no cause for alarm.
-pub fn is_in_danger(father: Father) -> Bool {
-  father.nest.is_suffocating() and father.duty != :flood and not father.nest.is_flooding
-}
-
 pub fn activity(father: Father) -> Str {
-  if is_in_danger(father) and father.duty == :shelter { "Out of oxygen" } else { father.duty.label }
+  if father.is_in_danger() and father.duty == :shelter {
+    "Out of oxygen"
+  } else {
+    father.duty.label
+  }
 }
 
 pub data News { text: Text, is_good: Bool }
@@ -51,7 +50,7 @@ pub fn news(before: Nest, father: Father) -> News? {
     }
   }
 
-  if is_in_danger(father) and not before.is_suffocating() {
+  if father.is_in_danger() and not before.is_suffocating() {
     return News { text: "{father.name}'s eggs have run out of oxygen.", is_good: false }
   }
 
