@@ -29,9 +29,12 @@ canvas.dig { cursor: s-resize; }
 /* Each of a father's jobs has one color, in his tag and in his card. */
 .stocking, .carry_air { --job: #cfe4ff; }
 .feeding, .feed { --job: #b5d86a; }
-.defending, .defend, .in-danger { --job: #ff8f70; }
+.defending, .defend { --job: #ff8f70; }
 .lacking, .hide { --job: #ffb347; }
 .ripeness, .court, .flood { --job: #ffa9c0; }
+
+/* Danger overrides the color of any job. */
+.tag.in-danger { --job: #ff8f70; }
 
 .tags .tag { position: fixed; translate: -50%; display: grid; grid-template-columns: minmax(0, 1fr); gap: 0; width: max-content; padding: 3px 4px; border-radius: 10px; text-align: center; line-height: 1.25; white-space: nowrap; color: #f2f5fa; }
 .tag strong { font: 500 16px/1.25 var(--font-heading); }

@@ -65,7 +65,7 @@ pub spec fn eggs_live_on_oxygen(was: Father, now: Father) -> Bool {
 
 // An egg dies only in a brood that's already shown to be in danger.
 pub spec fn shows_danger_in_time(was: Father, now: Father) -> Bool {
-  if now.nest.lost > was.nest.lost { was.is_in_danger() }
+  if now.nest.lost > was.nest.lost { was.nest.is_in_danger() }
 }
 
 // No oxygen goes out unless the eggs are ripe. Only a crab at an open door may break this rule.

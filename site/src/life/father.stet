@@ -68,11 +68,6 @@ pub fn Father.new(name: Str, burrow: Burrow, nest: Nest, memory: Memory, belly: 
 
 pub fn Father.need(self) -> Size { expected_need(@nest.brood, @memory) }
 
-// A flood empties the pocket on purpose, so that's no cause for alarm.
-pub fn Father.is_in_danger(self) -> Bool {
-  @nest.is_suffocating() and @duty != :flood and not @nest.is_flooding
-}
-
 pub fn Father.has_mouthful(self) -> Bool { @gulp >= gulp_ticks }
 
 // Returns false if she lays nothing, because his nursery isn't ready for a clutch of this size.

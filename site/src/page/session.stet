@@ -99,8 +99,13 @@ fn work_the_mud() {
 
 fn take_tick() {
   if @pace != :paused { work_the_mud() }
+  for _ in 0..@pace.steps { step_and_announce() }
+}
+
+// The news is read after every step, so that hurrying skips none of it.
+fn step_and_announce() {
   before = @world.fathers.map(father => father.nest)
-  for _ in 0..@pace.steps { @world.step() }
+  @world.step()
   for index, father in @world.fathers {
     news = words.news(before[index], father) else continue
     toasts.show(news.text, kind: if news.is_good { :success } else { :warning })

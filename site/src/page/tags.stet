@@ -16,7 +16,7 @@ pub view Tags() {
       <button
         type="button"
         class="plain tag {father.duty.name}"
-        class.in-danger={father.is_in_danger()}
+        class.in-danger={father.nest.is_in_danger()}
         aria-label={father.name}
         aria-pressed={session.watched == index}
         style.left="{F64(spot.x * 100).round_to(2)}%"

@@ -31,7 +31,7 @@ pub fn store(father: Father) -> Text {
 }
 
 pub fn activity(father: Father) -> Str {
-  if father.is_in_danger() and father.duty == :shelter {
+  if father.nest.is_in_danger() and father.duty == :shelter {
     "Out of oxygen"
   } else {
     father.duty.label
@@ -42,16 +42,16 @@ pub data News { text: Text, is_good: Bool }
 
 // What's worth announcing, of all that has happened since his nest was as it was `before`.
 pub fn news(before: Nest, father: Father) -> News? {
+  if father.nest.is_in_danger() and not before.is_in_danger() {
+    return News { text: "{father.name}'s eggs have run out of oxygen.", is_good: false }
+  }
+
   fry = father.nest.hatched - before.hatched
   if fry > 0 {
     return News {
       text: "{father.name}'s {fry.with_noun("egg has", "eggs have")} hatched.",
       is_good: true,
     }
-  }
-
-  if father.is_in_danger() and not before.is_suffocating() {
-    return News { text: "{father.name}'s eggs have run out of oxygen.", is_good: false }
   }
 
   none

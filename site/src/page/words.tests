@@ -77,10 +77,10 @@ data Told { heard: List<Text> = [], marked: List<Text> = [] }
 
 // Takes in one tick. No egg may die before there has been news of it, or while his tag is calm.
 fn Told.follow(edit self, was: Father, now: Father) {
-  if now.nest.lost > was.nest.lost { expect was.is_in_danger() and not @heard.is_empty() }
+  if now.nest.lost > was.nest.lost { expect was.nest.is_in_danger() and not @heard.is_empty() }
   if news(was.nest, now) is some(item) { @heard.push(item.text) }
   words = Text(activity(now))
-  if now.is_in_danger() and @marked.last() != words { @marked.push(words) }
+  if now.nest.is_in_danger() and @marked.last() != words { @marked.push(words) }
 }
 
 // He begins on his porch with fifty ripe eggs. The sea covers his door for ten seconds, from this

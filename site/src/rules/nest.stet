@@ -58,6 +58,17 @@ pub fn Nest.lay(edit self, eggs: EggCount, age: Age = 0) -> ignorable Bool {
 
 pub fn Nest.is_suffocating(self) -> Bool { @chamber.oxygen < @brood.breath_after(0) }
 
+// The eggs are out of oxygen, and aren't about to hatch. Every flood lets out the last of the
+// oxygen with the last of the air, so its final tick is no cause for alarm.
+pub fn Nest.is_in_danger(self) -> Bool {
+  claim if not @is_flooding { result == (@chamber.oxygen < @brood.breath_after(0)) }
+
+  // There's no false alarm.
+  claim if @will_last(1) { not result }
+
+  @is_suffocating() and not (@is_flooding and @chamber.air() <= flood_rate)
+}
+
 // Whether the eggs can go this long with no more air. Either there's oxygen enough, or a flood has
 // let out the stale air, so that they'll hatch as the oxygen ends.
 pub spec fn Nest.will_last(self, ticks: Size) -> Bool {
@@ -76,6 +87,9 @@ pub fn Nest.step(edit self) {
   claim @gasps == 0 or @gasps == old @gasps + 1
   claim if not old @is_flooding { (@gasps > 0) == old @is_suffocating() }
   claim @lost == old @lost + (if @gasps > 0 and @gasps % (second / 2) == 0 { 1 } else { 0 })
+
+  // Within one spell without oxygen, the danger never lifts and then comes back.
+  claim if old @is_suffocating() and not old @is_in_danger() { @hatched > old @hatched }
 
   if @is_flooding { @flood() }
   @breathe()
