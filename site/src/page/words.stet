@@ -1,4 +1,5 @@
 // Puts what's happening to a father into words.
+import ../life/conduct
 import ../life/father { Father }
 import ../rules/brood { Brood, stage_at }
 import ../rules/chamber { in_mouthfuls }
@@ -42,6 +43,8 @@ pub data News { text: Text, is_good: Bool }
 
 // What's worth announcing, of all that has happened since his nest was as it was `before`.
 pub fn news(before: Nest, father: Father) -> News? {
+  claim (result?.is_good == false) == is_warning(before, father.nest)
+
   if father.nest.is_in_danger() and not before.is_in_danger() {
     return News { text: "{father.name}'s eggs have run out of oxygen.", is_good: false }
   }
@@ -55,4 +58,45 @@ pub fn news(before: Nest, father: Father) -> News? {
   }
 
   none
+}
+
+// A warning is given as the danger begins, and not again while it lasts.
+spec fn is_warning(before: Nest, now: Nest) -> Bool {
+  now.is_in_danger() and not before.is_in_danger()
+}
+
+// Whether there has been a warning in the spell without oxygen that's going on at this moment.
+spec fn has_warned(moments: [Father], now: Int) -> Bool {
+  any warned in 1..=now {
+    is_warning(moments[warned - 1].nest, moments[warned].nest)
+      and every since in warned..=now { moments[since].nest.is_suffocating() }
+  }
+}
+
+// No egg is lost without a warning for that spell without oxygen. `moments` is a father from tick
+// to tick, and World claims `is_proper` of every tick.
+pub proof fn no_egg_dies_unannounced(moments: [Father]) {
+  require moments.size > 0 and not moments[0].nest.is_suffocating()
+  require every k in 1..moments.size { conduct.is_proper(moments[k - 1], moments[k]) }
+  claim every k in 1..moments.size {
+    if moments[k].nest.lost > moments[k - 1].nest.lost { has_warned(moments, k - 1) }
+  }
+
+  prove every k in 0..moments.size {
+    if moments[k].nest.is_in_danger() { has_warned(moments, k) }
+  } by {
+    danger_is_announced(moments, k)
+  }
+}
+
+proof fn danger_is_announced(moments: [Father], now: Size) {
+  require now < moments.size and not moments[0].nest.is_suffocating()
+  claim if moments[now].nest.is_in_danger() { has_warned(moments, now) }
+
+  if not moments[now].nest.is_in_danger() { return }
+  if moments[now - 1].nest.is_in_danger() {
+    danger_is_announced(moments, now - 1)
+  } else {
+    prove is_warning(moments[now - 1].nest, moments[now].nest)
+  }
 }
