@@ -84,19 +84,5 @@ pub proof fn no_egg_dies_unannounced(moments: [Father]) {
 
   prove every k in 0..moments.size {
     if moments[k].nest.is_in_danger() { has_warned(moments, k) }
-  } by {
-    danger_is_announced(moments, k)
-  }
-}
-
-proof fn danger_is_announced(moments: [Father], now: Size) {
-  require now < moments.size and not moments[0].nest.is_suffocating()
-  claim if moments[now].nest.is_in_danger() { has_warned(moments, now) }
-
-  if not moments[now].nest.is_in_danger() { return }
-  if moments[now - 1].nest.is_in_danger() {
-    danger_is_announced(moments, now - 1)
-  } else {
-    prove is_warning(moments[now - 1].nest, moments[now].nest)
   }
 }
