@@ -173,6 +173,17 @@ test "hunger keeps him from courting, and a meal goes on until he's nearly full"
   expect (father.duty, father.belly * 100 / full_belly) == (:court, 95)
 }
 
+test "after the longest tide that he can count, he carries eighteen mouthfuls and then courts" {
+  var father = father_of(nest_with(0, 0, 0), full_belly), ground = Flats.new()
+  father.memory = Memory.new(120 * second)
+  while father.duty != :court and father.ticks < 180 * second {
+    father.step(edit ground, low_water)
+  }
+
+  expect (father.duty, father.nest.chamber.mouthfuls) == (:court, 18)
+  expect father.receive_eggs(60)
+}
+
 test "a store that just meets the need sees the eggs through the longest tide that he remembers" {
   age = each(100 * second, ripe_age - 25 * second, ripe_age - second, ripe_age)
   var father = father_of(nest_with(3, 50, age), full_belly)
