@@ -15,13 +15,6 @@ It's written in Stet, and needs a browser that has WebGPU.
     stet prove    # proves the claims
     stet test     # runs the tests, some of them in Chromium
 
-## Open questions
-
-1. **Should a father stock for a whole clutch before he courts?** He courts once he has two mouthfuls, whatever tides he remembers, and a female who's already in the burrow lays even if the sea has shut the door. Two mouthfuls last sixty new eggs 33 seconds. That seldom matters in a colony that's left alone, but with two seconds of digging at Bram's door in each of 25 tides, 118 eggs died this way. The alternative is to stock first, and court less often.
-2. **Should his need include the trip for the next mouthful?** His margin is a fifth of a tide, and the trip takes about four seconds. So if he remembers only short tides, as behind a door that's been piled high, he can meet his need and still lose eggs just after the ebb: three, for a tide of eight seconds.
-3. **Should the keys reach the whole of the flats?** `U` uses the tool at the chosen father's door, and does nothing if none is chosen. Only a pointer can shape the mud between doors, or startle the crowd or a crab from a distance. The alternative is a cursor that the keys move.
-4. **Should a delay stop an ebb that has begun?** It holds the sea only at high water. It could instead hold it wherever it has fallen to.
-
 ## The rules that it keeps
 
 These are proved for every father, through each tick of the world and each thing that the viewer can do to it. A method that's added to edit the world has to leave every nest, belly and memory alone, and keep the mud's total.
@@ -33,7 +26,7 @@ These are proved for every father, through each tick of the world and each thing
 - **Unripe eggs are never flooded.** He chooses to flood just when the eggs are ripe and his door is covered. No flood begins in any other way, and one that has begun doesn't stop until the brood is gone. No oxygen leaves before the eggs are ripe, unless a crab is digging at that door while it's open. Whatever crabs or the viewer do, unripe eggs always have a pocket around them, though it may run out of oxygen.
 - **A nursery with no eggs has no ripeness,** whether it has never had a brood, or its last one hatched or died. The eggs that a female leaves with a father begin from nothing, and ripen only while they get all the oxygen that they want. That the bar on his card shows this is only tested.
 - **Every egg that's laid** is still in its nest, has hatched or is counted as lost. Eggs hatch only when they're ripe, and die only when there's no oxygen. The numbers of fathers and of the crowd never change.
-- **No egg is lost without a warning** earlier in that spell without oxygen. Eggs are in danger whenever they lack the oxygen for a breath, whatever their father is doing, except in the last tick of a flood, when they're about to hatch. The news warns of it once, as the danger begins. Eggs that have oxygen raise no alarm, and nor do those whose flood has let out the stale air. That the page shows this news and marks his tag is only tested.
+- **No egg is lost without a warning** earlier in that spell without oxygen. Eggs are in danger whenever they lack the oxygen for a breath, whatever their father is doing, except in the last tick of a flood, when they're about to hatch. The news warns of it once, as the danger begins. Eggs that have oxygen enough raise no alarm, and nor do those whose flood has let out the stale air. That the page shows this news and marks his tag is only tested.
 - **Mud is only ever moved.** Its total never changes, and each column stays between fixed heights.
 - **High water doesn't end while any delay is left,** and a delay is used up only by holding the sea still.
 - **The viewer's tools change no nest, belly or memory** by themselves. A startle buries the crabs within its reach, frightens each father who's on the surface there and empties his mouth, and leaves the fathers beyond it alone.
@@ -57,6 +50,12 @@ These are only tested.
 - The view's keys work wherever the focus is, one press of `U` is half a second of a mud tool, and only the pointer's main button uses a tool. In windows of ten shapes, the tags, the hint, the title and the toolbar stay apart.
 - The beads and rings count what they should, and the smallest pocket is drawn over every egg.
 - The picture and the text. site/src/app.tests opens the page on a software GPU, looks for each kind of creature and for the pockets, eggs, beads and sea, and reads the tags, the card, its ripeness bar, the news and the tally. It can't read a tag's color, and it hasn't been run on a real GPU.
+
+## Limits
+
+- **His need doesn't include the trip for the next mouthful.** His margin is a fifth of a tide, and the trip takes about four seconds. So if he remembers only short tides, as behind a door that's been piled high, he can meet his need and still lose eggs just after the ebb: three, for a tide of eight seconds.
+- **The keys reach only the chosen father's door.** `U` uses the tool there, and does nothing if no father is chosen. Only a pointer can shape the mud between doors, or startle the crowd or a crab from a distance.
+- **A delay doesn't stop an ebb that has begun.** It holds the sea only at high water.
 
 ## Where the brief was silent
 
