@@ -5,15 +5,36 @@ Six mudskipper fathers keep their eggs in pockets of air under a tidal flat. At 
 - **Startle** the crowd with a tap. Crabs dig in, and a father who's near drops his mouthful and hides.
 - **Pile mud** or **dig**, to change how long a door stays open. The flats slowly settle back.
 - **Delay the ebb** by up to 45 seconds at a time, and see how the fathers prepare for the next tide. Once the sea is going out, it's the next high water that's held.
+- Open the **tide table** with its button or `T`, to see what's coming. The fathers can't.
 - Tap a name, or a burrow while Startle is chosen, to see what that father knows. Scroll or pinch to look closer, hurry or pause, and press `?` for the keys.
 
-A silver bead above a nursery is a mouthful in store. While his door is open, an amber ring is one that the father still lacks for his eggs. With no eggs he has no rings, and his card says how much he wants before he courts.
+A silver bead above a nursery is a mouthful in store. While his door is open, an amber ring is one that the father still lacks for his eggs. With no eggs he has no rings, and his card says how much he wants before he courts, and its oxygen bar fills toward that.
 
 It's written in Stet, and needs a browser that has WebGPU.
 
     stet run      # serves it at http://127.0.0.1:8080
     stet prove    # proves the claims
     stet test     # runs the tests, some of them in Chromium
+
+## The tides, and what's foretold
+
+The tides follow a cycle of eight. An ordinary high water is at a height of 26.5 to 30.5, and low water is always at −4.
+
+| Place in the cycle | Name | High water | Stands at its height |
+|-|-|-|-|
+| 1, 4 | | ordinary | up to 6 seconds |
+| 2, 3 | spring | 3 higher | 15 seconds longer |
+| 5, 8 | | 8 lower | up to 6 seconds |
+| 6, 7 | neap | 16 lower | up to 6 seconds |
+
+A tide that misses a door adds nothing to that father's memory, and his ripe eggs wait, still breathing, for one that covers it. He judges by his memory alone, so spring tides cost eggs.
+
+- **The dashed line** marks the coming high water. That's this tide's until the sea is going out, and then the next one's.
+- **The tide table** has this tide and the next seven. A cell gives the seconds for which that tide has yet to cover a father's door, or a dash for no time at all. A time that's longer than the tide he now expects is marked with ▲.
+- **"Sea", on his card,** says when the coming high water will reach his door and how long it will stay, or else which tide in the table is the first that will. While the door is covered, it says when the sea will leave.
+- **"Air", on his card,** says for how long his eggs would get all the oxygen that they want, growing as they go, if none were brought or let out.
+
+Times are rounded down, and compared before rounding, so a cell of 0 is a time of under a second. Forecasts go by the mud as it stands and any delay that's been asked for, and follow a change in either at once. **They don't allow for mud settling,** so one for a door that's been piled or dug will drift.
 
 ## The rules that it keeps
 
