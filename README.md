@@ -64,7 +64,7 @@ The proofs stop at these places.
 These are only tested.
 
 - A father does what he has chosen: he gulps at his porch, or at his door if the porch is under water, lets go and floods under the dome, reaches dry food, hides for four seconds, and drives crabs off. A starving one takes about a third longer over each errand.
-- Left alone for fifteen tides, three differently seeded colonies each raise brood after brood and lose no eggs. That isn't promised, since a tide can outlast his memory, and crabs can keep him from his work.
+- Left alone for 24 tides, three differently seeded colonies each lose between 2% and 10% of the eggs that are laid, at least nine in ten of those in spring tides, and every father hatches at least 250.
 - A female who finds too little oxygen goes straight back up, and is free to answer anyone later.
 - A delayed ebb costs eggs at first, and far fewer once it's remembered: under 80 in the 24 tides after the first, when each is delayed by 45 seconds. A higher door leads to a smaller expectation. A stocked father whose flood outlasts the tide loses no eggs.
 - The tide's timing, the mud tools, how a crab behaves and how fast it lets air out, courtship, the fry's way out, and the camera.

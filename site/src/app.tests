@@ -384,7 +384,7 @@ test "eggs that suffocate during a flood get a warning and a marked tag, even in
   wait(750ms)
   expect tab.count(css(".tag.in-danger")) == 0
   expect tab.count(css(".toast[data-kind=warning]")) == 1
-  expect tab.is_visible("Silas's 46 eggs have hatched.")
+  expect tab.is_visible("Silas's 48 eggs have hatched.")
 }
 
 test "the help opens and closes, and the first hint goes away" {

@@ -21,12 +21,42 @@ test "a courting father gets one visitor, who lays and goes back to the flats" {
   expect world.crowd.all(wanderer => wanderer.visit is none and wanderer.body.nearness < 1)
 }
 
-test "left alone, every father raises brood after brood and loses no eggs" {
+test "left alone, every father raises brood after brood, and spring tides cost a few eggs" {
   set_time_limit(2m)
-  var world = World.new(each(1..=3))
-  run_for(edit world, 15 * period)
-  for father in world.fathers { expect father.nest.hatched > 120 and father.nest.lost == 0 }
+  var world = World.new(each(1..=3)), lost_in_springs = 0
+  for number in 1..=24 {
+    lost_before = total_lost(world)
+    expect finish_tide(edit world) == 0
+    if number % 8 is 2 | 3 { lost_in_springs += total_lost(world) - lost_before }
+  }
+
+  (laid, lost) = (world.fathers.sum(father => father.nest.laid), total_lost(world))
+  expect 2 * laid <= 100 * lost <= 10 * laid and 10 * lost_in_springs >= 9 * lost
+  for father in world.fathers { expect father.nest.hatched >= 250 }
   expect world.crowd.all(wanderer => 0 < wanderer.body.x < flats.width)
+}
+
+// A world that has been left alone until this tide begins.
+pub fn at_start_of_tide(number: Int) -> World {
+  var world = World.new()
+  while world.tide.number < number { world.step() }
+  world
+}
+
+test "a neap that misses a door isn't remembered, and ripe eggs wait for the next tide" {
+  var world = at_start_of_tide(7)
+  was = copy world.fathers[5]
+  expect was.nest.brood.is_ripe()
+  while world.tide.number == 7 {
+    world.step()
+    expect world.fathers[5].duty != :flood
+  }
+
+  wade = copy world.fathers[5]
+  expect wade.nest.brood == was.nest.brood and wade.memory.tides == was.memory.tides
+  expect wade.nest.chamber.used - was.nest.chamber.used > 4 * was.nest.brood.eggs * period
+  _ = finish_tide(edit world)
+  expect world.fathers[5].nest.hatched == was.nest.hatched + was.nest.brood.eggs
 }
 
 test "every egg that hatches becomes a fry, which leaves by the door and stays in the water" {

@@ -1,5 +1,6 @@
 // The title, the state of the tide, and the colony's tally.
 import ./session
+import ./words
 
 pub view Masthead() {
   live tide = session.world.tide.state()
@@ -8,7 +9,7 @@ pub view Masthead() {
 
   <header class="masthead glass">
     <h1>"Mouthfuls of Air"</h1>
-    <p class="tide">"Tide {session.world.tide.number}: {@tide.label}"</p>
+    <p class="tide">"Tide {words.tide_title(session.world.tide.number)}: {@tide.label}"</p>
     <p class="tally">"{@hatched.with_commas()} hatched, {@lost.with_commas()} lost"</p>
   </header>
 }

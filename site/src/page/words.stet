@@ -6,10 +6,16 @@ import ../rules/chamber { in_mouthfuls }
 import ../rules/clock { second }
 import ../rules/duty { welcome }
 import ../rules/nest { Nest }
+import ../rules/tide { kind_of }
 
 pub fn mouthfuls(oxygen: Int) -> Text { in_mouthfuls(oxygen).to_fixed(1) }
 
 pub fn seconds(ticks: Size) -> Text { "{ticks / second} s" }
+
+// A tide's number, and its name if it has one.
+pub fn tide_title(number: Size) -> Text {
+  if kind_of(number).label is some(name) { "{number} ({name})" } else { "{number}" }
+}
 
 pub fn describe(clutch: Brood) -> Text {
   if clutch.eggs == 0 { return "No eggs" }

@@ -10,6 +10,11 @@ fn father_of(nest: Nest, tide: Span) -> Father {
   Father.new("Otto", Burrow { x: 88, bend_y: 28 }, nest, Memory.new(tide), full_belly)
 }
 
+test "springs and neaps are named, and other tides are only numbered" {
+  expect List.filled_by(10, k => tide_title(k + 1)).join(", ")
+    == "1, 2 (spring), 3 (spring), 4, 5, 6 (neap), 7 (neap), 8, 9, 10 (spring)"
+}
+
 test "a brood is described by its size and its stage" {
   expect describe(Brood {}) == "No eggs"
   expect describe(Brood { eggs: 1 }) == "1 egg, newly laid"

@@ -16,6 +16,31 @@ pub const longest_delay = 3 * delay_step
 pub type Phase = Int where 0 <= it < period
 pub type Delay = Int where 0 <= it <= longest_delay
 
+// `rise` is added to the height that a tide would have had, and `lingering` to the time that it
+// stands there.
+pub table Kind | label: Str? | rise: F32 | lingering: Size {
+  ordinary     | none        | 0         | 0
+  spring       | "spring"    | 3         | 15 * second
+  slight       | none        | -8        | 0
+  neap         | "neap"      | -16       | 0
+}
+
+// The tides follow a cycle of eight, from tide 1.
+pub fn kind_of(number: Size) -> Kind {
+  match (number - 1).floor_mod(8) + 1 {
+    1 | 4 => :ordinary
+    2 | 3 => :spring
+    5 | 8 => :slight
+    else => :neap
+  }
+}
+
+fn height_of(number: Size) -> F32 { 26.5 + 4 * random(number + 1000) + kind_of(number).rise }
+
+fn stand_of(number: Size) -> Size {
+  (random(number) * 7).to_int_clamped(0, 7) * second + kind_of(number).lingering
+}
+
 // `stand` is how long this tide would still stay at its height if it were left alone, and `delay`
 // is what the viewer has added to that.
 pub type Tide {
@@ -44,7 +69,7 @@ pub fn Tide.step(edit self) {
     @phase += 1
   } else {
     (@number, @phase) = (@number + 1, 0)
-    @stand = (random(@number) * 7).to_int_clamped(0, 7) * second
+    @stand = stand_of(@number)
   }
 }
 
@@ -57,8 +82,7 @@ pub fn Tide.delay_ebb(edit self) {
 
 // The height of the sea. It lingers far out, and then crosses the flats in a rush.
 pub fn Tide.level(self) -> F32 {
-  high_level = 26.5 + 4 * random(@number + 1000)
-  mix(low_level, high_level, sin(F32(@phase) / F32(period) * pi).powi(5))
+  mix(low_level, height_of(@number), sin(F32(@phase) / F32(period) * pi).powi(5))
 }
 
 pub table State | label: Str {

@@ -12,14 +12,35 @@ fn time_above(edit tide: Tide, height: F32) -> Int {
 
 test "tides differ, and each shuts a low door for longer than a high one" {
   var tide = Tide.new(0), seen = Set<Int>()
-  for _ in 0..10 {
+  for number in 1..=40 {
     var same_tide = copy tide
     (low, high) = (time_above(edit tide, 5), time_above(edit same_tide, 15))
-    expect 20 * second < high < low < 45 * second
+    expect high < low
+    if kind_of(number) != :ordinary { continue }
+    expect 20 * second < high and low < 45 * second
     seen.add(low / second)
   }
 
   expect seen.size >= 4
+}
+
+test "each tide is an ordinary one, changed by its place in the cycle of eight" {
+  rises: [F32; 8] = [0, 3, 3, 0, -8, -16, -16, -8]
+  extra_seconds = [0, 15, 15, 0, 0, 0, 0, 0]
+  var tide = Tide.new(0)
+  for number in 1..=24 {
+    expect tide.level() == -4
+    var highest = low_level, ticks = 0
+    while tide.number == number {
+      (highest, ticks) = (max(highest, tide.level()), ticks + 1)
+      tide.step()
+    }
+
+    place = (number - 1) % 8
+    usual_stand = if number == 1 { 0 } else { (random(number) * 7).to_int_clamped() }
+    expect (highest - (26.5 + 4 * random(number + 1000)) - rises[place]).abs() < 0.001
+    expect ticks == (84 + usual_stand + extra_seconds[place]) * second
+  }
 }
 
 test "each delay adds fifteen seconds to one tide, up to forty-five" {
