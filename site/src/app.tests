@@ -64,6 +64,24 @@ test "the sun rises over brown mud and blue clay, and then the sea covers the fl
   expect look(tab, 12, 8).is_mud()
 }
 
+// Whether a row of dashes is drawn at this height. Each is four units from the next.
+fn has_dashes_at(tab: BrowserTab, height: F32) -> Bool {
+  [10, 50, 70, 170, 218].all(
+    x => look(tab, F32(x), -height).b > look(tab, F32(x + 2), -height).b + 15
+  )
+}
+
+test "a dashed line marks this high water, and then the next once the sea is going out" {
+  set_time_limit(4m)
+  tab = open_world()
+  draw(tab)
+  expect has_dashes_at(tab, 28.2) and not has_dashes_at(tab, 31.9)
+  tab.set_gpu_drawing(false)
+  pass(tab, 70s)
+  draw(tab)
+  expect has_dashes_at(tab, 31.9) and not has_dashes_at(tab, 28.2)
+}
+
 test "a browser with no GPU is told why there's nothing to see" {
   tab = open_tab("/")
   wait(100ms)

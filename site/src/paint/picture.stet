@@ -41,6 +41,7 @@ pub fn draw(canvas: HTMLCanvasElement, world: World, scenery: Scenery, camera: C
   var frame = Frame.new(canvas)
   light = Light.new(world.ticks, world.tide.level(), camera.size.y / F32(frame.height))
   profile = Profile.of(world.flats)
+  high_mark = world.tide.coming_height()
   scene = frame.render_to_texture(frame.width, frame.height, shading.transparent, (edit pass) => {
     pass.camera = camera
     draw_backdrop(edit pass, profile, light)
@@ -61,7 +62,7 @@ pub fn draw(canvas: HTMLCanvasElement, world: World, scenery: Scenery, camera: C
       at = pixel.position_2d()
       bed = profile.at(at.x)
       behind = pixel.sample(scene, pixel.uv + sea.refraction(at, bed, light) / camera.size).rgb()
-      sea.over(behind, at, bed, light).map(soften)
+      sea.with_high_mark(sea.over(behind, at, bed, light), at, high_mark, light).map(soften)
     })
   })
 }

@@ -1,6 +1,6 @@
 // The side of the sea, where the cutaway passes through it. It's laid over whatever is in the
 // water.
-import shading { Rgb, Vec2, abs, exp, noise, rgb, sin, smoothstep, vec2 }
+import shading { Rgb, Vec2, abs, exp, fract, noise, rgb, sin, smoothstep, vec2 }
 import ./light { Light }
 import ./profile { Surface }
 
@@ -35,4 +35,14 @@ pub fn over(behind: Rgb, at: Vec2, bed: Surface, light: Light) -> Rgb {
   scattered = rgb(0.06, 0.2, 0.17) * light.ambient + rgb(0.2, 0.42, 0.32) * light.orb * beams
   waterline = light.haze * (0.6 * smoothstep(0.4, 0, abs(depth - 0.1)))
   behind.mix(tinted + scattered * exp(-depth / 11) + waterline, wetness(at, bed, light))
+}
+
+// A faint dashed line at the height of the coming high water. Each dash has a shadow, so that it
+// shows against shining mud as well as in the dark.
+pub fn with_high_mark(behind: Rgb, at: Vec2, height: F32, light: Light) -> Rgb {
+  dash = light.cover(abs(fract(at.x / 4) - 0.5) * 4 - 1.2)
+  (below, half_width) = (at.y + height, max(0.14, light.pixel * 0.7))
+  shadow = light.cover(abs(below - 2 * half_width) - half_width) * dash
+  line = light.cover(abs(below) - half_width) * dash
+  (behind * (1 - 0.45 * shadow)).mix(rgb(0.8, 0.95, 1), (0.5 - 0.3 * light.night) * line)
 }

@@ -8,6 +8,9 @@ import ./clock { second }
 pub const period = 84 * second
 const high_water = period / 2
 
+// It counts as high water for this long on each side of the peak.
+const slack = 5 * second
+
 pub const low_level: F32 = -4
 
 pub const delay_step = 15 * second
@@ -85,6 +88,15 @@ pub fn Tide.level(self) -> F32 {
   mix(low_level, height_of(@number), sin(F32(@phase) / F32(period) * pi).powi(5))
 }
 
+fn Tide.is_past_high_water(self) -> Bool { @phase >= high_water + slack }
+
+// The number of the tide whose high water is coming. That's this one until the sea is going out.
+pub fn Tide.coming(self) -> Size {
+  if @is_past_high_water() { @number + 1 } else { @number }
+}
+
+pub fn Tide.coming_height(self) -> F32 { height_of(@coming()) }
+
 pub table State | label: Str {
   low           | "low water"
   rising        | "coming in"
@@ -95,7 +107,7 @@ pub table State | label: Str {
 
 pub fn Tide.state(self) -> State {
   from_high = @phase - high_water
-  if from_high.abs() < 5 * second {
+  if from_high.abs() < slack {
     return if from_high >= 0 and @delay > 0 { :held } else { :high }
   }
 

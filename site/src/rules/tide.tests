@@ -70,3 +70,15 @@ test "a delay that's asked for late in high water holds this tide, and not the n
   expect time_above(edit held, 10) - time_above(edit free, 10) == 15 * second
   expect time_above(edit held, 10) == time_above(edit free, 10)
 }
+
+test "the coming high water is this tide's until the sea is going out, however long it's held" {
+  var tide = Tide.new(0), is_going_out = false
+  for _ in 0..each(0, 3) { tide.delay_ebb() }
+  while tide.number == 1 {
+    if tide.state() == :ebbing { is_going_out = true }
+    expect tide.coming() == (if is_going_out { 2 } else { 1 })
+    tide.step()
+  }
+
+  expect tide.coming() == 2 and tide.coming_height().to_fixed(1) == "31.9"
+}
