@@ -6,7 +6,7 @@ import ./clock { second }
 
 // A tide takes this long, apart from the time that it stands.
 pub const period = 84 * second
-const high_water = period / 2
+pub const high_water = period / 2
 
 // It counts as high water for this long on each side of the peak.
 const slack = 5 * second
@@ -84,9 +84,11 @@ pub fn Tide.delay_ebb(edit self) {
 }
 
 // The height of the sea. It lingers far out, and then crosses the flats in a rush.
-pub fn Tide.level(self) -> F32 {
-  mix(low_level, height_of(@number), sin(F32(@phase) / F32(period) * pi).powi(5))
+pub fn level_at(number: Size, phase: Phase) -> F32 {
+  mix(low_level, height_of(number), sin(F32(phase) / F32(period) * pi).powi(5))
 }
+
+pub fn Tide.level(self) -> F32 { level_at(@number, @phase) }
 
 fn Tide.is_past_high_water(self) -> Bool { @phase >= high_water + slack }
 
@@ -96,6 +98,21 @@ pub fn Tide.coming(self) -> Size {
 }
 
 pub fn Tide.coming_height(self) -> F32 { height_of(@coming()) }
+
+// The ticks until that tide gets to that phase, if no more delay is asked for, or 0 if it has. A
+// phase of `period` is the tide's end.
+pub fn Tide.ticks_until(self, number: Size, phase: Int) -> Size {
+  require 0 <= phase <= period
+
+  moving = (number - @number) * period + phase - @phase
+  if moving <= 0 { return 0 }
+
+  // The sea stops at each high water on the way.
+  last_peak = if phase > high_water { number } else { number - 1 }
+  var standing = if @phase <= high_water and @number <= last_peak { @stand } else { 0 }
+  for later in @number + 1..last_peak + 1 { standing += stand_of(later) }
+  moving + standing + (if @coming() <= last_peak { @delay } else { 0 })
+}
 
 pub table State | label: Str {
   low           | "low water"

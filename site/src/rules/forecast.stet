@@ -1,0 +1,56 @@
+// When the sea will cover a door and leave it. This is for the viewer, and no father knows it.
+import ./tide { Tide, high_water, level_at, period }
+
+// That's this tide and the next seven.
+pub const tides_foretold = 8
+
+// One tide is over a door for the ticks in `from..to`, where the present one is 0.
+pub data Cover { number: Size, from: Size, to: Size }
+
+pub fn Cover.ticks(self) -> Size { @to - @from }
+
+// What's yet to come of one tide, at a door of this height.
+pub fn cover(now: Tide, number: Size, door: F32) -> Cover {
+  (reaching, leaving) = crossings(number, door)
+  Cover { number, from: now.ticks_until(number, reaching), to: now.ticks_until(number, leaving) }
+}
+
+// The phases at which a tide reaches a height and leaves it. They're the same if it falls short.
+fn crossings(number: Size, door: F32) -> (Int, Int) {
+  (
+    first_phase(0, high_water + 1, phase => level_at(number, phase) > door),
+    first_phase(high_water + 1, period, phase => not (level_at(number, phase) > door)),
+  )
+}
+
+// A binary search, which returns `to` if no phase passes. All those after one that passes must too.
+fn first_phase(from: Int, to: Int, passes: fn(Int) -> Bool) -> Int {
+  var low = from, high = to
+  while low < high {
+    middle = (low + high) / 2
+    if passes(middle) { high = middle } else { low = middle + 1 }
+  }
+
+  low
+}
+
+// The next thing that the sea will do at a door. The times are in ticks.
+pub type Outlook =
+  | reaches(wait: Size, stay: Size)
+  | misses_until(number: Size)
+  | out_of_reach
+  | leaves(wait: Size)
+  | never_leaves
+
+pub fn outlook(now: Tide, door: F32) -> Outlook {
+  if door < tide.low_level { return :never_leaves }
+  if now.level() > door { return :leaves(cover(now, now.number, door).to) }
+  for number in now.coming()..now.number + tides_foretold {
+    next = cover(now, number, door)
+    if next.ticks() == 0 { continue }
+    if number > now.coming() { return :misses_until(number) }
+    return :reaches(next.from, next.ticks())
+  }
+
+  :out_of_reach
+}
