@@ -43,7 +43,12 @@ view Page() {
       <Tags/>
       <Hint/>
       if session.watched is some(index) {
-        <Card father={session.world.fathers[index]} on.close={session.watch(none)}/>
+        <Card
+          father={session.world.fathers[index]}
+          ground={session.world.flats}
+          tide={session.world.tide}
+          on.close={session.watch(none)}
+        />
       }
     }
     if toolbar.shows_help { <Help on.close={toolbar.close_help()}/> }

@@ -310,6 +310,7 @@ test "the tags, the card and the tally say what's happening" {
     "2 s on air, 0 s on food, 0 s on defense",
     "Shut in for 29 s, 29 s, 29 s, 29 s",
     "2 carried, 0.2 used, 0.0 released",
+    "Reaches his door in 24 s, and stays 25 s",
   ]
 
   tab.click("Close")
@@ -333,6 +334,21 @@ test "Mungo's card says what he wants before he courts, and he carries air until
 
 // Lets just this much time pass, counting the moment that `skip` adds.
 fn pass(tab: BrowserTab, time: Duration) { skip(tab, time - 200ms) }
+
+fn sea_shown(tab: BrowserTab) -> Text { tab.texts(css(".father-card dd"))[6] }
+
+test "a card says when the sea will come and go, and follows a delay even while paused" {
+  set_time_limit(4m)
+  tab = open_world()
+  tab.press_in("Kip", "enter")
+  expect sea_shown(tab) == "Reaches his door in 25 s, and stays 29 s"
+  pass(tab, 30s)
+  tab.press("p")
+  tab.press_in("Bram", "enter")
+  expect sea_shown(tab) == "Leaves his door in 27 s"
+  tab.press("e")
+  expect sea_shown(tab) == "Leaves his door in 42 s"
+}
 
 // What the open card says of the brood, and how full its ripeness bar is drawn, as a percentage.
 fn brood_shown(tab: BrowserTab) -> (Text, F64) {

@@ -35,6 +35,8 @@ pub fn Burrow.egg_place(self, egg: Int) -> Vec2 {
 
 pub fn Burrow.door(self, ground: Flats) -> Vec2 { vec2(@x, -ground.height_at(@x)) }
 
+pub fn Burrow.door_height(self, ground: Flats) -> F32 { ground.height_at(@x) }
+
 pub fn Burrow.is_covered(self, ground: Flats, sea_level: F32) -> Bool {
   claim result == (-sea_level < @door(ground).y)
 

@@ -1,12 +1,15 @@
-// All that one father knows, and how he has spent his time.
+// All that one father knows, how he has spent his time, and what's coming to him.
 import icons { Icon }
 import ../life/father { Father, Timesheet, full_belly }
+import ../life/flats { Flats }
 import ../rules/brood { ripe_age }
 import ../rules/chamber { Chamber }
+import ../rules/forecast
 import ../rules/memory { Memory }
+import ../rules/tide { Tide }
 import ./words { mouthfuls, seconds }
 
-pub view Card(father: Father, on.close) {
+pub view Card(father: Father, ground: Flats, tide: Tide, on.close) {
   (oxygen, need) = (father.nest.chamber.oxygen, father.need())
 
   <aside class="father-card glass" aria-label="About {father.name}">
@@ -31,6 +34,8 @@ pub view Card(father: Father, on.close) {
       <LowTide timesheet={father.timesheet}/>
       <Tides memory={father.memory}/>
       <Books chamber={father.nest.chamber}/>
+      <dt>"Sea"</dt>
+      <dd>{words.sea(forecast.outlook(tide, father.burrow.door_height(ground)))}</dd>
     </dl>
   </aside>
 }

@@ -5,6 +5,7 @@ import ../rules/brood { Brood, stage_at }
 import ../rules/chamber { in_mouthfuls }
 import ../rules/clock { second }
 import ../rules/duty { welcome }
+import ../rules/forecast { Outlook }
 import ../rules/nest { Nest }
 import ../rules/tide { kind_of }
 
@@ -35,6 +36,16 @@ pub fn store(father: Father) -> Text {
   }
 
   "{mouthfuls(oxygen)} mouthfuls, {goal}"
+}
+
+pub fn sea(outlook: Outlook) -> Text {
+  match outlook {
+    :reaches(wait, stay) => "Reaches his door in {seconds(wait)}, and stays {seconds(stay)}"
+    :misses_until(number) => "Won't reach his door until tide {number}"
+    :out_of_reach => "Out of the sea's reach"
+    :leaves(wait) => "Leaves his door in {seconds(wait)}"
+    :never_leaves => "Won't leave his door"
+  }
 }
 
 pub fn activity(father: Father) -> Str {

@@ -1,7 +1,7 @@
 import ../life/burrow { Burrow }
 import ../life/father { full_belly }
 import ../life/flats { Flats }
-import ../life/world { World }
+import ../life/world { World, at_start_of_tide, run_for }
 import ../rules/brood { ripe_age }
 import ../rules/memory { Memory, Span }
 import ../rules/nest { nest_holding, nest_with }
@@ -32,6 +32,25 @@ test "a store is measured against his eggs' need, or else against what he wants 
   )
 
   expect store(father_of(nest, seconds_shut_in * second)) == text
+}
+
+fn sea_at(world: World, host: Int) -> Text {
+  sea(forecast.outlook(world.tide, world.fathers[host].burrow.door_height(world.flats)))
+}
+
+test "a card says when the sea will come and go, and allows for a delay" {
+  var world = World.new()
+  expect sea_at(world, 2) == "Reaches his door in 25 s, and stays 29 s"
+  run_for(edit world, 30 * second)
+  expect sea_at(world, 0) == "Leaves his door in 27 s"
+  world.delay_ebb()
+  expect sea_at(world, 0) == "Leaves his door in 42 s"
+}
+
+test "a card says when a door is above the coming tide, above every tide, or below low water" {
+  expect sea_at(at_start_of_tide(7), 5) == "Won't reach his door until tide 8"
+  expect sea(forecast.outlook(World.new().tide, 34)) == "Out of the sea's reach"
+  expect sea(forecast.outlook(World.new().tide, -5)) == "Won't leave his door"
 }
 
 test "a hatching and a shortage are each announced once" {
