@@ -311,6 +311,7 @@ test "the tags, the card and the tally say what's happening" {
     "Shut in for 29 s, 29 s, 29 s, 29 s",
     "2 carried, 0.2 used, 0.0 released",
     "Reaches his door in 24 s, and stays 25 s",
+    "Lasts 23 s",
   ]
 
   tab.click("Close")
@@ -348,6 +349,16 @@ test "a card says when the sea will come and go, and follows a delay even while 
   expect sea_shown(tab) == "Leaves his door in 27 s"
   tab.press("e")
   expect sea_shown(tab) == "Leaves his door in 42 s"
+}
+
+test "a card says how long the air lasts, but only if there are eggs" {
+  set_time_limit(4m)
+  tab = open_world()
+  tab.press_in("Bram", "enter")
+  expect tab.texts(css(".father-card dt"))[6..] == ["Sea", "Air"]
+  expect tab.texts(css(".father-card dd"))[7] == "Lasts 42 s"
+  tab.press_in("Mungo", "enter")
+  expect tab.texts(css(".father-card dt"))[6..] == ["Sea"]
 }
 
 // What the open card says of the brood, and how full its ripeness bar is drawn, as a percentage.

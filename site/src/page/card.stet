@@ -36,6 +36,10 @@ pub view Card(father: Father, ground: Flats, tide: Tide, on.close) {
       <Books chamber={father.nest.chamber}/>
       <dt>"Sea"</dt>
       <dd>{words.sea(forecast.outlook(tide, father.burrow.door_height(ground)))}</dd>
+      if father.nest.air_lasts() is some(ticks) {
+        <dt>"Air"</dt>
+        <dd>"Lasts {seconds(ticks)}"</dd>
+      }
     </dl>
   </aside>
 }

@@ -18,8 +18,11 @@ pub table Stage | breath: Int | label: Str {
   lively        | 4           | "wriggling"
 }
 
+const eyed_age = ripe_age / 3
+const lively_age = ripe_age * 2 / 3
+
 pub fn stage_at(age: Int) -> Stage {
-  if age < ripe_age / 3 { :fresh } else if age < ripe_age * 2 / 3 { :eyed } else { :lively }
+  if age < eyed_age { :fresh } else if age < lively_age { :eyed } else { :lively }
 }
 
 pub fn Brood.is_ripe(self) -> Bool {
@@ -36,4 +39,19 @@ pub fn Brood.breath_after(self, ticks: Size) -> Size {
   claim if @age + ticks >= 170 * second { result == 4 * @eggs }
 
   @eggs * stage_at(@age + ticks).breath
+}
+
+// The ticks for which this much oxygen gives the eggs all that they want, as they grow. It's none
+// if there are no eggs.
+pub fn Brood.lasts_on(self, oxygen: Size) -> Size? {
+  if @eggs == 0 { none } else { breaths_in(oxygen / @eggs, @age) }
+}
+
+// The full breaths that one egg gets from its share, in this stage and then in each later one.
+fn breaths_in(share: Size, age: Age) -> Size {
+  fresh = min(share / Stage.fresh.breath, max(eyed_age - age, 0))
+  after_fresh = share - fresh * Stage.fresh.breath
+  eyed = min(after_fresh / Stage.eyed.breath, max(lively_age - max(age, eyed_age), 0))
+  after_eyed = after_fresh - eyed * Stage.eyed.breath
+  fresh + eyed + after_eyed / Stage.lively.breath
 }

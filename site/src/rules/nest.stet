@@ -58,6 +58,9 @@ pub fn Nest.lay(edit self, eggs: EggCount, age: Age = 0) -> ignorable Bool {
 
 pub fn Nest.is_suffocating(self) -> Bool { @chamber.oxygen < @brood.breath_after(0) }
 
+// The ticks until the eggs run short, if no air is brought or let out. No father knows it.
+pub fn Nest.air_lasts(self) -> Size? { @brood.lasts_on(@chamber.oxygen) }
+
 // The eggs are out of oxygen, and aren't about to hatch. Every flood lets out the last of the
 // oxygen with the last of the air, so its final tick is no cause for alarm.
 pub fn Nest.is_in_danger(self) -> Bool {

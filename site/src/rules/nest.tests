@@ -85,3 +85,28 @@ test "a leak takes fresh and stale air in proportion" {
   nest.leak(100_000)
   expect (nest.chamber.oxygen, nest.chamber.stale) == (120_000, 80_000)
 }
+
+test "the air lasts for just as long as is foretold" (eggs: EggCount, age: Age, spare: u16) {
+  var nest = nest_holding(least_pocket + Int(spare) * 13), ticks = 0
+  if eggs == 0 {
+    expect nest.air_lasts() is none
+    return
+  }
+
+  nest.lay(eggs, age: age)
+  foretold = nest.air_lasts()
+  while not nest.is_suffocating() {
+    nest.breathe()
+    ticks += 1
+  }
+
+  expect foretold == ticks
+}
+
+test "how long the air lasts allows for growth, and is nothing once a breath is lacking" {
+  // These eggs take 2,200 breaths of 88 units, and then 351 of 132.
+  expect nest_with(2, 44, 20 * second).air_lasts() == 2551
+  var nest = nest_holding(each(0, 199), stale: least_pocket)
+  nest.lay(50, age: ripe_age)
+  expect nest.air_lasts() == 0
+}
