@@ -57,3 +57,8 @@ test "a mound that's too steep slides at once" {
     expect (flats.mud.heights[left] - flats.mud.heights[left + 1]).abs() < 2000
   }
 }
+
+// Flats that are level at one height up to x, and at another beyond it. The heights are in grains.
+pub fn two_terraces(left: mud.Height, x: F32, right: mud.Height) -> Flats {
+  Flats { ..Flats.new(), mud: Mud.new(column => if x_of(column) < x { left } else { right }) }
+}

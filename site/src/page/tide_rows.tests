@@ -1,0 +1,108 @@
+import ../life/burrow { Burrow }
+import ../life/father { full_belly }
+import ../life/flats { two_terraces }
+import ../life/world { World, at_start_of_tide, run_for }
+import ../rules/memory { Memory }
+import ../rules/nest { Nest }
+
+fn rows_of(world: World) -> List<Row> { of(world.tide, world.fathers, world.flats) }
+
+// A marked time has a ! after it.
+fn line(row: Row) -> Text {
+  row.cells.map(one => one.text() + (if one.is_unexpected { "!" } else { "" })).join(" ")
+}
+
+const morning: List<Text> = [
+  "34 34 29 30 25 26",
+  "56! 57! 52! 53! 48! 49!",
+  "52! 52! 47! 48! 43! 44!",
+  "39 40 35 35 30 31",
+  "35 35 29 29 23 24",
+  "29 30 21 22 – –",
+  "20 21 9 10 – –",
+  "33 33 27 28 22 23",
+]
+
+test "the morning's table marks the springs, and each door is then shut for just those times" {
+  var world = World.new()
+  rows = rows_of(world)
+  expect rows.map(line) == morning
+  for row in rows {
+    var shut_for = [0; 6]
+    while world.tide.number == row.number {
+      for host, father in world.fathers {
+        if father.memory.shut_for > 0 { shut_for[host] += 1 }
+      }
+
+      world.step()
+    }
+
+    for host, ticks in shut_for {
+      expect row.cells[host].seconds == (if ticks > 0 { ticks / second } else { none })
+    }
+  }
+}
+
+test "a delay lengthens this tide at once, and no other" {
+  var world = World.new()
+  world.delay_ebb()
+  lines = rows_of(world).map(line)
+  expect lines[0] == "49! 49! 44! 45! 40! 41!" and lines[1..] == morning[1..]
+}
+
+test "this tide's row counts down to dashes" {
+  var world = World.new()
+  run_for(edit world, 30 * second)
+  var delayed = copy world
+  delayed.delay_ebb()
+  expect rows_of(world)[0].cells[0].seconds == 27 and rows_of(delayed)[0].cells[0].seconds == 42
+  run_for(edit world, 40 * second)
+  expect line(rows_of(world)[0]) == "– – – – – –"
+}
+
+test "once the sea is going out, a delay lengthens the next tide" {
+  var world = World.new()
+  run_for(edit world, 50 * second)
+  before = rows_of(world)
+  world.delay_ebb()
+  after = rows_of(world)
+  expect after[0] == before[0] and after[2..] == before[2..]
+  expect (before[1].cells[0].seconds, after[1].cells[0].seconds) == (56, 71)
+}
+
+test "digging brings a neap to a door that it would have missed" {
+  var world = at_start_of_tide(7)
+  was = copy world.fathers[5].nest
+  expect rows_of(world).map(row => row.number) == [7, 8, 9, 10, 11, 12, 13, 14]
+  expect rows_of(world)[0].cells[5].seconds is none
+  for ticks in 0..2 * second {
+    if ticks == second { expect rows_of(world)[0].cells[5].seconds is not none }
+    world.shape(175, -1)
+    world.step()
+  }
+
+  while world.tide.number == 7 { world.step() }
+  expect was.brood.is_ripe() and world.fathers[5].nest.hatched == was.hatched + was.brood.eggs
+}
+
+test "a door above every tide has only dashes, and one below low water has whole tides" {
+  world = World.new()
+  rows = of(world.tide, world.fathers, two_terraces(34_000, 45, -5000))
+  expect rows.all(row => row.cells[0] == Cell { seconds: none, is_unexpected: false })
+  expect rows[1].cells[1].seconds == 105
+}
+
+fn remembering(ticks: Int) -> Father {
+  Father.new("Otto", Burrow { x: 88, bend_y: 28 }, Nest.new(), Memory.new(ticks), full_belly)
+}
+
+// The first tide is over a height of 10 for 1,801 ticks. These two expect 1,800 and 1,801.
+test "a time is compared with what he expects before it's rounded" {
+  rows = of(Tide.new(0), [remembering(1500), remembering(1501)], two_terraces(10_000, 0, 10_000))
+  expect line(rows[0]) == "30! 30"
+}
+
+test "less than a second is 0, and not a dash" {
+  rows = of(Tide.new(0), [remembering(1500)], two_terraces(28_194, 0, 28_194))
+  expect line(rows[0]) == "0"
+}
