@@ -98,4 +98,4 @@ It's all in site/src.
 | paint/ | The shaders. Start with picture.stet. There are no images, since each shape is cut out of a quad. |
 | page/ | The frame loop, the camera and the controls. |
 
-The page uses Stet's look, icons, dialog, toasts, tooltips, shortcuts and extra/gestures. It leaves out extra/zoomable, which scales markup: the canvas has to be redrawn at each zoom to stay sharp, and a drag has to work the mud tools. It leaves out extra/data_table, since a father's card is a list of facts and not a table.
+The page uses Stet's look, icons, dialog, toasts, tooltips, shortcuts, extra/gestures and extra/data_table. It leaves out extra/zoomable, which scales markup: the canvas has to be redrawn at each zoom to stay sharp, and a drag has to work the mud tools.

@@ -41,7 +41,21 @@ canvas.dig { cursor: s-resize; }
 .tag small { overflow: hidden; text-overflow: ellipsis; font-size: 12px; color: var(--job, #97a3bb); }
 .tags .tag:hover, .tags .tag[aria-pressed="true"] { background: rgb(165 232 220 / 0.18); }
 
-.father-card { position: fixed; top: 74px; right: 12px; width: 372px; max-height: calc(100% - 86px); overflow: auto; padding: 8px 8px 12px 14px; font-size: 13px; font-variant-numeric: tabular-nums; }
+/* The tide table and the card share this box, so that neither can hide the other. The tools work through all of it but the card. */
+.panels { position: fixed; inset: 74px 12px 12px; display: grid; grid-template: minmax(0, 1fr) / auto minmax(0, 372px); place-items: start stretch; justify-content: end; gap: 8px; font-variant-numeric: tabular-nums; pointer-events: none; }
+
+/* It's short enough to end above a door that's piled as high as mud can go. */
+.tide-table { width: 316px; padding: 6px 10px; }
+.tide-table div { border: 0; border-radius: 0; background: none; box-shadow: none; }
+.tide-table table { font-size: 12px; line-height: 17px; }
+.tide-table :is(tr, th, td) { height: auto; padding: 0; border: 0; font-size: inherit; color: inherit; background: none; box-shadow: none; }
+.tide-table th, .tide-table p { color: #b9c6d8; }
+.tide-table :is(th, td):not(:first-child) { width: 37px; padding-left: 4px; }
+.tide-table strong { color: #ffb347; }
+.tide-table .unexpected::before { content: "▲" / "longer than he expects: "; margin-right: 2px; font-size: 9px; line-height: 1; }
+.tide-table p { margin: 0; font-size: 11px; line-height: 16px; }
+
+.father-card { grid-column: 2; max-height: 100%; overflow: auto; padding: 8px 8px 12px 14px; font-size: 13px; pointer-events: auto; }
 .father-card header { display: flex; align-items: center; gap: 10px; }
 .father-card h2 { margin: 0; font: 500 20px/1.3 var(--font-heading); }
 .father-card header span { flex: 1; color: #a5e8dc; }
@@ -60,6 +74,14 @@ dialog.help h2 { font: 500 24px/1.3 var(--font-heading); }
 /* Under the burrows, these windows have no room for the hint. */
 @media (max-height: 760px), (max-width: 760px) and (orientation: portrait) {
   .hint { top: 98px; bottom: auto; padding: 6px 12px; border-radius: 14px; background: rgb(16 22 38 / 0.8); }
+  main:has(.tide-table) .hint { display: none; }
+}
+
+/* With no room beside the title, the tide table goes under it, and the news gives way. */
+@media (max-width: 1020px) {
+  .panels { top: 82px; justify-content: space-between; }
+  .tide-table { margin-top: 16px; }
+  main:has(.tide-table) .toasts { --toasts-inset: auto 12px 66px auto; }
 }
 
 /* A tag that's too long wraps where there's room below it, and elsewhere is cut short. */
@@ -75,13 +97,28 @@ dialog.help h2 { font: 500 24px/1.3 var(--font-heading); }
 
 @media (max-width: 760px) and (orientation: portrait) {
   .toolbar output { top: auto; bottom: calc(100% + 1px); }
-  .father-card { top: 12px; max-width: calc(100% - 24px); background: rgb(16 22 38 / 0.95); }
+  .panels { inset: 98px 12px 78px; display: flex; flex-direction: column; justify-content: start; }
+  .tide-table { flex: none; max-width: 100%; margin: 0; }
+  .father-card { align-self: end; width: 372px; max-width: 100%; background: rgb(16 22 38 / 0.95); }
   .toasts { --toasts-inset: auto auto 66px 12px; }
   .toolbar { top: auto; right: 50%; bottom: 10px; translate: 50%; }
 }
 
-@media (max-width: 760px) {
+@media (max-width: 920px) {
   .toolbar { gap: 0; }
   .toolbar button { flex-direction: column; gap: 1px; height: auto; min-width: 34px; padding: 4px 6px; font-size: 10px; }
   .toolbar button svg { width: 16px; height: 16px; }
+}
+
+/* Small phones have no room for the last of the labels, and the smallest have none for the usual padding. */
+@media (max-width: 380px), (max-width: 660px) and (orientation: landscape) {
+  .toolbar .table-toggle span { display: none; }
+}
+
+@media (max-width: 350px), (max-width: 620px) and (orientation: landscape) {
+  .toolbar button { min-width: 29px; padding: 4px 3px; }
+  .masthead { padding-inline: 9px; }
+  .masthead p { font-size: 12px; }
+  .panels { top: 94px; }
+  .tide-table { margin: 0; }
 }

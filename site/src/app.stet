@@ -9,6 +9,7 @@ import ./page/masthead { Masthead }
 import ./page/session
 import ./page/stage { Stage }
 import ./page/tags { Tags }
+import ./page/tide_table { TideTable }
 import ./page/toolbar { Toolbar }
 import ./rules/chamber { Chamber }
 import ./rules/nest { Nest }
@@ -42,14 +43,17 @@ view Page() {
       <Toolbar/>
       <Tags/>
       <Hint/>
-      if session.watched is some(index) {
-        <Card
-          father={session.world.fathers[index]}
-          ground={session.world.flats}
-          tide={session.world.tide}
-          on.close={session.watch(none)}
-        />
-      }
+      <div class="panels">
+        if toolbar.shows_tide_table { <TideTable/> }
+        if session.watched is some(index) {
+          <Card
+            father={session.world.fathers[index]}
+            ground={session.world.flats}
+            tide={session.world.tide}
+            on.close={session.watch(none)}
+          />
+        }
+      </div>
     }
     if toolbar.shows_help { <Help on.close={toolbar.close_help()}/> }
     <toasts.ToastList/>

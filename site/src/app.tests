@@ -2,7 +2,7 @@ import test_tabs { BrowserTab, css, open_blank_tab, open_tab, wait }
 
 import ./life/pose { Pose }
 import ./life/shore
-import ./life/world { World }
+import ./life/world { World, at_start_of_tide }
 import ./paint/cast
 import ./paint/light { Light }
 import ./paint/passersby
@@ -438,7 +438,9 @@ test "the help opens and closes, and the first hint goes away" {
   expect tab.has_text(css(".hint"), "Tap a burrow")
   tab.click("Help")
   expect tab.has_text(css("dialog"), "an amber ring is one that he still lacks")
+  expect tab.has_text(css("dialog"), "▲ marks a time that's longer than that father expects")
   expect tab.has_text(css("dl.shortcuts"), "Delay the ebb")
+  expect tab.has_text(css("dl.shortcuts"), "Tide table")
   tab.click("Back to the flats")
   skip(tab, 17s)
   expect tab.count(css("dialog")) == 0 and tab.count(css(".hint")) == 0
@@ -658,12 +660,15 @@ test "on a phone that's on its side, neighbors' tags stay apart" {
   expect not tab.bounding_box("Kip").overlaps(tab.bounding_box("Mungo"))
 }
 
+const window_shapes: List<(Int, Int)> = [
+  (320, 568), (360, 740), (768, 1024), (568, 320), (667, 375), (844, 390), (900, 500), (1024, 600),
+  (1366, 650), (1440, 790),
+]
+
 test "in a window of any shape, no text falls off the bottom or overlaps other text" {
   set_time_limit(4m)
   tab = open_with_wide_tags()
-  upright = [(320, 568), (360, 740), (768, 1024)]
-  sideways = [(568, 320), (667, 375), (844, 390), (900, 500), (1024, 600), (1366, 650), (1440, 790)]
-  for (width, height) in upright.list() + sideways.list() {
+  for (width, height) in window_shapes {
     tab.resize(width, height)
     wait(50ms)
     boxes = tab.bounding_boxes(css(".masthead, .toolbar, .hint, .tag"))
@@ -672,5 +677,141 @@ test "in a window of any shape, no text falls off the bottom or overlaps other t
       expect box.y >= 0.0 and box.y + box.height <= F64(height)
       for other in boxes[..k] { expect not box.overlaps(other) }
     }
+  }
+}
+
+fn table_shown(tab: BrowserTab) -> List<Text> {
+  tab.texts(css(".tide-table td")).chunks(7).list().map(row => row.join(" "))
+}
+
+fn marked_in(tab: BrowserTab, row: Int) -> Int {
+  tab.count(css(".tide-table tbody tr:nth-child({row}) .unexpected"))
+}
+
+test "the tide table opens and closes, marks the springs, and follows a delay while paused" {
+  set_time_limit(4m)
+  tab = open_world()
+  tab.press("p")
+  expect tab.count(css(".tide-table")) == 0
+  tab.click("Tide table")
+  expect tab.texts(css(".tide-table th"))
+    == ["Tide", "Bram", "Otto", "Kip", "Mungo", "Silas", "Wade"]
+  morning = table_shown(tab)
+  expect morning == [
+    "1 34 34 29 30 25 26",
+    "2 (spring) 56 57 52 53 48 49",
+    "3 (spring) 52 52 47 48 43 44",
+    "4 39 40 35 35 30 31",
+    "5 35 35 29 29 23 24",
+    "6 (neap) 29 30 21 22 – –",
+    "7 (neap) 20 21 9 10 – –",
+    "8 33 33 27 28 22 23",
+  ]
+
+  expect List.filled_by(8, k => marked_in(tab, k + 1)) == [0, 6, 6, 0, 0, 0, 0, 0]
+  tab.click("Delay the ebb")
+  expect table_shown(tab)[0] == "1 49 49 44 45 40 41" and table_shown(tab)[1..] == morning[1..]
+  expect marked_in(tab, 1) == 6
+  tab.press("t")
+  expect tab.count(css(".tide-table")) == 0
+    and tab.attribute("Tide table", "aria-pressed") == "false"
+  tab.press("t")
+  expect tab.count(css(".tide-table")) == 1 and tab.attribute("Pause", "aria-pressed") == "true"
+  tab.click("Tide table")
+  expect tab.count(css(".tide-table")) == 0
+}
+
+// Hurries the page through about this many ticks, at 48 to a frame.
+fn hurry_through(tab: BrowserTab, ticks: Int) {
+  tab.set_frame_rate(5)
+  tab.press("h")
+  wait(200ms * ticks.ceil_div(48))
+  tab.press("h")
+  tab.set_frame_rate(60)
+}
+
+test "in a neap the table shows a door that's missed, until it's dug" {
+  set_time_limit(4m)
+  tab = open_world()
+  tab.press("t")
+  hurry_through(tab, at_start_of_tide(7).ticks + 60)
+  tab.press_in("Wade", "enter")
+  expect tab.texts(css(".tide")) == ["Tide 7 (neap): low water"]
+  expect tab.texts(css(".tide-table td:first-child")).join(", ")
+    == "7 (neap), 8, 9, 10 (spring), 11 (spring), 12, 13, 14 (neap)"
+  expect table_shown(tab)[0] == "7 (neap) 20 21 9 10 – –"
+  expect sea_shown(tab) == "Won't reach his door until tide 8"
+
+  tab.press("d")
+  for _ in 0..2 {
+    tab.press("u")
+    wait(500ms)
+  }
+
+  expect tab.texts(css(".tide-table td"))[6] != "–" and sea_shown(tab).starts_with("Reaches")
+}
+
+test "a colony whose table and cards are open ends just as one that nobody looks at" {
+  set_time_limit(8m)
+  twin = at_start_of_tide(25)
+  tab = open_world()
+  tab.press("t")
+  for father in twin.fathers {
+    tab.press_in(father.name, "enter")
+    hurry_through(tab, twin.ticks / 6)
+  }
+
+  // The page is a few seconds ahead of its twin, at a low water when nothing hatches or dies.
+  (hatched, lost) =
+    (twin.fathers.sum(one => one.nest.hatched), twin.fathers.sum(one => one.nest.lost))
+  expect tab.texts(css(".masthead p"))
+    == ["Tide 25: low water", "{hatched.with_commas()} hatched, {lost} lost"]
+}
+
+test "in a window of 1120 by 700 the table is above the highest door, and the tools work under it" {
+  set_time_limit(4m)
+  tab = open_world()
+  tab.resize(1120, 700)
+  for key in ["t", "p"] { tab.press(key) }
+  tab.press_in("Kip", "enter")
+
+  // Mud can be piled to a height of 34, and every nursery is below its door.
+  table = tab.bounding_box(css(".tide-table"))
+  expect table.y + table.height < (86.0 - 34.0) * 5.0
+  expect not table.overlaps(tab.bounding_box(css(".father-card")))
+  tab.point_at(css("canvas"), table.x + 100.0, table.y + 100.0)
+  tab.pointer_down()
+  tab.pointer_up()
+  expect tab.attribute("Pause", "aria-pressed") == "false"
+}
+
+// The heading is at its longest in a spring tide that's held.
+test "in a window of any shape, the table, the card, the heading and the toolbar fit and stay apart" {
+  set_time_limit(4m)
+  tab = open_world()
+  pass(tab, 100s)
+  for _ in 0..3 { tab.press("e") }
+  pass(tab, 47s)
+  tab.press("p")
+  expect tab.texts(css(".tide")) == ["Tide 2 (spring): the ebb is held back"]
+  tab.press_in("Kip", "enter")
+  for panels in [3, 4] {
+    for (width, height) in window_shapes + [(390, 844), (930, 700), (1120, 700)] {
+      tab.resize(width, height)
+      wait(20ms)
+      boxes = tab.bounding_boxes(css(".masthead, .toolbar, .tide-table, .father-card"))
+      expect boxes.size == panels
+      for k, box in boxes {
+        expect box.x >= 0.0 and box.x + box.width <= F64(width)
+        expect box.y >= 0.0 and box.y + box.height <= F64(height)
+        for other in boxes[..k] { expect not box.overlaps(other) }
+      }
+
+      if panels == 4 {
+        expect not tab.overflows_horizontally(css(".tide-table div"))
+      }
+    }
+
+    tab.press("t")
   }
 }

@@ -31,7 +31,17 @@ pub view Help(on.close) {
       "A silver bead is a mouthful in store, and an amber ring is one that he still lacks. "
       "A pocket dims as its oxygen is used, and leaks while a crab picks at the door."
     </p>
+    <p>
+      "In every eight tides, two springs come higher and stay longer, and two neaps may miss a door altogether. "
+      "The dashed line marks the coming high water."
+    </p>
     <ul>
+      <li>
+        <strong>"The tide table"</strong>
+        " gives the seconds for which each tide has yet to cover each door, or a dash for none. "
+        "▲ marks a time that's longer than that father expects, and he can't see it coming. "
+        "It goes by the mud as it stands, and any delay that you've asked for."
+      </li>
       <li>
         <strong>"Delay the ebb"</strong>
         " to outlast their stores, and see how they prepare next time."

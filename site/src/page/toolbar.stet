@@ -5,13 +5,14 @@ import ../rules/clock { second }
 import ../rules/tide { longest_delay }
 import ./session { Tool }
 
-pub type Action = choose(Tool) | delay_ebb | hurry | pause | use_tool | help
+pub type Action = choose(Tool) | delay_ebb | tide_table | hurry | pause | use_tool | help
 
 pub const commands: List<Command<Action>> = [
   Command { id: Action.choose(:startle), label: "Startle", keys: "s" },
   Command { id: Action.choose(:pile), label: "Pile mud", keys: "m" },
   Command { id: Action.choose(:dig), label: "Dig", keys: "d" },
   Command { id: Action.delay_ebb, label: "Delay the ebb", keys: "e" },
+  Command { id: Action.tide_table, label: "Tide table", keys: "t" },
   Command { id: Action.hurry, label: "Hurry", keys: "h" },
   Command { id: Action.pause, label: "Pause", keys: "p" },
   Command { id: Action.use_tool, label: "Use the tool at the chosen father's door", keys: "u" },
@@ -19,6 +20,7 @@ pub const commands: List<Command<Action>> = [
 ]
 
 pub var shows_help = false
+pub var shows_tide_table = false
 
 pub fn close_help() { @shows_help = false }
 
@@ -26,6 +28,7 @@ pub fn run(action: Action) {
   match action {
     :choose(tool) => session.choose(tool)
     :delay_ebb => session.delay_ebb()
+    :tide_table => @shows_tide_table = not @shows_tide_table
     :hurry => session.toggle_pace(:hurried)
     :pause => session.toggle_pace(:paused)
     :use_tool => session.use_tool_at_door()
@@ -71,6 +74,14 @@ pub view Toolbar() {
       </Control>
       if @delay > 0 { <output class="badge warning">"+{@delay_seconds} s"</output> }
     </div>
+    <Control
+      class="table-toggle"
+      action={:tide_table}
+      is_on={@shows_tide_table}
+      tip="See how long each door will be covered"
+    >
+      <Icon name={icons.calendar_clock}/>
+    </Control>
     <Control class="wordless" action={:hurry} is_on={session.pace == :hurried} tip="Hurry">
       <Icon name={icons.fast_forward}/>
     </Control>
