@@ -322,14 +322,22 @@ test "the tags, the card and the tally say what's happening" {
   expect tab.texts(css(".masthead p")) == ["Tide 1: coming in", "104 hatched, 0 lost"]
 }
 
+// How much of the open card's oxygen bar is drawn, as a percentage.
+fn oxygen_shown(tab: BrowserTab) -> F64 {
+  parts = tab.bounding_boxes(css(".father-card dd:nth-of-type(2) .bar span"))
+  parts.sum(part => part.width) / tab.bounding_boxes(css(".father-card .bar"))[1].width * 100.0
+}
+
 test "Mungo's card says what he wants before he courts, and he carries air until he has it" {
   set_time_limit(4m)
   tab = open_world()
   tab.press_in("Mungo", "enter")
   expect tab.texts(css(".father-card dd"))[1] == "2.0 mouthfuls, and he wants 2.3 before he courts"
+  expect 86.0 <= oxygen_shown(tab) <= 87.0
   expect tab.texts(css(".father-card header span")) == ["Carrying air"]
   skip(tab, 2s)
   expect tab.texts(css(".father-card dd"))[1] == "3.0 mouthfuls, enough to court"
+  expect oxygen_shown(tab) == 100.0
   expect tab.texts(css(".father-card header span")) == ["Leaping for a mate"]
 }
 

@@ -4,6 +4,7 @@ import ../life/father { Father, Timesheet, full_belly }
 import ../life/flats { Flats }
 import ../rules/brood { ripe_age }
 import ../rules/chamber { Chamber }
+import ../rules/duty { welcome }
 import ../rules/forecast
 import ../rules/memory { Memory }
 import ../rules/tide { Tide }
@@ -11,6 +12,7 @@ import ./words { mouthfuls, seconds }
 
 pub view Card(father: Father, ground: Flats, tide: Tide, on.close) {
   (oxygen, need) = (father.nest.chamber.oxygen, father.need())
+  goal = if father.nest.brood.eggs > 0 { need } else { welcome(father.memory) }
 
   <aside class="father-card glass" aria-label="About {father.name}">
     <header>
@@ -25,7 +27,7 @@ pub view Card(father: Father, ground: Flats, tide: Tide, on.close) {
         <Bar kind="ripeness" part={father.nest.brood.age} whole={ripe_age}/>
       </Fact>
       <Fact label="Oxygen" text={words.store(father)}>
-        <Bar kind="stocking" part={oxygen} whole={max(oxygen, need)}/>
+        <Bar kind="stocking" part={oxygen} whole={max(oxygen, goal)} steps={1000}/>
         <Bar kind="lacking" part={max(need - oxygen, 0)} whole={need}/>
       </Fact>
       <Fact label="Belly" text="{father.belly * 100 / full_belly}% full">
@@ -50,8 +52,9 @@ view Fact(label: Str, text: Str, children: view()) {
   <dd>{text}<div class="bar">children()</div></dd>
 }
 
-view Bar(kind: Literal, part: Int, whole: Int) {
-  <span class={kind} style.width="{part * 100 / max(whole, 1)}%"></span>
+// Its length is rounded down to one of this many steps.
+view Bar(kind: Literal, part: Int, whole: Int, steps: Int = 100) {
+  <span class={kind} style.width="{F64(part * steps / max(whole, 1)) * 100.0 / F64(steps)}%"></span>
 }
 
 view LowTide(timesheet: Timesheet) {
