@@ -24,7 +24,6 @@ canvas.dig { cursor: s-resize; }
 
 .toasts { --toasts-inset: 96px auto auto 12px; }
 .toast { width: fit-content; min-height: 0; padding: 2px 4px 2px 14px; border: 0; border-radius: 14px; font-size: 13px; color: #a5e8dc; background: rgb(16 22 38 / 0.8); }
-.toast[data-kind="warning"] { color: #ffb347; }
 
 /* Each of a father's jobs has one color, in his tag and in his card. */
 .stocking, .carry_air { --job: #cfe4ff; }
@@ -33,8 +32,10 @@ canvas.dig { cursor: s-resize; }
 .lacking, .hide { --job: #ffb347; }
 .ripeness, .court, .flood { --job: #ffa9c0; }
 
-/* Danger overrides the color of any job. */
-.tag.in-danger { --job: #ff8f70; }
+/* Danger is white on red, in his tag, his card and the news. No job has either color. */
+.tag.in-danger small, .father-card header .in-danger, .toast[data-kind="warning"] { color: #fff; background: #d0102f; }
+.tag.in-danger small, .father-card .in-danger { padding: 0 4px; border-radius: 6px; }
+.toast[data-kind="warning"] button { color: inherit; }
 
 .tags .tag { position: fixed; translate: -50%; display: grid; grid-template-columns: minmax(0, 1fr); gap: 0; width: max-content; padding: 3px 4px; border-radius: 10px; text-align: center; line-height: 1.25; white-space: nowrap; color: #f2f5fa; }
 .tag strong { font: 500 16px/1.25 var(--font-heading); }
@@ -58,7 +59,7 @@ canvas.dig { cursor: s-resize; }
 .father-card { grid-column: 2; max-height: 100%; overflow: auto; padding: 8px 8px 12px 14px; font-size: 13px; pointer-events: auto; }
 .father-card header { display: flex; align-items: center; gap: 10px; }
 .father-card h2 { margin: 0; font: 500 20px/1.3 var(--font-heading); }
-.father-card header span { flex: 1; color: #a5e8dc; }
+.father-card header span { margin-right: auto; color: #a5e8dc; }
 .father-card dl { display: grid; grid-template-columns: auto 1fr; gap: 6px 12px; margin: 4px 6px 0 0; }
 .father-card dt { margin: 0; font-size: inherit; color: #b9c6d8; }
 .father-card dd { margin: 0; }

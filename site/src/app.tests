@@ -433,9 +433,10 @@ test "eggs that suffocate during a flood get a warning and a marked tag, even in
   expect tab.count(css(".tag.in-danger")) == 0 and tab.count(css(".toast")) == 0
   wait(750ms)
   expect tab.texts(css(".tag.in-danger small")) == ["Flooding the nursery"]
+  expect tab.texts(css(".father-card .in-danger")) == ["Flooding the nursery"]
   expect tab.is_visible("Silas's eggs have run out of oxygen.")
   wait(750ms)
-  expect tab.count(css(".tag.in-danger")) == 0
+  expect tab.count(css(".in-danger")) == 0
   expect tab.count(css(".toast[data-kind=warning]")) == 1
   expect tab.is_visible("Silas's 48 eggs have hatched.")
 }

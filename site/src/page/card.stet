@@ -17,7 +17,7 @@ pub view Card(father: Father, ground: Flats, tide: Tide, on.close) {
   <aside class="father-card glass" aria-label="About {father.name}">
     <header>
       <h2>{father.name}</h2>
-      <span>{words.activity(father)}</span>
+      <span class.in-danger={father.nest.is_in_danger()}>{words.activity(father)}</span>
       <button type="button" class="ghost icon small" aria-label="Close" on.click={on.close()}>
         <Icon name={icons.x}/>
       </button>
