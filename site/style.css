@@ -52,6 +52,7 @@ canvas.dig { cursor: s-resize; }
 .tide-table :is(tr, th, td) { height: auto; padding: 0; border: 0; font-size: inherit; color: inherit; background: none; box-shadow: none; }
 .tide-table th, .tide-table p { color: #b9c6d8; }
 .tide-table :is(th, td):not(:first-child) { width: 37px; padding-left: 4px; }
+.tide-table th:not(:first-child) { padding-left: 7px; font-size: 11px; }
 .tide-table strong { color: #ffb347; }
 .tide-table .unexpected::before { content: "▲" / "longer than he expects: "; margin-right: 2px; font-size: 9px; line-height: 1; }
 .tide-table p { margin: 0; font-size: 11px; line-height: 16px; }
@@ -70,7 +71,7 @@ canvas.dig { cursor: s-resize; }
 
 dialog.help { width: 38rem; background: #171e32; }
 dialog.help p { color: inherit; }
-dialog.help h2 { font: 500 24px/1.3 var(--font-heading); }
+dialog.help h2 { font: 500 24px/1.3 var(--font-heading); outline: none; }
 
 /* Under the burrows, these windows have no room for the hint. */
 @media (max-height: 760px), (max-width: 760px) and (orientation: portrait) {

@@ -446,6 +446,7 @@ test "the help opens and closes, and the first hint goes away" {
   tab = open_world()
   expect tab.has_text(css(".hint"), "Tap a burrow")
   tab.click("Help")
+  expect tab.bounding_box(css("dialog h2")).y > 0.0
   expect tab.has_text(css("dialog"), "an amber ring is one that he still lacks")
   expect tab.has_text(css("dialog"), "▲ marks a time that's longer than that father expects")
   expect tab.has_text(css("dl.shortcuts"), "Delay the ebb")

@@ -21,7 +21,8 @@ pub view Hint() {
 
 pub view Help(on.close) {
   <Dialog class="help" aria-label="Help" on.close={on.close()}>
-    <h2>"Mouthfuls of Air"</h2>
+    // The focus begins here, or a short window would open the help at its end.
+    <h2 tabindex="-1" autofocus>"Mouthfuls of Air"</h2>
     <p>
       "Mudskippers bury their eggs in mud that has no oxygen, so each father carries air down to them by mouth. "
       "He judges their need from the last four tides, and won't eat until he has met it. "
