@@ -185,6 +185,37 @@ pub proof fn judgment_is_sound(moments: [Father]) {
   }
 }
 
+// ## How long the air lasts
+
+// Unless oxygen is let out, the time on his card falls by no more than a tick.
+pub spec fn air_lasts_as_foretold(was: Father, now: Father) -> Bool {
+  if now.nest.chamber.released == was.nest.chamber.released
+      and was.nest.air_lasts() is some(before)
+      and before > 0 {
+    now.nest.air_lasts() is some(after) and after >= before - 1 and now.nest.lost == was.nest.lost
+  }
+}
+
+// Eggs never run short sooner than his card says, unless oxygen is let out. `moments` is a father
+// from tick to tick, beginning when the card is read.
+pub proof fn eggs_never_run_short_sooner(moments: [Father], foretold: Size) {
+  require moments.size > 0 and moments[0].nest.air_lasts() == foretold
+  require every k in 1..moments.size {
+    air_lasts_as_foretold(moments[k - 1], moments[k])
+      and moments[k].nest.chamber.released == moments[k - 1].nest.chamber.released
+  }
+
+  claim every k, now in moments {
+    if k < foretold { not now.nest.is_suffocating() }
+  }
+
+  prove every k in 0..moments.size {
+    if k < foretold {
+      moments[k].nest.air_lasts() is some(left) and left >= foretold - k
+    }
+  }
+}
+
 // ## What other creatures may do to him
 
 spec fn is_changed_only_in_nest(was: Father, now: Father) -> Bool {

@@ -54,6 +54,7 @@ pub type Father {
   claim every pub method {
     conduct.is_proper(old self, self) and conduct.rides_out_the_tide(old self, self)
   }
+  claim every pub method { conduct.air_lasts_as_foretold(old self, self) }
   claim every pub method except [suffer_leak] { conduct.keeps_air_in(old self, self) }
   claim every pub method except [step, suffer_leak, receive_eggs] {
     conduct.is_untouched(old self, self)

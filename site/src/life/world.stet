@@ -36,6 +36,9 @@ pub type World {
   claim every method {
     every host, was in old @fathers { conduct.rides_out_the_tide(was, @fathers[host]) }
   }
+  claim every method {
+    every host, was in old @fathers { conduct.air_lasts_as_foretold(was, @fathers[host]) }
+  }
   // Air stays in, unless a crab was digging at his door and the door is open.
   claim every method {
     every host, was in old @fathers {

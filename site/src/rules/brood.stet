@@ -44,6 +44,9 @@ pub fn Brood.breath_after(self, ticks: Size) -> Size {
 // The ticks for which this much oxygen gives the eggs all that they want, as they grow. It's none
 // if there are no eggs.
 pub fn Brood.lasts_on(self, oxygen: Size) -> Size? {
+  claim (result is none) == (@eggs == 0)
+  claim (result == 0) == (oxygen < @breath_after(0))
+
   if @eggs == 0 { none } else { breaths_in(oxygen / @eggs, @age) }
 }
 

@@ -108,6 +108,9 @@ pub fn Nest.breathe(edit self) {
     @brood.age == min(old @brood.age + 1, ripe_age)
   }
 
+  // The time that the air lasts is exact, since each full breath takes just one tick from it.
+  claim if old @air_lasts() is some(ticks) and ticks > 0 { @air_lasts() == ticks - 1 }
+
   // Without oxygen, an egg dies at the end of each unbroken half second.
   claim @gasps
     == (if old @chamber.oxygen < old @brood.breath_after(0) { old @gasps + 1 } else { 0 })
