@@ -1,8 +1,9 @@
 // Everything that's alive or moving. It knows nothing of the page or the GPU.
 import random { Rng }
 import shading { Vec2, vec2 }
+import ../rules/brood { Brood }
 import ../rules/clock { second }
-import ../rules/tide { Tide }
+import ../rules/tide { Tide, is_a_tick_later }
 import ./colony
 import ./conduct
 import ./crab { Crab }
@@ -46,6 +47,7 @@ pub type World {
         or (is_leaking(old @crabs, host) and @fathers[host].memory.shut_for == 0)
     }
   }
+  claim every method except [step, delay_ebb] { identical(@tide, old @tide) }
   // Only the passing of time changes a nest, a belly or a memory.
   claim every method except [step] {
     every host, was in old @fathers { conduct.is_untouched(was, @fathers[host]) }
@@ -70,6 +72,12 @@ pub fn World.new(seed: Int = 1) -> World {
 }
 
 pub fn World.step(edit self) {
+  // The sea keeps to the forecast, and no creature goes by it.
+  claim is_a_tick_later(old @tide, @tide)
+  claim never uses Tide.ticks_until
+  claim never uses Tide.coming
+  claim never uses Brood.lasts_on
+
   // A father counts himself shut in just when the sea that's drawn is over his door.
   claim every host, was in old @fathers {
     conduct.remembers_the_tide(was, @fathers[host], was.burrow.is_covered(@flats, @tide.level()))

@@ -1,5 +1,5 @@
 // When the sea will cover a door and leave it. This is for the viewer, and no father knows it.
-import ./tide { Tide, high_water, level_at, period }
+import ./tide { Tide, high_water, is_a_tick_later, level_at, period }
 
 // That's this tide and the next seven.
 pub const tides_foretold = 8
@@ -17,21 +17,63 @@ pub fn cover(now: Tide, number: Size, door: F32) -> Cover {
 
 // The phases at which a tide reaches a height and leaves it. They're the same if it falls short.
 fn crossings(number: Size, door: F32) -> (Int, Int) {
-  (
-    first_phase(0, high_water + 1, phase => level_at(number, phase) > door),
-    first_phase(high_water + 1, period, phase => not (level_at(number, phase) > door)),
-  )
+  claim 0 <= result.0 <= result.1 <= period
+  claim every phase in 0..period {
+    (level_at(number, phase) > door) == (result.0 <= phase < result.1)
+  }
+
+  reaching = first_phase(0, high_water + 1, phase => level_at(number, phase) > door)
+  leaving = first_phase(high_water + 1, period, phase => not (level_at(number, phase) > door))
+  prove every phase in 0..period {
+    (level_at(number, phase) > door) == (reaching <= phase < leaving)
+  } by {
+    if phase < reaching {
+      tide.rises_and_falls(number, phase, reaching - 1)
+    } else if phase <= high_water {
+      tide.rises_and_falls(number, reaching, phase)
+    } else if phase < leaving {
+      tide.rises_and_falls(number, phase, leaving - 1)
+    } else {
+      tide.rises_and_falls(number, leaving, phase)
+    }
+  }
+
+  (reaching, leaving)
 }
 
 // A binary search, which returns `to` if no phase passes. All those after one that passes must too.
 fn first_phase(from: Int, to: Int, passes: fn(Int) -> Bool) -> Int {
+  require 0 <= from <= to <= period
+  claim from <= result <= to
+  claim (result == from or not passes(result - 1)) and (result == to or passes(result))
+
   var low = from, high = to
   while low < high {
+    invariant from <= low <= high <= to
+    invariant (low == from or not passes(low - 1)) and (high == to or passes(high))
+
     middle = (low + high) / 2
     if passes(middle) { high = middle } else { low = middle + 1 }
   }
 
   low
+}
+
+// The forecast is true. `moments` is the tide from tick to tick, beginning when it's made.
+pub proof fn comes_true(moments: [Tide], number: Size, door: F32) {
+  require moments.size > 0
+  require every k in 1..moments.size { is_a_tick_later(moments[k - 1], moments[k]) }
+  claim if cover(moments[0], number, door) returns foretold {
+    every k, now in moments {
+      (now.number == number and now.level() > door) == (foretold.from <= k < foretold.to)
+    }
+  }
+
+  prove every k in 0..moments.size {
+    every phase in 0..=period {
+      moments[k].time_to(number, phase) == max(moments[0].time_to(number, phase) - k, 0)
+    }
+  }
 }
 
 // The next thing that the sea will do at a door. The times are in ticks.

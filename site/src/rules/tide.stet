@@ -38,7 +38,11 @@ pub fn kind_of(number: Size) -> Kind {
   }
 }
 
-fn height_of(number: Size) -> F32 { 26.5 + 4 * random(number + 1000) + kind_of(number).rise }
+fn height_of(number: Size) -> F32 {
+  claim 10 <= result <= 34
+
+  26.5 + 4 * random(number + 1000) + kind_of(number).rise
+}
 
 fn stand_of(number: Size) -> Size {
   (random(number) * 7).to_int_clamped(0, 7) * second + kind_of(number).lingering
@@ -64,6 +68,8 @@ pub type Tide {
 pub fn Tide.new(phase: Phase) -> Tide { Tide { phase } }
 
 pub fn Tide.step(edit self) {
+  claim is_a_tick_later(old self, self)
+
   if @phase == high_water and @stand > 0 {
     @stand -= 1
   } else if @state() == :held {
@@ -85,8 +91,11 @@ pub fn Tide.delay_ebb(edit self) {
 
 // The height of the sea. It lingers far out, and then crosses the flats in a rush.
 pub fn level_at(number: Size, phase: Phase) -> F32 {
-  mix(low_level, height_of(number), sin(F32(phase) / F32(period) * pi).powi(5))
+  mix(low_level, height_of(number), fullness(phase))
 }
+
+// How far the sea has come from low water to high, from 0 to 1.
+fn fullness(phase: Phase) -> F32 { sin(F32(phase) / F32(period) * pi).powi(5) }
 
 pub fn Tide.level(self) -> F32 { level_at(@number, @phase) }
 
@@ -103,15 +112,57 @@ pub fn Tide.coming_height(self) -> F32 { height_of(@coming()) }
 // phase of `period` is the tide's end.
 pub fn Tide.ticks_until(self, number: Size, phase: Int) -> Size {
   require 0 <= phase <= period
+  claim result == @time_to(number, phase)
 
   moving = (number - @number) * period + phase - @phase
   if moving <= 0 { return 0 }
 
   // The sea stops at each high water on the way.
   last_peak = if phase > high_water { number } else { number - 1 }
-  var standing = if @phase <= high_water and @number <= last_peak { @stand } else { 0 }
-  for later in @number + 1..last_peak + 1 { standing += stand_of(later) }
+  own_stand = if @phase <= high_water and @number <= last_peak { @stand } else { 0 }
+  var standing = own_stand
+  for later in @number + 1..last_peak + 1 {
+    invariant standing + stands_between(later - 1, last_peak)
+      == own_stand + stands_between(@number, last_peak)
+
+    standing += stand_of(later)
+  }
+
   moving + standing + (if @coming() <= last_peak { @delay } else { 0 })
+}
+
+// The same for proofs. What makes it right is `is_a_tick_later`, and that it's 0 on arrival.
+pub spec fn Tide.time_to(self, number: Size, phase: Int) -> Int {
+  claim result >= 0
+  claim if 0 <= phase <= period {
+    (result == 0) == (@number * period + @phase >= number * period + phase)
+  }
+
+  moving = (number - @number) * period + phase - @phase
+  last_peak = if phase > high_water { number } else { number - 1 }
+  own_stand = if @phase <= high_water and @number <= last_peak { @stand } else { 0 }
+  later_stands = stands_between(@number, last_peak)
+  held_peak = if @is_past_high_water() { @number + 1 } else { @number }
+  held = if held_peak <= last_peak { @delay } else { 0 }
+  if moving <= 0 { 0 } else { moving + own_stand + later_stands + held }
+}
+
+// How long the tides after one stand in all, up to and including another.
+spec fn stands_between(earlier: Size, last: Int) -> Int {
+  decreases last - earlier
+  claim result >= 0
+
+  if last <= earlier or last > Size.largest() { return 0 }
+  stand_of(earlier + 1) + stands_between(earlier + 1, last)
+}
+
+// Everything that's yet to come is one tick nearer.
+pub spec fn is_a_tick_later(was: Tide, now: Tide) -> Bool {
+  every number: Size {
+    every phase in 0..=period {
+      now.time_to(number, phase) == max(was.time_to(number, phase) - 1, 0)
+    }
+  }
 }
 
 pub table State | label: Str {
@@ -130,4 +181,63 @@ pub fn Tide.state(self) -> State {
 
   if from_high.abs() > 24 * second { return :low }
   if from_high < 0 { :rising } else { :ebbing }
+}
+
+// ## The sea only rises until high water, and then only falls
+
+// The prover can't follow `sin`, so the build tries every phase.
+type Survey { has_one_peak: Bool }
+  claim if @has_one_peak {
+    every phase in 1..period { is_in_order(phase) }
+  }
+
+const survey = Survey.new()
+
+fn Survey.new() -> Survey {
+  for phase in 1..period {
+    if not is_in_order(phase) { return Survey { has_one_peak: false } }
+  }
+
+  Survey { has_one_peak: true }
+}
+
+fn is_in_order(phase: Phase) -> Bool {
+  require phase > 0
+  claim never panics
+
+  (before, now) = (fullness(phase - 1), fullness(phase))
+  if phase <= high_water { 0 <= before <= now <= 1 } else { 0 <= now <= before <= 1 }
+}
+
+proof fn next_level(checked: Survey, number: Size, phase: Phase) {
+  require checked.has_one_peak and phase > 0
+  claim if phase <= high_water {
+    level_at(number, phase - 1) <= level_at(number, phase)
+  } else {
+    level_at(number, phase) <= level_at(number, phase - 1)
+  }
+
+  prove is_in_order(phase)
+
+  (before, now) = (fullness(phase - 1), fullness(phase))
+  if phase <= high_water {
+    fuller_is_higher(height_of(number), before, now)
+  } else {
+    fuller_is_higher(height_of(number), now, before)
+  }
+}
+
+proof fn fuller_is_higher(height: F32, less: F32, more: F32) {
+  require 10 <= height <= 34 and 0 <= less <= more <= 1
+  claim mix(low_level, height, less) <= mix(low_level, height, more)
+}
+
+pub proof fn rises_and_falls(number: Size, early: Phase, late: Phase) {
+  require early <= late
+  decreases late
+  claim if late <= high_water { level_at(number, early) <= level_at(number, late) }
+  claim if early >= high_water { level_at(number, late) <= level_at(number, early) }
+
+  next_level(survey, number, max(late, 1))
+  if early < late { rises_and_falls(number, early, late - 1) }
 }
