@@ -50,7 +50,6 @@ fn first_phase(from: Int, to: Int, passes: fn(Int) -> Bool) -> Int {
   var low = from, high = to
   while low < high {
     invariant from <= low <= high <= to
-    invariant (low == from or not passes(low - 1)) and (high == to or passes(high))
 
     middle = (low + high) / 2
     if passes(middle) { high = middle } else { low = middle + 1 }

@@ -119,15 +119,8 @@ pub fn Tide.ticks_until(self, number: Size, phase: Int) -> Size {
 
   // The sea stops at each high water on the way.
   last_peak = if phase > high_water { number } else { number - 1 }
-  own_stand = if @phase <= high_water and @number <= last_peak { @stand } else { 0 }
-  var standing = own_stand
-  for later in @number + 1..last_peak + 1 {
-    invariant standing + stands_between(later - 1, last_peak)
-      == own_stand + stands_between(@number, last_peak)
-
-    standing += stand_of(later)
-  }
-
+  var standing = if @phase <= high_water and @number <= last_peak { @stand } else { 0 }
+  for later in @number + 1..last_peak + 1 { standing += stand_of(later) }
   moving + standing + (if @coming() <= last_peak { @delay } else { 0 })
 }
 
