@@ -122,5 +122,5 @@ dialog.help h2 { font: 500 24px/1.3 var(--font-heading); outline: none; }
   .masthead { padding-inline: 9px; }
   .masthead p { font-size: 12px; }
   .panels { top: 94px; }
-  .tide-table { margin: 0; }
+  .tide-table { margin: 0; padding-inline: 6px; }
 }
