@@ -35,7 +35,12 @@ pub fn Burrow.egg_place(self, egg: Int) -> Vec2 {
 
 pub fn Burrow.door(self, ground: Flats) -> Vec2 { vec2(@x, -ground.height_at(@x)) }
 
-pub fn Burrow.door_height(self, ground: Flats) -> F32 { ground.height_at(@x) }
+pub fn Burrow.door_height(self, ground: Flats) -> F32 {
+  // A forecast for this height is about the very door that shuts him in.
+  claim every sea_level: F32 { @is_covered(ground, sea_level) == (sea_level > result) }
+
+  ground.height_at(@x)
+}
 
 pub fn Burrow.is_covered(self, ground: Flats, sea_level: F32) -> Bool {
   claim result == (-sea_level < @door(ground).y)
