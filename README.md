@@ -50,6 +50,8 @@ These are proved for every father, through each tick of the world and each thing
 - **No egg is lost without a warning** earlier in that spell without oxygen. Eggs are in danger whenever they lack the oxygen for a breath, whatever their father is doing, except in the last tick of a flood, when they're about to hatch. The news warns of it once, as the danger begins. Eggs that have oxygen enough raise no alarm, and nor do those whose flood has let out the stale air. That the page shows this news and marks his tag is only tested.
 - **Mud is only ever moved.** Its total never changes, and each column stays between fixed heights.
 - **High water doesn't end while any delay is left,** and a delay is used up only by holding the sea still.
+- **The forecast is true.** For any tide, and a door that stays at any one height, the sea is over that door in just the ticks that were foretold, so long as no more delay is asked for. Turning those ticks into the table's cells and marks, and choosing the card's sentence, is only tested.
+- **Eggs never run short of oxygen sooner than "Air" says,** unless oxygen is let out by a crab or a flood. The time isn't too short either: each full breath takes just one tick from it, and it's nothing just when a breath is lacking. That the card shows it is only tested.
 - **The viewer's tools change no nest, belly or memory** by themselves. A startle buries the crabs within its reach, frightens each father who's on the surface there and empties his mouth, and leaves the fathers beyond it alone.
 - **A father holds no air in his mouth** while he defends the doorway, feeds, courts or keeps watch.
 
@@ -58,7 +60,7 @@ The proofs stop at these places.
 - They say what a father chooses and what he never does. That he gets anywhere is only tested, so none of them says that a mouthful arrives or a flood begins.
 - They take the height of the sea and of the mud, when it's high water, and the reach of a startle, as the code works them out. The same goes for a crab that says it's digging at a door.
 - They bind the methods that edit a world. They wouldn't bind a plain function that's added to world.stet to edit one, or anything that builds a new one.
-- They're about the world, and not the page. The compiler checks that no handler adds oxygen or eggs to a nest or lets oxygen out, except by stepping the world or making a new one, and that none uses the browser's storage. That the page keeps one world, steps it at the right pace and draws it truly is only tested.
+- They're about the world, and not the page. The compiler checks that no handler adds oxygen or eggs to a nest or lets oxygen out, except by stepping the world or making a new one, that none uses the browser's storage, and that stepping the world never consults a forecast, so no father goes by one. That the page keeps one world, steps it at the right pace and draws it truly is only tested.
 - They don't rule out a panic. Indexes and counters that the compiler can't prove safe are checked at run time.
 
 These are only tested.
@@ -67,10 +69,12 @@ These are only tested.
 - Left alone for 24 tides, three differently seeded colonies each lose between 2% and 10% of the eggs that are laid, at least nine in ten of those in spring tides, and every father hatches at least 250.
 - A female who finds too little oxygen goes straight back up, and is free to answer anyone later.
 - A delayed ebb costs eggs at first, and far fewer once it's remembered: under 80 in the 24 tides after the first, when each is delayed by 45 seconds. A higher door leads to a smaller expectation. A stocked father whose flood outlasts the tide loses no eggs.
-- The tide's timing, the mud tools, how a crab behaves and how fast it lets air out, courtship, the fry's way out, and the camera.
-- The view's keys work wherever the focus is, one press of `U` is half a second of a mud tool, and only the pointer's main button uses a tool. In windows of ten shapes, the tags, the hint, the title and the toolbar stay apart.
+- A colony whose table and cards are open for 24 tides ends with the same tally as one that nobody looks at.
+- Ripe eggs behind a door that a neap misses hatch in the next tide that covers it, or in that neap if the door is dug.
+- The tides' heights and timing, the mud tools, how a crab behaves and how fast it lets air out, courtship, the fry's way out, and the camera.
+- The view's keys work wherever the focus is, one press of `U` is half a second of a mud tool, and only the pointer's main button uses a tool. In windows of ten shapes, the tags, the hint, the title and the toolbar stay apart, and so do the tide table, the card, the title and the toolbar. At 1120 by 700, the table ends above the highest that a door can be, until the view is zoomed or moved.
 - The beads and rings count what they should, and the smallest pocket is drawn over every egg.
-- The picture and the text. site/src/app.tests opens the page on a software GPU, looks for each kind of creature and for the pockets, eggs, beads and sea, and reads the tags, the card, its ripeness bar, the news and the tally. It can't read a tag's color, and it hasn't been run on a real GPU.
+- The picture and the text. site/src/app.tests opens the page on a software GPU, looks for each kind of creature and for the pockets, eggs, beads, sea and dashed line, and reads the tags, the card, its ripeness and oxygen bars, the tide table, the news and the tally. It can't read the red of danger or see the table's ▲, only which are marked, and it hasn't been run on a real GPU.
 
 ## Limits
 
@@ -83,8 +87,9 @@ These are only tested.
 - The sea, a fright and a crab at the door all come ahead of air. A crab leaves a door that the sea has covered.
 - He expects the longest of his last four tides, and a fifth as long again. Under three seconds isn't a tide, and he stops counting at two minutes.
 - Eggs ripen after 170 seconds of breathing, and by then they use twice the oxygen that new ones do. Without any, two die each second.
-- Once he has begun to let the air out, it all goes and the eggs hatch, even if the ebb opens his door meanwhile. The fry then wait in the shaft for the next tide.
+- Once he has begun to let the air out, it all goes and the eggs hatch, even if the ebb opens his door meanwhile. Fry wait in the shaft until the sea is five units over the door, so those that hatch in a neap may wait for a tide or two.
 - Hunger keeps a father from courting. Once his belly is under a quarter full it slows him too, except when he bolts for cover, but no adult dies.
+- A tap on the tide table reaches the flats behind it. In a small window, the table and the card cover some of the burrows, and the card may have to be scrolled.
 - Nothing is saved, and every visit begins on the same morning, with five broods already under way.
 
 ## The code
@@ -93,7 +98,7 @@ It's all in site/src.
 
 | Folder | What's in it |
 |-|-|
-| rules/ | Oxygen, eggs, memory, the choice of duty, mud and the tide. The state is in whole numbers. |
+| rules/ | Oxygen, eggs, memory, the choice of duty, mud, the tide and its forecast. The state is in whole numbers. |
 | life/ | The creatures and how they move. Start with world.stet and father.stet. The rules that they claim are in conduct.stet. |
 | paint/ | The shaders. Start with picture.stet. There are no images, since each shape is cut out of a quad. |
 | page/ | The frame loop, the camera and the controls. |
