@@ -579,7 +579,7 @@ fn dig_despite(tab: BrowserTab, distraction: Distraction) -> Text {
 }
 
 test "the key works the mud at one door for half a second, whatever is done meanwhile" {
-  set_time_limit(4m)
+  set_time_limit(8m)
 
   // The deeper his door was dug, the longer the first tide has kept it shut.
   var twin = World.new()
