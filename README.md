@@ -7,6 +7,7 @@ Six mudskipper fathers keep their eggs in pockets of air under a tidal flat. At 
 - **Delay the ebb** by up to 45 seconds at a time, and see how the fathers prepare for the next tide. Once the sea is going out, it's the next high water that's held.
 - Open the **tide table** with its button or `T`, to see what's coming. The fathers can't.
 - Tap a name, or a burrow while Startle is chosen, to see what that father knows. Scroll or pinch to look closer, hurry or pause, and press `?` for the keys.
+- **Toss him a worm** with the button on his card, or `W`.
 
 A silver bead above a nursery is a mouthful in store. While his door is open, an amber ring is one that the father still lacks for his eggs. With no eggs he has no rings, and his card says how much he wants before he courts, and its oxygen bar fills toward that.
 
@@ -35,6 +36,14 @@ A tide that misses a door adds nothing to that father's memory, and his ripe egg
 - **"Air", on his card,** says for how long his eggs would get all the oxygen that they want, growing as they go, if none were brought or let out.
 
 Times are rounded down, and compared before rounding, so a cell of 0 is a time of under a second. Forecasts go by the mud as it stands and any delay that's been asked for, and follow a change in either at once. **They don't allow for mud settling,** so one for a door that's been piled or dug will drift.
+
+## Worms
+
+A worm lies on the mud at its father's door until he has eaten it, or the sea covers the door and washes it away. Crabs and the crowd ignore it. He can't be tossed one while one lies there or his door is covered, and there's no other limit. Tossing leaves a paused world paused.
+
+- **He goes for it however full he is,** and leaves his grazing, his courting or his watch. If he's carrying air only so that he can court, he drops his mouthful. His tag reads "Eating a worm" from when he sets off, and the time counts as spent on food.
+- **The sea, a fright and a crab at his door hold him up, and so does air that his eggs need.** The request for worms didn't list air, but the brief says that he puts air ahead of food whenever his expected need exceeds his store. So the worm waits until he has met that need.
+- **Eating takes one unbroken second,** standing at his porch, or at his door if the porch is under water. Then his belly gains half of a full belly, or as much as fits. If he's interrupted, the worm stays whole, and he begins again.
 
 ## The rules that it keeps
 
