@@ -89,29 +89,32 @@ pub spec fn chooses_rightly(was: Father, now: Father, has_crab_at_door: Bool) ->
   is_frightened = was.fright > 0 and not is_shut_in
   is_facing_crab = has_crab_at_door and was.body.inside == 0 and not (is_shut_in or is_frightened)
   is_free = not (is_shut_in or is_frightened or is_facing_crab)
+  may_eat = is_free and not is_short_of_air(was)
   is_hungry = was.belly < full_belly * 70 / 100
   is_too_poor_to_court = was.nest.brood.eggs == 0 and was.nest.chamber.oxygen < welcome(was.memory)
 
   // The sea, a fright and a crab come ahead of air, air ahead of food, and food ahead of courting.
+  // A worm is food, and comes ahead of grazing.
   (now.duty == :flood) == (is_shut_in and was.nest.brood.is_ripe())
     and (now.duty == :shelter) == (is_shut_in and not was.nest.brood.is_ripe())
     and (now.duty == :hide) == is_frightened
     and (now.duty == :defend) == is_facing_crab
     and (if is_free and is_short_of_air(was) { now.duty == :carry_air })
-    and (if is_free and not is_short_of_air(was) and is_hungry { now.duty == :feed })
+    and (now.duty == :eat_worm) == (may_eat and was.has_worm)
+    and (if may_eat and is_hungry and not was.has_worm { now.duty == :feed })
     and (if is_hungry or was.nest.brood.eggs > 0 { now.duty != :court })
-    and (if is_free and is_too_poor_to_court { now.duty is :carry_air | :feed })
+    and (if is_free and is_too_poor_to_court { now.duty is :carry_air | :eat_worm | :feed })
     and keeps_to_his_duty(was, now)
 }
 
-// He eats only when he's feeding on the surface, and begins a flood only when he has chosen to. He
-// holds no air in his mouth while he defends the doorway, feeds, courts or keeps watch.
+// He eats only on the surface, and eats or begins a flood only when he has chosen to. He holds no
+// air in his mouth while he defends the doorway, goes for food, courts or keeps watch.
 spec fn keeps_to_his_duty(was: Father, now: Father) -> Bool {
-  (if now.duty != :feed or now.body.inside != 0 { now.belly == max(was.belly - 1, 0) })
+  (if now.duty is not :eat_worm | :feed or now.body.inside != 0 { now.belly == max(was.belly - 1, 0) })
     and (if now.duty != :flood and not was.nest.is_flooding {
       not now.nest.is_flooding and now.nest.hatched == was.nest.hatched
     })
-    and (if now.duty is :defend | :feed | :court | :rest { now.gulp == 0 })
+    and (if now.duty is :defend | :eat_worm | :feed | :court | :rest { now.gulp == 0 })
 }
 
 // He takes neither air nor food at a place that the sea is over, even if his door is open.

@@ -19,6 +19,7 @@ const bite = 9
 pub type Belly = Int where 0 <= it <= full_belly
 
 const gulp_ticks = second / 2
+const chewing_ticks = second
 const fright_ticks = 4 * second
 const hiding_depth: F32 = 17
 const walking_speed: F32 = 13
@@ -36,6 +37,7 @@ pub data Timesheet { feeding: Size = 0, defending: Size = 0, stocking: Size = 0 
 
 // `gulp` counts the ticks for which he has been filling his mouth, and `pasture` is where he means
 // to graze. `swell` is the size of his pocket as it looks, in mouthfuls, which lags a little.
+// `has_worm` is true while one lies at his door, and `chewed` counts his unbroken ticks at it.
 pub type Father {
   pub readonly name: Text,
   pub readonly burrow: Burrow,
@@ -48,6 +50,8 @@ pub type Father {
   pub readonly swell: F32 = 0,
   pub readonly gulp: Size = 0,
   pub readonly fright: Size = 0,
+  pub readonly has_worm: Bool = false,
+  pub readonly chewed: Size = 0,
   pasture: F32? = none,
   ticks: Size = 0,
 }
@@ -96,6 +100,12 @@ pub fn Father.startle(edit self) {
   if @body.inside > hiding_depth { return }
   (@fright, @gulp) = (fright_ticks, 0)
   @body.leap(4)
+}
+
+pub fn Father.can_receive_worm(self) -> Bool { not @has_worm and @memory.shut_for == 0 }
+
+pub fn Father.receive_worm(edit self) {
+  if @can_receive_worm() { @has_worm = true }
 }
 
 pub fn Father.suffer_leak(edit self, amount: Size) {
@@ -154,14 +164,17 @@ pub fn Father.step(edit self, edit ground: Flats, sea_level: F32, intruder: F32?
   claim identical(ground.mud, old ground.mud)
 
   is_door_covered = @burrow.is_covered(ground, sea_level)
+  if is_door_covered { @has_worm = false }
   @duty = duty.choose(@nest, @memory, @senses(is_door_covered, intruder))
+  if @duty != :eat_worm { @chewed = 0 }
   route = @burrow.route(ground)
   match @duty {
     :flood => if @go_to_nursery(route) { @nest.begin_flood() }
     :shelter => _ = @go_to_nursery(route)
     :hide => @body.go_in(route, hiding_depth, swimming_speed)
     :defend => @defend(intruder else @burrow.x)
-    :carry_air => @carry_air(route, @gulping_place(ground, sea_level))
+    :carry_air => @carry_air(route, @dry_doorstep(ground, sea_level))
+    :eat_worm => @eat_worm(@dry_doorstep(ground, sea_level))
     :feed => @feed(edit ground, sea_level)
     :court => @court()
     :rest => @keep_watch()
@@ -182,6 +195,7 @@ fn Father.senses(self, is_door_covered: Bool, intruder: F32?) -> Senses {
     is_door_covered,
     is_frightened: @fright > 0,
     sees_intruder: intruder is not none and @body.is_on_surface(),
+    has_worm: @has_worm,
     is_hungry: @belly < appetite,
   }
 }
@@ -204,7 +218,7 @@ fn Father.go_to_nursery(edit self, route: Route) -> Bool {
 }
 
 // On a slope, the sea can be over his porch while his door is still open.
-fn Father.gulping_place(self, ground: Flats, sea_level: F32) -> F32 {
+fn Father.dry_doorstep(self, ground: Flats, sea_level: F32) -> F32 {
   if sea_level > ground.height_at(@burrow.porch()) { @burrow.x } else { @burrow.porch() }
 }
 
@@ -232,6 +246,20 @@ fn Father.defend(edit self, intruder: F32) {
   }
 
   @body.face(intruder)
+}
+
+fn Father.eat_worm(edit self, eating_place: F32) {
+  has_arrived = @come_out() and @body.walk_to(eating_place, 1.6 * walking_speed * @vigor())
+  if not has_arrived or @body.lift > 0 {
+    @chewed = 0
+    return
+  }
+
+  @body.face(@burrow.x)
+  @chewed += 1
+  if @chewed < chewing_ticks { return }
+  (@has_worm, @chewed) = (false, 0)
+  @belly = min(@belly + full_belly / 2, full_belly)
 }
 
 fn Father.feed(edit self, edit ground: Flats, sea_level: F32) {
@@ -282,7 +310,7 @@ fn Father.note_time(edit self, is_door_covered: Bool) {
   @fright = max(@fright - 1, 0)
   if not is_door_covered and @memory.shut_for > 0 { @timesheet = Timesheet {} }
   match @duty {
-    :feed => @timesheet.feeding += 1
+    :feed | :eat_worm => @timesheet.feeding += 1
     :defend => @timesheet.defending += 1
     :carry_air => @timesheet.stocking += 1
     else => {}
@@ -300,6 +328,11 @@ fn Father.expression(self) -> Expression {
     :feed if @pasture == @body.x => Expression {
       gape: 0.3,
       nod: 0.7 + 0.4 * sin(F32(@ticks % 600) * 0.22),
+    }
+    :eat_worm if @chewed > 0 => Expression {
+      fin: 1,
+      gape: 0.5 + 0.5 * sin(F32(@chewed) * 0.4),
+      nod: 0.8,
     }
     :defend => Expression { fin: 1, gape: 1, nod: -0.5 }
     :court => Expression { fin: 1, nod: -0.4 }

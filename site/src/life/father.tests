@@ -134,7 +134,7 @@ test "a mouthful that he has when the sea comes is delivered, and half of one is
   expect father.nest.chamber.mouthfuls == mouthfuls
 }
 
-type Errand = walk_to_porch | swim_down | swim_up | charge_crab | walk_to_food
+type Errand = walk_to_porch | swim_down | swim_up | charge_crab | walk_to_food | walk_to_worm
 
 fn ticks_taken(errand: Errand, belly: Belly) -> Int {
   var father = father_of(nest_with(1, 50, 120 * second), belly)
@@ -155,6 +155,11 @@ fn ticks_taken(errand: Errand, belly: Belly) -> Int {
     :walk_to_food => {
       (father.nest, father.pasture) = (nest_with(9, 10, 0), 120)
       ticks_until(edit father, one => one.body.x == 120)
+    }
+    :walk_to_worm => {
+      (father.nest, father.body.x) = (nest_with(9, 10, 0), 30)
+      father.receive_worm()
+      ticks_until(edit father, one => one.chewed > 0)
     }
   }
 }
@@ -268,4 +273,99 @@ test "he charges a crab on either side, stops twelve units short, and faces it" 
   var father = father_of(nest_with(9, 10, 0), full_belly), ground = Flats.new()
   for _ in 0..3 * second { father.step(edit ground, low_water, intruder: crab_x) }
   expect 11 < (crab_x - father.body.x) * side <= 12 and father.body.heading == side
+}
+
+// His eggs have all the air that they need, and he's on his porch with a worm in front of him.
+fn father_with_worm(belly: Belly) -> Father {
+  var father = father_of(nest_with(9, 10, 0), belly)
+  father.receive_worm()
+  father
+}
+
+// He burns a unit in each of the sixty ticks, and the last goes after he has swallowed.
+test "a worm takes a second, counts as food, and gives half a belly or as much as fits" {
+  (before, after) = each((0, 4499), (1000, 5440), (4558, 8998), (4560, 8999), (9000, 8999))
+  var father = father_with_worm(before)
+  expect ticks_until(edit father, one => not one.has_worm) == second
+  expect (father.belly, father.timesheet.feeding) == (after, second)
+}
+
+test "a father who's interrupted at his last bite gains nothing, and has to begin again" {
+  interruption = each(Duty.hide, Duty.defend, Duty.carry_air)
+  var father = father_with_worm(full_belly / 4)
+  _ = ticks_until(edit father, one => one.chewed == second - 1)
+  if interruption == :hide { father.startle() }
+
+  // These eggs lack one mouthful, and use it too slowly to call him away a second time.
+  if interruption == :carry_air { father.nest = nest_with(1, 15, 120 * second) }
+  intruder: F32? = if interruption == :defend { 90 } else { none }
+  expect ticks_until(edit father, one => one.duty == interruption, intruder: intruder) == 1
+  _ = ticks_until(edit father, one => one.chewed == 1)
+  expect father.has_worm and father.belly < full_belly / 4
+  expect ticks_until(edit father, one => not one.has_worm) == second - 1
+  expect father.belly > full_belly / 2
+}
+
+test "a worm waits until he has carried all the air that his eggs need" {
+  var father = father_with_mouthful()
+  father.receive_worm()
+  _ = ticks_until(edit father, one => one.duty != :carry_air)
+  expect father.duty == :eat_worm and father.nest.chamber.oxygen >= father.need()
+  _ = ticks_until(edit father, one => not one.has_worm)
+  expect father.belly == full_belly - 1
+}
+
+test "he drops a mouthful that's only for courting, and comes back up for a worm" {
+  var father = father_of(nest_with(1, 0, 0), full_belly)
+  _ = ticks_until(edit father, one => one.body.inside > 30)
+  father.receive_worm()
+  expect ticks_until(edit father, one => one.duty == :eat_worm and not one.has_mouthful()) == 1
+  _ = ticks_until(edit father, one => one.chewed > 0)
+  expect father.body.is_on_surface() and father.nest.chamber.mouthfuls == 1
+}
+
+test "he lands and turns to the worm before he begins on it" {
+  var father = father_with_worm(full_belly)
+  father.body.x = 85
+  father.body.leap(12)
+  expect ticks_until(edit father, one => one.chewed > 0) > 45
+  expect (father.body.x, father.body.lift, father.body.heading) == (83, 0, 1)
+}
+
+test "one tick of sea washes a worm away, even at his last bite, and none can be tossed into it" {
+  var father = father_with_worm(full_belly / 4), ground = Flats.new()
+  _ = ticks_until(edit father, one => one.chewed == second - 1)
+  father.step(edit ground, high_water)
+  father.receive_worm()
+  expect not father.has_worm and father.belly == full_belly / 4 - second
+
+  // The next worm takes a whole second too.
+  father.step(edit ground, low_water)
+  father.receive_worm()
+  _ = ticks_until(edit father, one => one.chewed == 1)
+  expect ticks_until(edit father, one => not one.has_worm) == second - 1
+}
+
+test "if the sea is over his porch and not his door, he climbs out of it to eat a worm" {
+  var father = father_with_worm(0)
+  (slope, sea_level) = flooded_slope(98)
+  var ground = slope
+  for _ in 0..2 * second {
+    father.step(edit ground, sea_level)
+    if father.chewed > 0 { expect father.body.x == 88 }
+  }
+
+  expect not father.has_worm and father.belly > full_belly * 49 / 100
+}
+
+test "even a starving father with the hungriest brood finds an unbroken second between mouthfuls" {
+  var father = father_of(nest_with(each(1..=5), 60, ripe_age), 0), ground = Flats.new()
+  father.receive_worm()
+  for _ in 0..60 * second {
+    is_short = father.need() > father.nest.chamber.oxygen
+    father.step(edit ground, low_water)
+    if is_short { expect father.duty == :carry_air and father.chewed == 0 }
+  }
+
+  expect not father.has_worm and father.nest.lost == 0
 }

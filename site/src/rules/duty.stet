@@ -55,24 +55,32 @@ pub table Duty | label: Str {
   hide         | "Hiding"
   defend       | "Defending the doorway"
   carry_air    | "Carrying air"
+  eat_worm     | "Eating a worm"
   feed         | "Feeding"
   court        | "Leaping for a mate"
   rest         | "Keeping watch"
 }
 
 // All that he goes by, apart from his nest and his memory.
-pub data Senses { is_door_covered: Bool, is_frightened: Bool, sees_intruder: Bool, is_hungry: Bool }
+pub data Senses {
+  is_door_covered: Bool,
+  is_frightened: Bool,
+  sees_intruder: Bool,
+  has_worm: Bool,
+  is_hungry: Bool,
+}
 
 pub fn choose(nest: Nest, memory: Memory, senses: Senses) -> Duty {
   spec is_short = expected_need(nest.brood, memory) > nest.chamber.oxygen
   spec is_free = not (senses.is_door_covered or senses.is_frightened or senses.sees_intruder)
 
   // Air comes ahead of food whenever his expected need exceeds his store.
-  claim if is_short { result != :feed }
+  claim if is_short { result is not :feed | :eat_worm }
   claim if is_short and is_free { result == :carry_air }
 
-  // It isn't that he never eats.
-  claim if not is_short and is_free and senses.is_hungry { result == :feed }
+  // It isn't that he never eats. He goes for a worm however full he is, and grazes if there's none.
+  claim (result == :eat_worm) == (not is_short and is_free and senses.has_worm)
+  claim if not is_short and is_free and senses.is_hungry and not senses.has_worm { result == :feed }
 
   // He floods only ripe eggs, and only when there's a sea for them to swim to.
   claim (result == :flood) == (nest.brood.is_ripe() and senses.is_door_covered)
@@ -84,7 +92,7 @@ pub fn choose(nest: Nest, memory: Memory, senses: Senses) -> Duty {
     == (senses.sees_intruder and not senses.is_frightened and not senses.is_door_covered)
 
   // He courts only when he's fed, has no eggs, and has enough to offer. Until then he carries air.
-  spec wants_a_mate = is_free and not senses.is_hungry and nest.brood.eggs == 0
+  spec wants_a_mate = is_free and not (senses.is_hungry or senses.has_worm) and nest.brood.eggs == 0
   claim (result == :court) == (wants_a_mate and nest.chamber.oxygen >= welcome(memory))
   claim if wants_a_mate and result != :court { result == :carry_air }
 
@@ -95,6 +103,7 @@ pub fn choose(nest: Nest, memory: Memory, senses: Senses) -> Duty {
   if senses.is_frightened { return :hide }
   if senses.sees_intruder { return :defend }
   if expected_need(nest.brood, memory) > nest.chamber.oxygen { return :carry_air }
+  if senses.has_worm { return :eat_worm }
   if senses.is_hungry { return :feed }
   if nest.brood.eggs > 0 { return :rest }
   if nest.chamber.oxygen < welcome(memory) { :carry_air } else { :court }

@@ -5,6 +5,7 @@ const peckish = Senses {
   is_door_covered: false,
   is_frightened: false,
   sees_intruder: false,
+  has_worm: false,
   is_hungry: true,
 }
 
@@ -41,6 +42,21 @@ test "danger comes ahead of air" {
   (short, memory) = (nest_with(1, 60, 0), Memory.new(25 * second))
   expect choose(short, memory, Senses { ..peckish, sees_intruder: true }) == :defend
   expect choose(short, memory, Senses { ..peckish, is_frightened: true }) == :hide
+}
+
+test "a worm comes ahead of grazing, watching and courting, and of the air that he courts with" {
+  nest = each(nest_with(3, 50, 100 * second), nest_with(2, 0, 0), nest_with(1, 0, 0))
+  tempted = Senses { ..peckish, has_worm: true, is_hungry: each(true, false) }
+  expect choose(nest, Memory.new(25 * second), tempted) == :eat_worm
+}
+
+test "the sea, a fright, a crab and air that his eggs need all come ahead of a worm" {
+  (stocked, memory) = (nest_with(3, 50, 100 * second), Memory.new(25 * second))
+  tempted = Senses { ..peckish, has_worm: true }
+  expect choose(stocked, memory, Senses { ..tempted, is_door_covered: true }) == :shelter
+  expect choose(stocked, memory, Senses { ..tempted, is_frightened: true }) == :hide
+  expect choose(stocked, memory, Senses { ..tempted, sees_intruder: true }) == :defend
+  expect choose(nest_with(3, 51, 100 * second), memory, tempted) == :carry_air
 }
 
 test "a store that just meets the need has a sixth left after the longest tide he remembers" {
