@@ -132,6 +132,9 @@ pub fn World.owner_of(self, at: Vec2) -> Size? {
 
 pub fn World.delay_ebb(edit self) { @tide.delay_ebb() }
 
+// Nothing happens if a worm lies at his door already, or the sea is over it.
+pub fn World.toss_worm(edit self, host: Size) { @fathers[host].receive_worm() }
+
 // One tick of piling mud up, if `lift` is 1, or of digging, if it's -1.
 pub fn World.shape(edit self, x: F32, lift: F32) {
   @flats.shape(x, lift)

@@ -1,6 +1,7 @@
 import ../rules/mud
 import ../rules/tide { period }
 import ./burrow
+import ./father { full_belly }
 import ./shore
 
 pub fn run_for(edit world: World, ticks: Int) {
@@ -52,9 +53,9 @@ test "a neap that misses a door isn't remembered, and ripe eggs wait for the nex
     expect world.fathers[5].duty != :flood
   }
 
-  wade = copy world.fathers[5]
-  expect wade.nest.brood == was.nest.brood and wade.memory.tides == was.memory.tides
-  expect wade.nest.chamber.used - was.nest.chamber.used > 4 * was.nest.brood.eggs * period
+  now = copy world.fathers[5]
+  expect now.nest.brood == was.nest.brood and now.memory.tides == was.memory.tides
+  expect now.nest.chamber.used - was.nest.chamber.used > 4 * was.nest.brood.eggs * period
   _ = finish_tide(edit world)
   expect world.fathers[5].nest.hatched == was.nest.hatched + was.nest.brood.eggs
 }
@@ -221,13 +222,147 @@ test "the lowest that mud can be is over every dome, and the highest is under th
   expect F32(-mud.highest) / 1000 > shore.horizon
 }
 
-type Meddling = pile(u8) | dig(u8) | startle(u8) | delay | wait(u8)
+const kip = 2
+const mungo = 3
+const wade = 5
+
+fn at_tick(ticks: Int) -> World {
+  var world = World.new()
+  run_for(edit world, ticks)
+  world
+}
+
+test "Wade eats a worm in the first three seconds, and nobody else does anything differently" {
+  var world = World.new(), plain = World.new()
+  expect world.fathers[wade].belly == full_belly * 45 / 100
+  world.toss_worm(wade)
+  for ticks in 0..3 * second {
+    world.step()
+    plain.step()
+    expect (world.fathers[wade].duty == :eat_worm) == (ticks < second)
+    expect world.fathers[..wade] == plain.fathers[..wade]
+    expect world.crabs == plain.crabs
+    expect world.crowd.map(one => one.body) == plain.crowd.map(one => one.body)
+  }
+
+  expect not world.fathers[wade].has_worm and world.fathers[wade].belly == full_belly * 93 / 100
+}
+
+test "Mungo leaves his courting for a worm that he hardly has room for, and then goes back to it" {
+  var world = at_tick(3 * second)
+  expect world.fathers[mungo].duty == :court and world.fathers[mungo].belly > full_belly * 90 / 100
+  world.toss_worm(mungo)
+  while world.fathers[mungo].has_worm and world.ticks < 6 * second {
+    world.step()
+    expect world.fathers[mungo].duty == :eat_worm
+  }
+
+  expect world.fathers[mungo].belly == full_belly - 1
+  run_for(edit world, 6 * second - world.ticks)
+  expect world.fathers[mungo].duty == :court
+}
+
+test "three tosses at once are one worm, and there can be another once it's eaten" {
+  var world = World.new()
+  for _ in 0..3 { world.toss_worm(wade) }
+  expect world.fathers[wade].belly == full_belly * 45 / 100
+  run_for(edit world, 3 * second)
+  expect world.fathers[wade].belly == full_belly * 93 / 100
+  world.toss_worm(wade)
+  expect world.fathers[wade].has_worm
+}
+
+test "a worm lies whole while Wade hides, and he eats it when he comes out" {
+  var world = World.new()
+  world.toss_worm(wade)
+  run_for(edit world, second / 2)
+  world.startle(world.fathers[wade].burrow.door(world.flats))
+  run_for(edit world, 7 * second / 2)
+  hiding = copy world.fathers[wade]
+  expect hiding.duty == :hide and hiding.has_worm and hiding.chewed == 0
+  expect hiding.belly == full_belly * 45 / 100 - 4 * second
+  run_for(edit world, 4 * second)
+  expect not world.fathers[wade].has_worm
+  expect world.fathers[wade].belly == full_belly * 95 / 100 - 8 * second
+}
+
+test "Wade goes on defending until the crab has left, and then eats his worm" {
+  var world = at_tick(29 * second / 2)
+  expect world.fathers[wade].duty == :defend
+  world.toss_worm(wade)
+  while world.crabs.any(crab => crab.victim() == wade) {
+    world.step()
+    expect world.fathers[wade].duty == :defend and world.fathers[wade].has_worm
+  }
+
+  expect world.ticks > 15 * second
+  while world.fathers[wade].has_worm and world.ticks < 18 * second {
+    world.step()
+    expect world.fathers[wade].duty == :eat_worm
+  }
+
+  expect world.fathers[wade].belly == full_belly - 1
+}
+
+test "the sea takes Kip's worm before he can eat it, and the ebb doesn't bring it back" {
+  var world = at_tick(49 * second / 2), has_been_covered = false
+  world.toss_worm(kip)
+  while not has_been_covered or world.fathers[kip].memory.shut_for > 0 {
+    belly = copy world.fathers[kip].belly
+    world.step()
+    has_been_covered =
+      has_been_covered or world.fathers[kip].burrow.is_covered(world.flats, world.tide.level())
+    expect world.fathers[kip].has_worm == not has_been_covered
+    expect world.fathers[kip].belly == belly - 1
+  }
+
+  for _ in 0..10 * second {
+    world.step()
+    expect not world.fathers[kip].has_worm and world.fathers[kip].duty != :eat_worm
+  }
+}
+
+test "a worm can be tossed to just the doors that the sea isn't over, all through a tide" {
+  var world = World.new()
+  while world.tide.number == 1 {
+    world.step()
+    for father in world.fathers {
+      expect father.can_receive_worm()
+        == not father.burrow.is_covered(world.flats, world.tide.level())
+    }
+  }
+}
+
+// These are the books that the colony kept before there were any worms.
+test "with no worm tossed, every father reaches tide 25 as he always has" {
+  set_time_limit(2m)
+  books = at_start_of_tide(25).fathers
+    .map(one => (one.nest.hatched, one.nest.lost, one.nest.chamber.mouthfuls, one.belly))
+  expect books == [
+    (380, 24, 174, 2883), (382, 0, 176, 6177), (468, 7, 181, 7932), (376, 46, 175, 4786),
+    (353, 24, 199, 7140), (326, 28, 193, 7086),
+  ]
+}
+
+test "fathers who are tossed every worm that they can be still keep their eggs alive" {
+  var world = World.new()
+  while world.tide.number == 1 {
+    for host in 0..world.fathers.size { world.toss_worm(host) }
+    world.step()
+  }
+
+  expect total_lost(world) == 0
+  for father in world.fathers { expect father.belly > full_belly / 2 }
+}
+
+type Meddling = pile(u8) | dig(u8) | startle(u8) | toss(u8) | delay | wait(u8)
 
 fn meddle(edit world: World, meddling: Meddling) {
   match meddling {
     :pile(x) => for _ in 0..3 * second { world.shape(F32(x), 1) }
     :dig(x) => for _ in 0..3 * second { world.shape(F32(x), -1) }
     :startle(x) => world.startle(vec2(F32(x), -15))
+    :toss(host) => world.toss_worm(Int(host) % world.fathers.size)
     :delay => world.delay_ebb()
     :wait(ticks) => run_for(edit world, Int(ticks) * 4)
   }
