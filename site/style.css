@@ -27,7 +27,7 @@ canvas.dig { cursor: s-resize; }
 
 /* Each of a father's jobs has one color, in his tag and in his card. */
 .stocking, .carry_air { --job: #cfe4ff; }
-.feeding, .feed { --job: #b5d86a; }
+.feeding, .feed, .eat_worm { --job: #b5d86a; }
 .defending, .defend { --job: #ff8f70; }
 .lacking, .hide { --job: #ffb347; }
 .ripeness, .court, .flood { --job: #ffa9c0; }
@@ -57,15 +57,22 @@ canvas.dig { cursor: s-resize; }
 .tide-table .unexpected::before { content: "▲" / "longer than he expects: "; margin-right: 2px; font-size: 9px; line-height: 1; }
 .tide-table p { margin: 0; font-size: 11px; line-height: 16px; }
 
-.father-card { grid-column: 2; max-height: 100%; overflow: auto; padding: 8px 8px 12px 14px; font-size: 13px; pointer-events: auto; }
-.father-card header { display: flex; align-items: center; gap: 10px; }
-.father-card h2 { margin: 0; font: 500 20px/1.3 var(--font-heading); }
-.father-card header span { margin-right: auto; color: #a5e8dc; }
-.father-card dl { display: grid; grid-template-columns: auto 1fr; gap: 6px 12px; margin: 4px 6px 0 0; }
+/* The card ends just above the doors, so its button shares the heading's row. It's in reach there without scrolling. */
+.father-card { grid-column: 2; max-height: 100%; overflow: auto; padding: 6px 8px 10px 14px; font-size: 13px; pointer-events: auto; }
+.father-card header { display: flex; align-items: center; gap: 6px; }
+.father-card header div { margin-right: auto; line-height: 1.25; }
+.father-card h2 { margin: 0; font: 500 20px/1.2 var(--font-heading); }
+.father-card header span { color: #a5e8dc; }
+.father-card .toss { min-height: 44px; padding-inline: 10px; font-size: inherit; }
+.father-card .toss svg { color: #ff8fb4; }
+.father-card dl { display: grid; grid-template-columns: auto 1fr; gap: 4px 12px; margin: 4px 6px 0 0; }
 .father-card dt { margin: 0; font-size: inherit; color: #b9c6d8; }
 .father-card dd { margin: 0; }
 .bar { display: flex; height: 4px; margin-top: 1px; overflow: hidden; border-radius: 2px; background: rgb(255 255 255 / 0.14); }
 .bar span { background: var(--job); }
+
+/* In a short window, the card draws up above the doors so as not to hide his worm. */
+.panels:has(.has-worm) { bottom: 51.4%; }
 
 .hint { position: fixed; bottom: 6px; left: 50%; translate: -50%; width: max-content; max-width: calc(100% - 24px); margin: 0; font-size: 13px; text-align: center; color: #d5deee; pointer-events: none; }
 
@@ -100,6 +107,7 @@ dialog.help h2 { font: 500 24px/1.3 var(--font-heading); outline: none; }
 @media (max-width: 760px) and (orientation: portrait) {
   .toolbar output { top: auto; bottom: calc(100% + 1px); }
   .panels { inset: 98px 12px 78px; display: flex; flex-direction: column; justify-content: start; }
+  .panels:has(.tide-table) { bottom: 78px; }
   .tide-table { flex: none; max-width: 100%; margin: 0; }
   .father-card { align-self: end; width: 372px; max-width: 100%; background: rgb(16 22 38 / 0.95); }
   .toasts { --toasts-inset: auto auto 66px 12px; }
@@ -114,7 +122,8 @@ dialog.help h2 { font: 500 24px/1.3 var(--font-heading); outline: none; }
 
 /* Small phones have no room for the last of the labels, and the smallest have none for the usual padding. */
 @media (max-width: 380px), (max-width: 660px) and (orientation: landscape) {
-  .toolbar .table-toggle span { display: none; }
+  .toolbar .table-toggle span, .father-card .toss svg { display: none; }
+  .father-card .toss { flex: none; width: 72px; padding: 0 6px; line-height: 1.2; white-space: normal; }
 }
 
 @media (max-width: 350px), (max-width: 620px) and (orientation: landscape) {

@@ -50,6 +50,7 @@ view Page() {
             father={session.world.fathers[index]}
             ground={session.world.flats}
             tide={session.world.tide}
+            on.toss={session.toss_worm()}
             on.close={session.watch(none)}
           />
         }

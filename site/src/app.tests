@@ -451,6 +451,8 @@ test "the help opens and closes, and the first hint goes away" {
   expect tab.has_text(css("dialog"), "▲ marks a time that's longer than that father expects")
   expect tab.has_text(css("dl.shortcuts"), "Delay the ebb")
   expect tab.has_text(css("dl.shortcuts"), "Tide table")
+  expect tab.has_text(css("dialog"), "Toss him a worm from his card")
+  expect tab.has_text(css("dl.shortcuts"), "Toss the chosen father a worm")
   tab.click("Back to the flats")
   skip(tab, 17s)
   expect tab.count(css("dialog")) == 0 and tab.count(css(".hint")) == 0
@@ -776,6 +778,7 @@ test "a colony whose table and cards are open ends just as one that nobody looks
     (twin.fathers.sum(one => one.nest.hatched), twin.fathers.sum(one => one.nest.lost))
   expect tab.texts(css(".masthead p"))
     == ["Tide 25: low water", "{hatched.with_commas()} hatched, {lost} lost"]
+  expect tab.texts(css(".tally")) == ["2,285 hatched, 129 lost"]
 }
 
 test "in a window of 1120 by 700 the table is above the highest door, and the tools work under it" {
@@ -823,5 +826,86 @@ test "in a window of any shape, the table, the card, the heading and the toolbar
     }
 
     tab.press("t")
+  }
+}
+
+const toss = "Toss him a worm"
+
+fn belly_shown(tab: BrowserTab) -> Text { tab.texts(css(".father-card dd"))[2] }
+
+test "the button tosses Wade a worm, and his tag and card say that he's eating it" {
+  set_time_limit(4m)
+  tab = open_world()
+  tab.press_in("Wade", "enter")
+  tab.click(toss)
+  wait(50ms)
+  expect tab.texts(css(".tag small")).find("Eating a worm") == 5 and tab.is_disabled(toss)
+  expect tab.texts(css(".father-card header span")) == ["Eating a worm"]
+  pass(tab, 2800ms)
+  expect belly_shown(tab) == "93% full" and not tab.is_disabled(toss)
+  expect tab.texts(css(".father-card dd"))[3] == "0 s on air, 1 s on food, 0 s on defense"
+}
+
+test "three presses of W toss one worm, and leave a paused world paused" {
+  set_time_limit(4m)
+  tab = open_world()
+  tab.press("p")
+  tab.press_in("Wade", "enter")
+  before = belly_shown(tab)
+  expect not tab.is_disabled(toss)
+  for _ in 0..3 { tab.press("w") }
+  pass(tab, 2s)
+  expect tab.is_disabled(toss) and tab.attribute("Pause", "aria-pressed") == "true"
+  expect belly_shown(tab) == before
+
+  // A second worm would have filled him.
+  tab.press("p")
+  pass(tab, 2900ms)
+  expect belly_shown(tab) == "93% full" and not tab.is_disabled(toss)
+
+  // The button leaves the world paused too, and the keys still work once it's disabled.
+  tab.press("p")
+  tab.click(toss)
+  expect tab.is_disabled(toss) and tab.attribute("Pause", "aria-pressed") == "true"
+  tab.press("p")
+  wait(50ms)
+  expect tab.texts(css(".father-card header span")) == ["Eating a worm"]
+}
+
+test "W tosses nothing with no father chosen, or to a door that's covered" {
+  set_time_limit(4m)
+  tab = open_world()
+  tab.press_in("Wade", "enter")
+  tab.click("Close")
+  tab.press("w")
+  for name in ["Otto", "Kip", "Mungo", "Silas", "Wade", "Bram"] {
+    tab.press_in(name, "enter")
+    expect not tab.is_disabled(toss)
+  }
+
+  pass(tab, 30s)
+  expect sea_shown(tab) == "Leaves his door in 27 s" and tab.is_disabled(toss)
+  tab.press("w")
+  expect tab.count(css(".has-worm")) == 0
+  pass(tab, 28s)
+  expect not tab.is_disabled(toss)
+}
+
+test "in a window of any shape, the worm's button is a finger's size and needs no scrolling" {
+  set_time_limit(4m)
+  tab = open_with_wide_tags()
+  tab.press_in("Kip", "enter")
+
+  // The table opens, a worm is tossed, and the table closes.
+  for key in ["", "t", "w", "t"] {
+    if key != "" { tab.press(key) }
+    for (width, height) in window_shapes {
+      tab.resize(width, height)
+      wait(20ms)
+      (card, button) = (tab.bounding_box(css(".father-card")), tab.bounding_box(toss))
+      expect button.width >= 44.0 and button.height >= 44.0
+      expect button.y >= card.y and button.y + button.height <= card.y + card.height
+      expect not tab.overflows_horizontally(css(".father-card"))
+    }
   }
 }

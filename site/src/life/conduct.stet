@@ -110,7 +110,9 @@ pub spec fn chooses_rightly(was: Father, now: Father, has_crab_at_door: Bool) ->
 // He eats only on the surface, and eats or begins a flood only when he has chosen to. He holds no
 // air in his mouth while he defends the doorway, goes for food, courts or keeps watch.
 spec fn keeps_to_his_duty(was: Father, now: Father) -> Bool {
-  (if now.duty is not :eat_worm | :feed or now.body.inside != 0 { now.belly == max(was.belly - 1, 0) })
+  (if now.duty is not :eat_worm | :feed or now.body.inside != 0 {
+    now.belly == max(was.belly - 1, 0)
+  })
     and (if now.duty != :flood and not was.nest.is_flooding {
       not now.nest.is_flooding and now.nest.hatched == was.nest.hatched
     })

@@ -10,14 +10,25 @@ import ../rules/memory { Memory }
 import ../rules/tide { Tide }
 import ./words { mouthfuls, seconds }
 
-pub view Card(father: Father, ground: Flats, tide: Tide, on.close) {
+pub view Card(father: Father, ground: Flats, tide: Tide, on.toss, on.close) {
   (oxygen, need) = (father.nest.chamber.oxygen, father.need())
   goal = if father.nest.brood.eggs > 0 { need } else { welcome(father.memory) }
 
-  <aside class="father-card glass" aria-label="About {father.name}">
+  <aside class="father-card glass" class.has-worm={father.has_worm} aria-label="About {father.name}">
     <header>
-      <h2>{father.name}</h2>
-      <span class.in-danger={father.nest.is_in_danger()}>{words.activity(father)}</span>
+      <div>
+        <h2>{father.name}</h2>
+        <span class.in-danger={father.nest.is_in_danger()}>{words.activity(father)}</span>
+      </div>
+      <button
+        type="button"
+        class="toss"
+        disabled={not father.can_receive_worm()}
+        on.click={on.toss()}
+      >
+        <Icon name={icons.worm}/>
+        "Toss him a worm"
+      </button>
       <button type="button" class="ghost icon small" aria-label="Close" on.click={on.close()}>
         <Icon name={icons.x}/>
       </button>

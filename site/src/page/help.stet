@@ -55,6 +55,10 @@ pub view Help(on.close) {
         <strong>"Startle"</strong>" a crab away, but a father who's near will drop his mouthful."
       </li>
       <li>
+        <strong>"Toss him a worm"</strong>
+        " from his card, to fill half his belly. He'll see to his eggs' air first, and the sea washes it away."
+      </li>
+      <li>
         <strong>"Scroll or pinch"</strong>
         " to look closer. The arrow keys, + and − move the view too."
       </li>

@@ -76,6 +76,9 @@ pub fn use_tool_at_door() {
   wake()
 }
 
+// Unlike the tools, this leaves a paused world paused.
+pub fn toss_worm() { @world.toss_worm(@watched else return) }
+
 // A tap on a burrow opens its father's card, and any other startles.
 pub fn tap(spot: Vec2) {
   place = @camera.place_at(spot)

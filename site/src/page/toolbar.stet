@@ -5,7 +5,15 @@ import ../rules/clock { second }
 import ../rules/tide { longest_delay }
 import ./session { Tool }
 
-pub type Action = choose(Tool) | delay_ebb | tide_table | hurry | pause | use_tool | help
+pub type Action =
+  | choose(Tool)
+  | delay_ebb
+  | tide_table
+  | hurry
+  | pause
+  | use_tool
+  | toss_worm
+  | help
 
 pub const commands: List<Command<Action>> = [
   Command { id: Action.choose(:startle), label: "Startle", keys: "s" },
@@ -16,6 +24,7 @@ pub const commands: List<Command<Action>> = [
   Command { id: Action.hurry, label: "Hurry", keys: "h" },
   Command { id: Action.pause, label: "Pause", keys: "p" },
   Command { id: Action.use_tool, label: "Use the tool at the chosen father's door", keys: "u" },
+  Command { id: Action.toss_worm, label: "Toss the chosen father a worm", keys: "w" },
   Command { id: Action.help, label: "Help", keys: "?" },
 ]
 
@@ -32,6 +41,7 @@ pub fn run(action: Action) {
     :hurry => session.toggle_pace(:hurried)
     :pause => session.toggle_pace(:paused)
     :use_tool => session.use_tool_at_door()
+    :toss_worm => session.toss_worm()
     :help => @shows_help = true
   }
 }
