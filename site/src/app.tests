@@ -909,3 +909,69 @@ test "in a window of any shape, the worm's button is a finger's size and needs n
     }
   }
 }
+
+fn Seen.is_pink(self) -> Bool { @r > 190 and @r > @g + 70 and @b > @g + 20 }
+
+// Which of the places just above this mud are pink, going up from it.
+fn pink_above(tab: BrowserTab, x: F32, height: F32) -> List<Bool> {
+  List.filled_by(7, k => look(tab, x, -height - 0.3 - F32(k) * 0.4).is_pink())
+}
+
+fn has_worm_at(tab: BrowserTab, door_x: F32, twin: World) -> Bool {
+  [door_x + 3, door_x + 7].all(x => pink_above(tab, x, twin.flats.height_at(x)).has(true))
+}
+
+test "a pink worm is drawn at his door, even while paused, and wriggles until it's eaten" {
+  set_time_limit(4m)
+  (tab, twin) = (open_world(), World.new())
+  tab.press("p")
+  tab.press_in("Wade", "enter")
+  tab.press("w")
+  tab.click("Close")
+  draw(tab)
+  expect has_worm_at(tab, 175, twin) and not has_worm_at(tab, 146, twin)
+  before = pink_above(tab, 180, twin.flats.height_at(180))
+
+  tab.set_gpu_drawing(false)
+  tab.press("p")
+  wait(350ms)
+  draw(tab)
+  expect has_worm_at(tab, 175, twin) and pink_above(tab, 180, twin.flats.height_at(180)) != before
+
+  tab.set_gpu_drawing(false)
+  pass(tab, 2500ms)
+  draw(tab)
+  expect not has_worm_at(tab, 175, twin)
+}
+
+// Silas has air to carry first, so his worm is still there.
+test "a worm stays on the surface of mud that's piled under it" {
+  set_time_limit(4m)
+  var twin = World.new()
+  for _ in 0..30 { twin.shape(146, 1) }
+  expect twin.flats.height_at(149) > World.new().flats.height_at(149) + 3
+  tab = open_world()
+  tab.press_in("Silas", "enter")
+  for key in ["w", "m", "u"] { tab.press(key) }
+  tab.click("Close")
+  pass(tab, 1s)
+  draw(tab)
+  expect has_worm_at(tab, 146, twin) and not has_worm_at(tab, 146, World.new())
+  expect tab.texts(css(".tag small"))[4] == "Carrying air"
+}
+
+test "in a window of any shape, the card ends above the worm at the highest door" {
+  set_time_limit(4m)
+  tab = open_world()
+  tab.press("p")
+  tab.press_in("Silas", "enter")
+  tab.press("w")
+
+  // The top of his worm is at a height of 18, and the middle of the window is at 16.
+  for (width, height) in window_shapes + [(375, 667), (1120, 700)] {
+    tab.resize(width, height)
+    wait(20ms)
+    card = tab.bounding_box(css(".father-card"))
+    expect card.y + card.height < F64(height) * 0.487
+  }
+}

@@ -14,7 +14,11 @@ pub view Card(father: Father, ground: Flats, tide: Tide, on.toss, on.close) {
   (oxygen, need) = (father.nest.chamber.oxygen, father.need())
   goal = if father.nest.brood.eggs > 0 { need } else { welcome(father.memory) }
 
-  <aside class="father-card glass" class.has-worm={father.has_worm} aria-label="About {father.name}">
+  <aside
+    class="father-card glass"
+    class.has-worm={father.has_worm}
+    aria-label="About {father.name}"
+  >
     <header>
       <div>
         <h2>{father.name}</h2>

@@ -21,6 +21,7 @@ import ./passersby
 import ./profile { Profile }
 import ./sea
 import ./twig { Twig }
+import ./worm { Worm }
 
 // What's kept on the GPU from one frame to the next.
 pub type Scenery {
@@ -53,6 +54,7 @@ pub fn draw(canvas: HTMLCanvasElement, world: World, scenery: Scenery, camera: C
     draw_burrows(edit pass, world, profile, light)
     draw_crabs(edit pass, world, light)
     draw_mudskippers(edit pass, cast.at_cutaway(world), light)
+    draw_worms(edit pass, world, profile, light)
     draw_small_things(edit pass, world, light)
   })
 
@@ -144,6 +146,15 @@ fn draw_crabs(edit pass: RenderPass, world: World, light: Light) {
     :premultiplied,
     crab => crab.quad(),
     (pixel, crab) => crab.color_at(pixel.position_2d(), light),
+  )
+}
+
+fn draw_worms(edit pass: RenderPass, world: World, profile: Profile, light: Light) {
+  pass.draw_quads(
+    gpu.Buffer.of(world.fathers.filter_map(father => Worm.of(father, world.flats))),
+    :premultiplied,
+    worm => worm.quad(),
+    (pixel, worm) => worm.color_at(pixel.position_2d(), profile.at(pixel.position_2d().x), light),
   )
 }
 
