@@ -73,13 +73,16 @@ pub spec fn keeps_air_in(was: Father, now: Father) -> Bool {
   was.nest.brood.is_ripe() or now.nest.chamber.released == was.nest.chamber.released
 }
 
-// Nothing has happened to his nest, his belly or his memory, and he has gulped nothing.
+// Nothing has happened to his nest, his belly or his memory, he has gulped and chewed nothing, and
+// any worm of his is still there.
 pub spec fn is_untouched(was: Father, now: Father) -> Bool {
   identical(now.nest, was.nest)
     and identical(now.memory, was.memory)
     and identical(now.burrow, was.burrow)
     and now.belly == was.belly
     and now.gulp <= was.gulp
+    and now.chewed == was.chewed
+    and (if was.has_worm { now.has_worm })
 }
 
 // ## What he does in a tick
@@ -136,6 +139,60 @@ pub spec fn flood_goes_on(was: Father, now: Father) -> Bool {
   if before.is_flooding {
     after.hatched + after.lost == before.laid
       or (after.is_flooding and after.chamber.air() < before.chamber.air() + delivered)
+  }
+}
+
+// ## Worms
+
+// A worm lies there until the sea covers his door, or he has spent an unbroken second at it. Then
+// he gains half a belly or what fits, less what he burns in any tick, and until then nothing.
+pub spec fn eats_his_worm_whole(was: Father, now: Father) -> Bool {
+  is_at_worm = now.duty == :eat_worm
+    and now.body.inside == 0
+    and (identical(now.body.x, now.burrow.porch()) or identical(now.body.x, now.burrow.x))
+  is_gone = was.has_worm and not now.has_worm and now.memory.shut_for == 0
+
+  if is_gone {
+    is_at_worm
+      and was.chewed == second - 1
+      and now.belly == min(was.belly + full_belly / 2, full_belly) - 1
+  } else {
+    (now.chewed == 0 or (is_at_worm and now.chewed == was.chewed + 1))
+      and (now.duty == :feed or now.belly == max(was.belly - 1, 0))
+  }
+}
+
+// His belly has gained more than a tick of grazing could account for.
+spec fn is_treated(was: Father, now: Father) -> Bool {
+  now.belly > was.belly + (if now.duty == :feed { 8 } else { 0 })
+}
+
+// No worm appears, and a treat uses up one that lay at his own door while that was open. Only a
+// toss may break this rule.
+pub spec fn gets_no_worm_for_free(was: Father, now: Father) -> Bool {
+  (if now.has_worm { was.has_worm })
+    and (if is_treated(was, now) {
+      was.has_worm and not now.has_worm and now.memory.shut_for == 0
+    })
+}
+
+// A worm feeds only the father that it was tossed to, only once, and not if the sea has covered
+// his door. `moments` is a father from tick to tick between two tosses to him, whatever is tossed
+// to the others.
+pub proof fn a_worm_feeds_once(moments: [Father]) {
+  require every k in 1..moments.size { gets_no_worm_for_free(moments[k - 1], moments[k]) }
+  claim every k in 1..moments.size {
+    if is_treated(moments[k - 1], moments[k]) {
+      moments[0].has_worm
+        and (every earlier in 1..k { not is_treated(moments[earlier - 1], moments[earlier]) })
+        and (every since in 0..=k { moments[since].memory.shut_for == 0 })
+    }
+  }
+
+  prove every k in 0..moments.size {
+    if moments[k].has_worm {
+      every earlier in 0..=k { moments[earlier].has_worm }
+    }
   }
 }
 
@@ -228,6 +285,7 @@ spec fn is_changed_only_in_nest(was: Father, now: Father) -> Bool {
     and identical(now.burrow, was.burrow)
     and identical(now.body, was.body)
     and (now.belly, now.gulp, now.duty) == (was.belly, was.gulp, was.duty)
+    and (now.has_worm, now.chewed) == (was.has_worm, was.chewed)
     and now.nest.hatched == was.nest.hatched
     and now.nest.lost == was.nest.lost
     and now.nest.is_flooding == was.nest.is_flooding

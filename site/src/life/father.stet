@@ -55,6 +55,9 @@ pub type Father {
   pasture: F32? = none,
   ticks: Size = 0,
 }
+  // No worm lies under the sea, and each one is begun afresh and gone within a second.
+  claim if @has_worm { @memory.shut_for == 0 and @chewed < second } else { @chewed == 0 }
+  claim every pub method except [receive_worm] { conduct.gets_no_worm_for_free(old self, self) }
   claim every pub method {
     conduct.is_proper(old self, self) and conduct.rides_out_the_tide(old self, self)
   }
@@ -65,7 +68,7 @@ pub type Father {
   }
 
 pub fn Father.new(name: Str, burrow: Burrow, nest: Nest, memory: Memory, belly: Belly) -> Father {
-  claim result.gulp == 0 and identical(result.nest, nest)
+  claim result.gulp == 0 and not result.has_worm and identical(result.nest, nest)
 
   swell = in_mouthfuls(nest.chamber.air())
   Father { name, burrow, nest, memory, belly, body: Body { x: burrow.porch() }, swell }
@@ -104,7 +107,13 @@ pub fn Father.startle(edit self) {
 
 pub fn Father.can_receive_worm(self) -> Bool { not @has_worm and @memory.shut_for == 0 }
 
+pub spec fn Father.is_same_but_for_worm(self, was: Father) -> Bool {
+  identical(self, Father { ..was, has_worm: @has_worm })
+}
+
 pub fn Father.receive_worm(edit self) {
+  claim @is_same_but_for_worm(old self) and @has_worm == (old @memory.shut_for == 0)
+
   if @can_receive_worm() { @has_worm = true }
 }
 
@@ -159,12 +168,13 @@ pub fn Father.step(edit self, edit ground: Flats, sea_level: F32, intruder: F32?
   }
 
   claim conduct.flood_goes_on(old self, self)
+  claim conduct.eats_his_worm_whole(old self, self)
 
   // Grazing moves no mud.
   claim identical(ground.mud, old ground.mud)
 
   is_door_covered = @burrow.is_covered(ground, sea_level)
-  if is_door_covered { @has_worm = false }
+  if is_door_covered { (@has_worm, @chewed) = (false, 0) }
   @duty = duty.choose(@nest, @memory, @senses(is_door_covered, intruder))
   if @duty != :eat_worm { @chewed = 0 }
   route = @burrow.route(ground)
@@ -249,6 +259,8 @@ fn Father.defend(edit self, intruder: F32) {
 }
 
 fn Father.eat_worm(edit self, eating_place: F32) {
+  proved require @has_worm
+
   has_arrived = @come_out() and @body.walk_to(eating_place, 1.6 * walking_speed * @vigor())
   if not has_arrived or @body.lift > 0 {
     @chewed = 0

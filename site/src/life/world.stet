@@ -47,6 +47,9 @@ pub type World {
         or (is_leaking(old @crabs, host) and @fathers[host].memory.shut_for == 0)
     }
   }
+  claim every method except [toss_worm] {
+    every host, was in old @fathers { conduct.gets_no_worm_for_free(was, @fathers[host]) }
+  }
   claim every method except [step, delay_ebb] { identical(@tide, old @tide) }
   // Only the passing of time changes a nest, a belly or a memory.
   claim every method except [step] {
@@ -89,6 +92,7 @@ pub fn World.step(edit self) {
   }
 
   claim every host, was in old @fathers { conduct.flood_goes_on(was, @fathers[host]) }
+  claim every host, was in old @fathers { conduct.eats_his_worm_whole(was, @fathers[host]) }
   claim every host, was in old @fathers {
     conduct.takes_nothing_from_the_sea(was, @fathers[host], @flats, @tide.level())
   }
@@ -133,7 +137,16 @@ pub fn World.owner_of(self, at: Vec2) -> Size? {
 pub fn World.delay_ebb(edit self) { @tide.delay_ebb() }
 
 // Nothing happens if a worm lies at his door already, or the sea is over it.
-pub fn World.toss_worm(edit self, host: Size) { @fathers[host].receive_worm() }
+pub fn World.toss_worm(edit self, host: Size) {
+  // It changes nothing in the world but whether this one father has a worm.
+  claim identical(self, World { ..old self, fathers: @fathers })
+  claim every k, was in old @fathers {
+    @fathers[k].is_same_but_for_worm(was)
+      and @fathers[k].has_worm == (was.has_worm or (k == host and was.memory.shut_for == 0))
+  }
+
+  @fathers[host].receive_worm()
+}
 
 // One tick of piling mud up, if `lift` is 1, or of digging, if it's -1.
 pub fn World.shape(edit self, x: F32, lift: F32) {
