@@ -51,7 +51,9 @@ These are proved for every father, through each tick of the world and each thing
 
 - **Oxygen is accounted for.** What's in a chamber always equals the whole mouthfuls delivered, less what has been used or released, and no more is counted as used than the eggs breathe. Apart from the air that the nests begin with, a mouthful is delivered only if its father has spent half a second gulping it, and it then leaves his mouth. He gulps only on the surface, and never while the sea is over his door or the mud where he stands.
 - **No brood is laid short.** A father courts only when his store is at least what he'd expect to need for sixty new eggs, by the tides that he remembers now, and at least two mouthfuls. Until then he carries air when he would otherwise court. He takes a female's clutch just when his nursery is empty, has a pocket, and holds what he'd expect to need for those eggs, whether or not his door is shut. Otherwise nothing of his changes. The five broods that the morning begins with are left out.
-- **Air comes ahead of food.** A father eats nothing while his expected need exceeds his store, or where the sea is over the mud. He chooses to carry air then, unless he's shut in, frightened or on the surface with a crab at his door. When none of those applies and the need is met, a father whose belly is under 70% full chooses to feed. Such a father never courts.
+- **Air comes ahead of food.** A father eats nothing, not even a worm, while his expected need exceeds his store, or where the sea is over the mud. He chooses to carry air then, unless he's shut in, frightened or on the surface with a crab at his door. When none of those applies and the need is met, he chooses his worm if he has one, and otherwise to graze if his belly is under 70% full. A father who's that hungry never courts.
+- **A worm feeds only the father that it was tossed to, and only once.** One that's washed away feeds nobody. A toss leaves a worm at that door just when there's none and he isn't shut in, and changes nothing else in the world. No worm comes in any other way, and a father who has none never goes for one.
+- **A worm lies whole until it's eaten or the sea covers the door,** whatever the crabs, the crowd or the viewer do. It's eaten only after an unbroken second at his porch or his door, and his belly then gains half of a full belly or as much as fits, less what he burns in any tick.
 - **His judgment is sound.** He remembers for how long the sea really covered his door. If his store meets his expected need, he loses no egg while he's shut in by a tide that's no longer than one that he remembers, even if he floods the nursery or is left a new brood meanwhile, and whatever the crabs do. That leaves out the time that he takes to bring more air afterward.
 - **Unripe eggs are never flooded.** He chooses to flood just when the eggs are ripe and his door is covered. No flood begins in any other way, and one that has begun doesn't stop until the brood is gone. No oxygen leaves before the eggs are ripe, unless a crab is digging at that door while it's open. Whatever crabs or the viewer do, unripe eggs always have a pocket around them, though it may run out of oxygen.
 - **A nursery with no eggs has no ripeness,** whether it has never had a brood, or its last one hatched or died. The eggs that a female leaves with a father begin from nothing, and ripen only while they get all the oxygen that they want. That the bar on his card shows this is only tested.
@@ -62,11 +64,11 @@ These are proved for every father, through each tick of the world and each thing
 - **The forecast is true.** For any tide, and a door that stays at any one height, the sea is over that door in just the ticks that were foretold, so long as no more delay is asked for. Turning those ticks into the table's cells and marks, and choosing the card's sentence, is only tested.
 - **Eggs never run short of oxygen sooner than "Air" says,** unless oxygen is let out by a crab or a flood. The time isn't too short either: each full breath takes just one tick from it, and it's nothing just when a breath is lacking. That the card shows it is only tested.
 - **The viewer's tools change no nest, belly or memory** by themselves. A startle buries the crabs within its reach, frightens each father who's on the surface there and empties his mouth, and leaves the fathers beyond it alone.
-- **A father holds no air in his mouth** while he defends the doorway, feeds, courts or keeps watch.
+- **A father holds no air in his mouth** while he defends the doorway, grazes, goes for a worm, courts or keeps watch.
 
 The proofs stop at these places.
 
-- They say what a father chooses and what he never does. That he gets anywhere is only tested, so none of them says that a mouthful arrives or a flood begins.
+- They say what a father chooses and what he never does. That he gets anywhere is only tested, so none of them says that a mouthful arrives, a flood begins or a worm gets eaten.
 - They take the height of the sea and of the mud, when it's high water, and the reach of a startle, as the code works them out. The same goes for a crab that says it's digging at a door.
 - They bind the methods that edit a world. They wouldn't bind a plain function that's added to world.stet to edit one, or anything that builds a new one.
 - They're about the world, and not the page. The compiler checks that no handler adds oxygen or eggs to a nest or lets oxygen out, except by stepping the world or making a new one, that none uses the browser's storage, and that stepping the world never consults a forecast, so no father goes by one. That the page keeps one world, steps it at the right pace and draws it truly is only tested.
@@ -76,6 +78,8 @@ These are only tested.
 
 - A father does what he has chosen: he gulps at his porch, or at his door if the porch is under water, lets go and floods under the dome, reaches dry food, hides for four seconds, and drives crabs off. A starving one takes about a third longer over each errand.
 - Left alone for 24 tides, three differently seeded colonies each lose between 2% and 10% of the eggs that are laid, at least nine in ten of those in spring tides, and every father hatches at least 250.
+- With no worm tossed, tide 25 begins with 2,285 hatched and 129 lost, and each father has the belly and the counts of eggs and mouthfuls that he had before there were worms.
+- A father lands from a leap before he begins on a worm, and the time counts as spent on food. The button and `W` toss to the chosen father, the button is disabled when it should be, and a paused world stays paused. In windows of ten shapes the button is at least 44 pixels each way, and needs no scrolling.
 - A female who finds too little oxygen goes straight back up, and is free to answer anyone later.
 - A delayed ebb costs eggs at first, and far fewer once it's remembered: under 80 in the 24 tides after the first, when each is delayed by 45 seconds. A higher door leads to a smaller expectation. A stocked father whose flood outlasts the tide loses no eggs.
 - A colony whose table and cards are open for 24 tides ends with the same tally as one that nobody looks at.
@@ -83,7 +87,7 @@ These are only tested.
 - The tides' heights and timing, the mud tools, how a crab behaves and how fast it lets air out, courtship, the fry's way out, and the camera.
 - The view's keys work wherever the focus is, one press of `U` is half a second of a mud tool, and only the pointer's main button uses a tool. In windows of ten shapes, the tags, the hint, the title and the toolbar stay apart, and so do the tide table, the card, the title and the toolbar. At 1120 by 700, the table ends above the highest that a door can be, until the view is zoomed or moved.
 - The beads and rings count what they should, and the smallest pocket is drawn over every egg.
-- The picture and the text. site/src/app.tests opens the page on a software GPU, looks for each kind of creature and for the pockets, eggs, beads, sea and dashed line, and reads the tags, the card, its ripeness and oxygen bars, the tide table, the news and the tally. It can't read the red of danger or see the table's ▲, only which are marked, and it hasn't been run on a real GPU.
+- The picture and the text. site/src/app.tests opens the page on a software GPU, looks for each kind of creature and for the pockets, eggs, beads, worm, sea and dashed line, and reads the tags, the card, its ripeness and oxygen bars, the tide table, the news and the tally. It can't read the red of danger or see the table's ▲, only which are marked, and it hasn't been run on a real GPU.
 
 ## Limits
 
@@ -97,8 +101,9 @@ These are only tested.
 - He expects the longest of his last four tides, and a fifth as long again. Under three seconds isn't a tide, and he stops counting at two minutes.
 - Eggs ripen after 170 seconds of breathing, and by then they use twice the oxygen that new ones do. Without any, two die each second.
 - Once he has begun to let the air out, it all goes and the eggs hatch, even if the ebb opens his door meanwhile. Fry wait in the shaft until the sea is five units over the door, so those that hatch in a neap may wait for a tide or two.
+- A worm lands at once, and he sets off in the next tick, so while the world is paused his tag doesn't change.
 - Hunger keeps a father from courting. Once his belly is under a quarter full it slows him too, except when he bolts for cover, but no adult dies.
-- A tap on the tide table reaches the flats behind it. In a small window, the table and the card cover some of the burrows, and the card may have to be scrolled.
+- A tap on the tide table reaches the flats behind it. In a small window, the table and the card cover some of the burrows, and the card may have to be scrolled. While a worm lies at his door, the card draws up to end above the doors, so that the worm can be seen. It can still hide one on piled mud or in a view that's been moved, or on an upright phone with the table open.
 - Nothing is saved, and every visit begins on the same morning, with five broods already under way.
 
 ## The code
