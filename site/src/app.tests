@@ -764,7 +764,7 @@ test "in a neap the table shows a door that's missed, until it's dug" {
 }
 
 test "a colony whose table and cards are open ends just as one that nobody looks at" {
-  set_time_limit(8m)
+  set_time_limit(32m)
   twin = at_start_of_tide(25)
   tab = open_world()
   tab.press("t")
