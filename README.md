@@ -47,30 +47,31 @@ A worm lies on the mud at its father's door until he has eaten it, or the sea co
 
 ## The rules that it keeps
 
-These are proved for every father, through each tick of the world and each thing that the viewer can do to it. A method that's added to edit the world has to leave every nest, belly and memory alone, and keep the mud's total.
+These are proved for every father, through each tick of the world and each thing that the viewer can do to it.
 
 - **Oxygen is accounted for.** What's in a chamber always equals the whole mouthfuls delivered, less what has been used or released, and no more is counted as used than the eggs breathe. Apart from the air that the nests begin with, a mouthful is delivered only if its father has spent half a second gulping it, and it then leaves his mouth. He gulps only on the surface, and never while the sea is over his door or the mud where he stands.
 - **No brood is laid short.** A father courts only when his store is at least what he'd expect to need for sixty new eggs, by the tides that he remembers now, and at least two mouthfuls. Until then he carries air when he would otherwise court. He takes a female's clutch just when his nursery is empty, has a pocket, and holds what he'd expect to need for those eggs, whether or not his door is shut. Otherwise nothing of his changes. The five broods that the morning begins with are left out.
-- **Air comes ahead of food.** A father eats nothing, not even a worm, while his expected need exceeds his store, or where the sea is over the mud. He chooses to carry air then, unless he's shut in, frightened or on the surface with a crab at his door. When none of those applies and the need is met, he chooses his worm if he has one, and otherwise to graze if his belly is under 70% full. A father who's that hungry never courts.
-- **A worm feeds only the father that it was tossed to, and only once.** One that's washed away feeds nobody. A toss leaves a worm at that door just when there's none and he isn't shut in, and changes nothing else in the world. No worm comes in any other way, and a father who has none never goes for one.
+- **Air comes ahead of food.** A father eats nothing, not even a worm, while his expected need exceeds his store. He chooses to carry air instead, unless he's shut in, frightened or on the surface with a crab at his door. When none of those applies and the need is met, he chooses his worm if he has one, and otherwise to graze if his belly is under 70% full. A father who's that hungry never courts, and none eats while he stands in the sea.
+- **A worm feeds only the father that it was tossed to, and only once.** One that's washed away feeds nobody. A toss leaves a worm at his door, unless one is there already or he's shut in, and changes nothing else in the world. No worm comes in any other way, and a father who has none never goes for one.
 - **A worm lies whole until it's eaten or the sea covers the door,** whatever the crabs, the crowd or the viewer do. It's eaten only after an unbroken second at his porch or his door, and his belly then gains half of a full belly or as much as fits, less what he burns in any tick.
-- **His judgment is sound.** He remembers for how long the sea really covered his door. If his store meets his expected need, he loses no egg while he's shut in by a tide that's no longer than one that he remembers, even if he floods the nursery or is left a new brood meanwhile, and whatever the crabs do. That leaves out the time that he takes to bring more air afterward.
-- **Unripe eggs are never flooded.** He chooses to flood just when the eggs are ripe and his door is covered. No flood begins in any other way, and one that has begun doesn't stop until the brood is gone. No oxygen leaves before the eggs are ripe, unless a crab is digging at that door while it's open. Whatever crabs or the viewer do, unripe eggs always have a pocket around them, though it may run out of oxygen.
+- **His judgment is sound.** He remembers for how long the sea really covered his door, up to two minutes. If his store meets his expected need as the sea shuts him in, and the tide is no longer than one that he remembers, he loses no egg until his door opens. That holds even if he floods the nursery or is left a new brood meanwhile, and whatever the crabs do. He doesn't always stock up in time, and eggs can still die after the ebb, before he has brought more air.
+- **Unripe eggs are never flooded.** He chooses to flood just when the eggs are ripe and his door is covered. No flood begins in any other way, and one that has begun doesn't stop until the brood is gone. No oxygen is let out before the eggs are ripe, unless a crab is digging at that door while it's open. Whatever crabs or the viewer do, unripe eggs always have a pocket around them, though it may run out of oxygen.
 - **A nursery with no eggs has no ripeness,** whether it has never had a brood, or its last one hatched or died. The eggs that a female leaves with a father begin from nothing, and ripen only while they get all the oxygen that they want. That the bar on his card shows this is only tested.
 - **Every egg that's laid** is still in its nest, has hatched or is counted as lost. Eggs hatch only when they're ripe, and die only when there's no oxygen. The numbers of fathers and of the crowd never change.
-- **No egg is lost without a warning** earlier in that spell without oxygen. Eggs are in danger whenever they lack the oxygen for a breath, whatever their father is doing, except in the last tick of a flood, when they're about to hatch. The news warns of it once, as the danger begins. Eggs that have oxygen enough raise no alarm, and nor do those whose flood has let out the stale air. That the page shows this news and marks his tag is only tested.
+- **No egg is lost without a warning** earlier in that spell without oxygen. The news warns once, as soon as the eggs lack the oxygen for a breath, whatever their father is doing, unless they're just hatching. There's no alarm for eggs that have enough, or whose flood has let out the stale air. That the page shows this news and marks his tag is only tested.
 - **Mud is only ever moved.** Its total never changes, and each column stays between fixed heights.
 - **High water doesn't end while any delay is left,** and a delay is used up only by holding the sea still.
-- **The forecast is true.** For any tide, and a door that stays at any one height, the sea is over that door in just the ticks that were foretold, so long as no more delay is asked for. Turning those ticks into the table's cells and marks, and choosing the card's sentence, is only tested.
-- **Eggs never run short of oxygen sooner than "Air" says,** unless oxygen is let out by a crab or a flood. The time isn't too short either: each full breath takes just one tick from it, and it's nothing just when a breath is lacking. That the card shows it is only tested.
+- **The forecast is true.** For any tide, and a door that stays at any one height, the sea is over that door in just the ticks that were foretold, so long as no more delay is asked for. That leaves out a door that's settling after being piled or dug. Turning those ticks into the table's cells and marks, and choosing the card's sentence, is only tested.
+- **Eggs never run short of oxygen sooner than "Air" says,** unless oxygen is let out by a crab or a flood. The time is just the number of full breaths that are left, at one to a tick. That the card shows it is only tested.
 - **The viewer's tools change no nest, belly or memory** by themselves. A startle buries the crabs within its reach, frightens each father who's on the surface there and empties his mouth, and leaves the fathers beyond it alone.
 - **A father holds no air in his mouth** while he defends the doorway, grazes, goes for a worm, courts or keeps watch.
 
 The proofs stop at these places.
 
 - They say what a father chooses and what he never does. That he gets anywhere is only tested, so none of them says that a mouthful arrives, a flood begins or a worm gets eaten.
+- They say what a breath uses, and that eggs take at most one in a tick. That they take one in every tick is only tested, so none of them says that the oxygen does run out when "Air" says.
 - They take the height of the sea and of the mud, when it's high water, and the reach of a startle, as the code works them out. The same goes for a crab that says it's digging at a door.
-- They bind the methods that edit a world. They wouldn't bind a plain function that's added to world.stet to edit one, or anything that builds a new one.
+- They bind the methods that edit a world, so a new one has to leave every nest, belly and memory alone, and keep the mud's total. They wouldn't bind a plain function that's added to world.stet to edit one, or anything that builds a new one.
 - They're about the world, and not the page. The compiler checks that no handler adds oxygen or eggs to a nest or lets oxygen out, except by stepping the world or making a new one, that none uses the browser's storage, and that stepping the world never consults a forecast, so no father goes by one. That the page keeps one world, steps it at the right pace and draws it truly is only tested.
 - They don't rule out a panic. Indexes and counters that the compiler can't prove safe are checked at run time.
 
