@@ -342,7 +342,7 @@ test "Mungo's card says what he wants before he courts, and he carries air until
 }
 
 // Lets just this much time pass, counting the moment that `skip` adds.
-fn pass(tab: BrowserTab, time: Duration) { skip(tab, time - 200ms) }
+pub fn pass(tab: BrowserTab, time: Duration) { skip(tab, time - 200ms) }
 
 fn sea_shown(tab: BrowserTab) -> Text { tab.texts(css(".father-card dd"))[6] }
 
