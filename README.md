@@ -17,6 +17,10 @@ It's written in Stet, and needs a browser that has WebGPU.
     stet prove    # proves the claims
     stet test     # runs the tests, some of them in Chromium
 
+## Fingers
+
+- **No pinch or double tap enlarges the page itself,** wherever it begins. Nor does a pinch on a trackpad, or the wheel with Ctrl held, which a page can't tell from one. One finger scrolls the card and the help, and the browser's zoom by menu or keys works.
+
 ## The tides, and what's foretold
 
 The tides follow a cycle of eight. An ordinary high water is at a height of 26.5 to 30.5, and low water is always at −4.

@@ -4,6 +4,9 @@
 :root { --radius: 10px; --font-size: 14px; --font-heading: Georgia, "Times New Roman", serif; }
 html, body { height: 100%; overflow: hidden; background: #151a2c; }
 
+/* A finger may scroll, but never enlarge the page. The picture takes every gesture, so there'd be no way back. */
+*, ::backdrop { touch-action: pan-x pan-y; }
+
 canvas { position: fixed; inset: 0; width: 100%; height: 100%; max-width: none; touch-action: none; cursor: pointer; }
 canvas.pile { cursor: n-resize; }
 canvas.dig { cursor: s-resize; }

@@ -34,6 +34,7 @@ view Page() {
         stage.steer(event)
       }
     }
+    on.wheel={stage.keep_page_size(event)}
   >
     <Stage/>
     if session.has_gpu == false {

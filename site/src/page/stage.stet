@@ -46,6 +46,11 @@ fn cancel(event: PointerEvent) {
   @pointers.cancel(event)
 }
 
+// A pinch on a trackpad comes as the wheel with Ctrl held, and the browser would enlarge the page.
+pub fn keep_page_size(wheel: PointerEvent) {
+  if wheel.ctrl { wheel.prevent_default() }
+}
+
 // The arrows pan, and + and - zoom. gestures.key would leave them to whatever has the focus, but no
 // control here has a use for them.
 pub fn steer(key: KeyEvent) {
