@@ -692,7 +692,7 @@ test "in a window of any shape, no text falls off the bottom or overlaps other t
   }
 }
 
-fn table_shown(tab: BrowserTab) -> List<Text> {
+pub fn table_shown(tab: BrowserTab) -> List<Text> {
   tab.texts(css(".tide-table td")).chunks(7).list().map(row => row.join(" "))
 }
 

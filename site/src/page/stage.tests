@@ -1,7 +1,7 @@
 // What fingers do to the page. A place is in pixels from the window's top left.
 import test_tabs { BoundingBox, BrowserTab, css, open_blank_tab, wait }
 
-import ../app { pass }
+import ../app { pass, table_shown }
 
 with test_tabs
 
@@ -74,7 +74,7 @@ test "no pinch enlarges the page, wherever it begins and whatever is open" {
       land(tab, x + 4.0, y + 8.0, finger: 2)
       slide(tab, x + 150.0, y + 8.0, finger: 2)
       expect title_and_toolbar(tab) == before
-      for finger in [1, 2] { tab.finger_up(finger: finger) }
+      lift_both(tab)
       tab.press("0")
     }
   }
@@ -94,4 +94,76 @@ test "one finger scrolls the card and the help, and so does the wheel" {
   expect tab.bounding_box(heading).y < top
   tab.scroll_by(css(panel), 0.0, -100.0)
   expect tab.bounding_box(heading).y == top
+}
+
+// ## Pinching the view
+
+// How many times closer the view is than it began, by the distance between two names.
+fn closeness(tab: BrowserTab) -> F64 {
+  (kip, mungo) = (tab.bounding_box("Kip"), tab.bounding_box("Mungo"))
+  apart = mungo.x + mungo.width / 2.0 - kip.x - kip.width / 2.0
+  (apart / (29.0 * 664.0 / 190.0)).round_to(1)
+}
+
+// The tide table's rows, which any mud that's moved at a door changes.
+fn tides_shown(tab: BrowserTab) -> List<Text> {
+  tab.press("t")
+  rows = table_shown(tab)
+  tab.press("t")
+  rows
+}
+
+fn is_paused(tab: BrowserTab) -> Bool { tab.attribute("Pause", "aria-pressed") == "true" }
+
+fn lift_both(tab: BrowserTab) {
+  for finger in [1, 2] { tab.finger_up(finger: finger) }
+}
+
+test "a pinch on Kip's name and his burrow zooms, and neither digs nor startles" {
+  set_time_limit(4m)
+  tab = open_phone()
+  tab.tap(each("Dig", "Startle"))
+  land(tab, 110.0, 550.0)
+  land(tab, 110.0, 470.0, finger: 2)
+  for spread in [10.0, 20.0, 30.0, 40.0] {
+    wait(250ms)
+    slide(tab, 110.0, 550.0 + spread)
+    slide(tab, 110.0, 470.0 - spread, finger: 2)
+  }
+
+  lift_both(tab)
+  wait(100ms)
+  expect tides_shown(tab)[5] == "6 (neap) 29 30 21 22 – –"
+  expect closeness(tab) == 2.0 and tab.count(css(".father-card")) == 0
+  expect not tab.texts(css(".tag small")).has("Hiding")
+}
+
+test "a pinch whose second finger is a tenth of a second late leaves the mud and a pause alone" {
+  set_time_limit(4m)
+  tab = open_phone()
+  for control in [each("Dig", "Pile mud"), "Pause"] { tab.tap(control) }
+  before = tides_shown(tab)
+  land(tab, 110.0, 520.0)
+  wait(100ms)
+  land(tab, 110.0, 440.0, finger: 2)
+  slide(tab, 110.0, 560.0)
+  slide(tab, 110.0, 400.0, finger: 2)
+  lift_both(tab)
+  wait(500ms)
+  expect is_paused(tab) and tides_shown(tab) == before and closeness(tab) == 2.0
+}
+
+test "the wheel zooms as much over Kip's name as over his burrow" {
+  set_time_limit(4m)
+  tab = open_phone()
+  tab.resize(1120, 700)
+  wait(50ms)
+  zoomed = [css("canvas"), "Kip"].map(target => {
+    tab.press("0")
+    tab.scroll_by(target, 0.0, -200.0)
+    closeness(tab)
+  })
+
+  tab.press("0")
+  expect zoomed[1] == zoomed[0] > closeness(tab)
 }
