@@ -167,3 +167,120 @@ test "the wheel zooms as much over Kip's name as over his burrow" {
   tab.press("0")
   expect zoomed[1] == zoomed[0] > closeness(tab)
 }
+
+// Each finger lands on the picture or a name. Alone, with Startle chosen, the first would startle
+// or open a card, and the second would open one.
+const landings: List<((F64, F64), (F64, F64))> = [
+  ((200.0, 350.0), (130.0, 470.0)),
+  ((200.0, 350.0), (235.0, 550.0)),
+  ((135.0, 550.0), (130.0, 470.0)),
+  ((135.0, 550.0), (235.0, 550.0)),
+]
+
+// Any use of a tool would end the pause.
+test "fingers that land together change only the view, with any tool, however they go on" {
+  set_time_limit(8m)
+  tab = open_phone()
+  for control in [each("Startle", "Pile mud", "Dig"), "Pause"] { tab.tap(control) }
+  before = tides_shown(tab)
+  for ((x, y), (other_x, other_y)) in landings {
+    for gap in [0ms, 199ms] {
+      for (does_spread, first_up) in [(true, 1), (true, 2), (false, 1), (false, 2)] {
+        land(tab, x, y)
+        wait(gap)
+        land(tab, other_x, other_y, finger: 2)
+        if does_spread {
+          slide(tab, 2.0 * x - other_x, 2.0 * y - other_y)
+          expect closeness(tab) == 2.0
+          slide(tab, x, y)
+        }
+
+        // The finger that's left stays for longer than a second finger is waited for.
+        tab.finger_up(finger: first_up)
+        wait(250ms)
+        tab.finger_up(finger: 3 - first_up)
+        expect is_paused(tab) and tab.count(css(".father-card")) == 0
+      }
+    }
+  }
+
+  expect tides_shown(tab) == before
+}
+
+test "two fingers move the view together, on the picture or the names" {
+  set_time_limit(4m)
+  tab = open_paused_to_dig()
+  (before, y) = (tab.bounding_box("Kip").x, each(470.0, 550.0))
+  land(tab, 135.0, y)
+  land(tab, 235.0, y, finger: 2)
+  slide(tab, 275.0, y, finger: 2)
+  slide(tab, 175.0, y)
+  expect (tab.bounding_box("Kip").x - before - 40.0).abs() < 1.0 and is_paused(tab)
+}
+
+// ## One finger
+
+fn open_paused_to_dig() -> BrowserTab {
+  tab = open_phone()
+  for key in ["d", "p"] { tab.press(key) }
+  tab
+}
+
+// The seconds for which tide 6 will cover Kip's door. It's 21 until the mud there is moved.
+fn neap_at_kips(tab: BrowserTab) -> Int {
+  tides_shown(tab)[5].split(' ').list()[4].to_int() else panic("a dash")
+}
+
+test "a finger that's held for a second digs, and so does a tap, and each ends a pause" {
+  set_time_limit(4m)
+  (time, more_than) = each((1s, 28), (100ms, 21))
+  tab = open_paused_to_dig()
+  land(tab, 110.0, 470.0)
+  wait(time)
+  tab.finger_up()
+  expect not is_paused(tab) and neap_at_kips(tab) > more_than
+}
+
+test "a finger is at work within a fifth of a second, and a later one stops it but undoes nothing" {
+  set_time_limit(4m)
+  tab = open_paused_to_dig()
+  land(tab, 110.0, 470.0)
+  wait(201ms)
+  dug = neap_at_kips(tab)
+  expect dug > 21 and not is_paused(tab)
+  land(tab, 135.0, 550.0, finger: 2)
+  slide(tab, 160.0, 630.0, finger: 2)
+  wait(300ms)
+  lift_both(tab)
+  expect neap_at_kips(tab) == dug and closeness(tab) == 2.0
+}
+
+test "one finger on a name opens his card if it taps, and never works a tool or moves the view" {
+  set_time_limit(4m)
+  tab = open_phone()
+  for key in [each("d", "s"), "p"] { tab.press(key) }
+  before = (tides_shown(tab), tab.bounding_box("Kip"))
+  land(tab, 110.0, 550.0)
+  slide(tab, 160.0, 470.0)
+  wait(500ms)
+  tab.finger_up()
+  expect tab.count(css(".father-card")) == 0
+  tab.tap("Kip")
+  wait(500ms)
+  expect tab.texts(css(".father-card h2")) == ["Kip"] and is_paused(tab)
+  expect (tides_shown(tab), tab.bounding_box("Kip")) == before
+}
+
+test "a mouse digs at once, and a press on a name that's let go elsewhere opens no card" {
+  set_time_limit(4m)
+  tab = open_paused_to_dig()
+  tab.hover("Kip")
+  tab.pointer_down()
+  tab.point_at(css("canvas"), 110.0, 470.0)
+  tab.pointer_up()
+  expect is_paused(tab) and tab.count(css(".father-card")) == 0
+  tab.pointer_down()
+  expect not is_paused(tab)
+  wait(100ms)
+  expect neap_at_kips(tab) > 21
+}
