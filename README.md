@@ -19,6 +19,9 @@ It's written in Stet, and needs a browser that has WebGPU.
 
 ## Fingers
 
+- **Two fingers, each on the picture or a name,** zoom and move the view with any tool, and open no card. The wheel zooms over a name too.
+- **If they land within a fifth of a second of each other,** no mud moves and a pause goes on. If the second is later, what the first did stays done.
+- **One finger on the picture** waits that fifth of a second before it works a mud tool or ends a pause, and then makes up for the wait. A quicker tap does its work as it lifts. A mouse doesn't wait.
 - **No pinch or double tap enlarges the page itself,** wherever it begins. Nor does a pinch on a trackpad, or the wheel with Ctrl held, which a page can't tell from one. One finger scrolls the card and the help, and the browser's zoom by menu or keys works.
 
 ## The tides, and what's foretold
@@ -98,6 +101,7 @@ These are only tested.
 
 - **His need doesn't include the trip for the next mouthful.** His margin is a fifth of a tide, and the trip takes about four seconds. So if he remembers only short tides, as behind a door that's been piled high, he can meet his need and still lose eggs just after the ebb: three, for a tide of eight seconds.
 - **The keys reach only the chosen father's door.** `U` uses the tool there, and does nothing if no father is chosen. Only a pointer can shape the mud between doors, or startle the crowd or a crab from a distance.
+- **A second finger counts from when the browser reports it,** and only on the picture or a name. So the first may begin to dig if the page stalls just then, or if the other lands on a card or the toolbar.
 - **A delay doesn't stop an ebb that has begun.** It holds the sea only at high water.
 
 ## Where the brief was silent

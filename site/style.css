@@ -40,7 +40,8 @@ canvas.dig { cursor: s-resize; }
 .tag.in-danger small, .father-card .in-danger { padding: 0 4px; border-radius: 6px; }
 .toast[data-kind="warning"] button { color: inherit; }
 
-.tags .tag { position: fixed; translate: -50%; display: grid; grid-template-columns: minmax(0, 1fr); gap: 0; width: max-content; padding: 3px 4px; border-radius: 10px; text-align: center; line-height: 1.25; white-space: nowrap; color: #f2f5fa; }
+.tags { position: fixed; inset: 0; pointer-events: none; }
+.tags .tag { position: fixed; translate: -50%; display: grid; grid-template-columns: minmax(0, 1fr); gap: 0; width: max-content; padding: 3px 4px; border-radius: 10px; text-align: center; line-height: 1.25; white-space: nowrap; color: #f2f5fa; pointer-events: auto; touch-action: none; }
 .tag strong { font: 500 16px/1.25 var(--font-heading); }
 .tag small { overflow: hidden; text-overflow: ellipsis; font-size: 12px; color: var(--job, #97a3bb); }
 .tags .tag:hover, .tags .tag[aria-pressed="true"] { background: rgb(165 232 220 / 0.18); }

@@ -13,6 +13,9 @@ import ./words
 // A hidden tab gets no frames, and the world doesn't try to catch up by more than this.
 const longest_frame_ms = 250.0
 
+// Fingers that land within this time of each other are a pinch from the start.
+const pinch_gap = 200ms
+
 // `lift` is what holding the tool down does to the mud.
 pub table Tool | lift: F32 {
   startle      | 0
@@ -38,7 +41,10 @@ pub var camera = Camera.new()
 pub var watched: Size? = none
 
 // The spot in the window where the pointer holds a tool down.
-pub var hand: Vec2? = none
+var hand: Vec2? = none
+
+// While the hand may yet be half of a pinch, its work is put off. This has an x for each tick.
+var put_off: List<F32>? = none
 
 // The work that a key has given a mud tool. It runs out by itself, since there's nothing to let go.
 data Stroke { x: F32, lift: F32, ticks_left: Size }
@@ -56,9 +62,39 @@ pub fn toggle_pace(wanted: Pace) {
 
 pub fn delay_ebb() { @world.delay_ebb() }
 
-pub fn hold_tool(spot: Vec2?) {
+pub fn hold_tool(spot: Vec2) {
   @hand = spot
-  if spot is not none { wake() }
+  wake()
+}
+
+// Mud can't be put back, so a finger waits for another. The briefest tap has a tick's work to do.
+pub action touch_with_tool(spot: Vec2) {
+  restart if running
+
+  @hand = spot
+  @put_off = [@camera.place_at(spot).x]
+  await sleep(pinch_gap)
+  catch_up()
+}
+
+pub fn move_tool(spot: Vec2) {
+  if @hand is none { return }
+  @hand = spot
+  if @put_off is none { wake() }
+}
+
+pub fn lift_tool() {
+  catch_up()
+  @hand = none
+}
+
+// Any work that has been put off is never done.
+pub fn cancel_tool() { (@hand, @put_off) = (none, none) }
+
+fn catch_up() {
+  places = @put_off.take() else return
+  for x in places { @world.shape(x, @tool.lift) }
+  wake()
 }
 
 pub fn watch(father: Size?) {
@@ -92,16 +128,25 @@ fn wake() {
   if @pace == :paused { @pace = :natural }
 }
 
-fn work_the_mud() {
-  if @hand is some(spot) { @world.shape(@camera.place_at(spot).x, @tool.lift) }
-  if @stroke.ticks_left > 0 {
+fn work_by_hand() {
+  x = @camera.place_at(@hand else return).x
+  if edit @put_off is some(places) {
+    places.push(x)
+  } else if @pace != :paused {
+    @world.shape(x, @tool.lift)
+  }
+}
+
+fn work_by_key() {
+  if @pace != :paused and @stroke.ticks_left > 0 {
     @world.shape(@stroke.x, @stroke.lift)
     @stroke.ticks_left -= 1
   }
 }
 
 fn take_tick() {
-  if @pace != :paused { work_the_mud() }
+  work_by_hand()
+  work_by_key()
   for _ in 0..@pace.steps { step_and_announce() }
 }
 

@@ -1,4 +1,4 @@
-// The canvas, and what the pointer does on it.
+// The canvas, and what the pointer does on it and on the names that lie over it.
 import browser
 import shading { Vec2, vec2 }
 import extra/gestures { Motion }
@@ -22,28 +22,52 @@ fn is_shaping() -> Bool { session.tool != :startle and @pointers.count() == 1 }
 fn press(event: PointerEvent) {
   if event.button != 0 { return }
   @pointers.press(event)
-  session.hold_tool(if is_shaping() { spot_of(event.x, event.y, event) } else { none })
+  spot = spot_of(event.x, event.y, event)
+  if not is_shaping() {
+    session.cancel_tool()
+  } else if event.touch {
+    session.touch_with_tool(spot)
+  } else {
+    session.hold_tool(spot)
+  }
 }
 
 fn move(event: PointerEvent) {
   motion = @pointers.move(event) else return
-  if not is_shaping() {
+  if is_shaping() {
+    session.move_tool(spot_of(event.x, event.y, event))
+  } else {
     move_camera(motion, event)
-  } else if session.hand is not none {
-    session.hold_tool(spot_of(event.x, event.y, event))
   }
 }
 
 fn lift(event: PointerEvent) {
-  session.hold_tool(none)
+  session.lift_tool()
   if @pointers.lift(event) and session.tool == :startle {
     session.tap(spot_of(event.x, event.y, event))
   }
 }
 
-fn cancel(event: PointerEvent) {
-  session.hold_tool(none)
+pub fn cancel(event: PointerEvent) {
+  session.cancel_tool()
   @pointers.cancel(event)
+}
+
+// A finger on a name counts toward a pinch, and does nothing else here. It's measured from the
+// window's corner, as the others are.
+pub fn press_name(event: PointerEvent) {
+  if not event.touch { return }
+  session.cancel_tool()
+  @pointers.press(PointerEvent { ..event, x: event.client_x, y: event.client_y })
+}
+
+pub fn move_on_name(event: PointerEvent) {
+  motion = @pointers.move(event) else return
+  if motion.pointer_count > 1 { move_camera(motion, event) }
+}
+
+pub fn turn_wheel(event: PointerEvent) {
+  move_camera(gestures.wheel(event, always_zooms: true), event)
 }
 
 // A pinch on a trackpad comes as the wheel with Ctrl held, and the browser would enlarge the page.
@@ -69,6 +93,6 @@ pub view Stage() {
     on.pointermove={move(event)}
     on.pointerup={lift(event)}
     on.pointercancel={cancel(event)}
-    on.wheel.prevent={move_camera(gestures.wheel(event, always_zooms: true), event)}
+    on.wheel.prevent={turn_wheel(event)}
   ></canvas>
 }

@@ -284,3 +284,31 @@ test "a mouse digs at once, and a press on a name that's let go elsewhere opens 
   wait(100ms)
   expect neap_at_kips(tab) > 21
 }
+
+test "a finger's wait costs it no work, however long it stays" {
+  set_time_limit(4m)
+  time = each(50ms, 150ms, 250ms, 1s)
+  (by_finger, by_mouse) = (open_paused_to_dig(), open_paused_to_dig())
+  by_mouse.point_at(css("canvas"), 110.0, 470.0)
+  by_mouse.pointer_down()
+  land(by_finger, 110.0, 470.0)
+  wait(time)
+  by_mouse.pointer_up()
+  by_finger.finger_up()
+
+  // The finger does one tick more, which may make a second's difference once it's rounded.
+  expect 0 <= neap_at_kips(by_finger) - neap_at_kips(by_mouse) <= 1
+}
+
+test "a touch that's interrupted while it waits does nothing, and the next waits its whole time" {
+  set_time_limit(4m)
+  tab = open_paused_to_dig()
+  for _ in 0..2 {
+    land(tab, 110.0, 470.0)
+    wait(150ms)
+    tab.cancel_touch()
+  }
+
+  wait(500ms)
+  expect is_paused(tab) and neap_at_kips(tab) == 21
+}
