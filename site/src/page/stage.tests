@@ -218,6 +218,18 @@ test "two fingers move the view together, on the picture or the names" {
   expect (tab.bounding_box("Kip").x - before - 40.0).abs() < 1.0 and is_paused(tab)
 }
 
+test "Dig can still be tapped once a pinch has brought Kip's name down to it" {
+  set_time_limit(4m)
+  tab = open_phone()
+  land(tab, 135.0, 470.0)
+  land(tab, 135.0, 510.0, finger: 2)
+  slide(tab, 135.0, 550.0, finger: 2)
+  lift_both(tab)
+  expect tab.bounding_box("Kip").overlaps(tab.bounding_box("Dig"))
+  tab.tap("Dig")
+  expect tab.attribute("Dig", "aria-pressed") == "true"
+}
+
 // ## One finger
 
 fn open_paused_to_dig() -> BrowserTab {
