@@ -230,6 +230,23 @@ test "Dig can still be tapped once a pinch has brought Kip's name down to it" {
   expect tab.attribute("Dig", "aria-pressed") == "true"
 }
 
+// Pointing at a button fails if something else lies over that point.
+test "all of the toolbar stays in reach as a pinch carries the names across it" {
+  set_time_limit(4m)
+  tab = open_phone()
+  land(tab, 135.0, 470.0)
+  land(tab, 135.0, 510.0, finger: 2)
+  for y in 520..=600 by 10 {
+    slide(tab, 135.0, F64(y), finger: 2)
+    for box in tab.bounding_boxes(css(".toolbar button")) {
+      bar = tab.bounding_box(css(".toolbar"))
+      tab.point_at(css(".toolbar"), box.x + box.width / 2.0 - bar.x, bar.height / 2.0)
+    }
+  }
+
+  expect tab.bounding_box("Kip").y > 654.0
+}
+
 // ## One finger
 
 fn open_paused_to_dig() -> BrowserTab {
