@@ -23,6 +23,7 @@ It's written in Stet, and needs a browser that has WebGPU.
 - **If they land within a fifth of a second of each other,** no mud moves and a pause goes on. If the second is later, what the first did stays done.
 - **One finger on the picture** waits that fifth of a second before it works a mud tool or ends a pause, and then makes up for the wait. A quicker tap does its work as it lifts. A mouse doesn't wait.
 - **No pinch or double tap enlarges the page itself,** wherever it begins. Nor does a pinch on a trackpad, or the wheel with Ctrl held, which a page can't tell from one. One finger scrolls the card and the help, and the browser's zoom by menu or keys works.
+- **The toolbar stays in reach,** over any name that the view brings to it.
 
 ## The tides, and what's foretold
 

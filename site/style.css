@@ -14,7 +14,8 @@ canvas.dig { cursor: s-resize; }
 .glass { color: #f2f5fa; background: rgb(16 22 38 / 0.8); border-radius: 14px; box-shadow: 0 2px 14px rgb(0 0 0 / 0.25); }
 .notice { position: fixed; top: 40%; left: 50%; translate: -50%; padding: 1rem 1.5rem; }
 
-.toolbar { position: fixed; top: 12px; right: 12px; display: flex; align-items: center; gap: 4px; padding: 5px; white-space: nowrap; }
+/* It lies over any name that the view brings to it. */
+.toolbar { position: fixed; z-index: 1; top: 12px; right: 12px; display: flex; align-items: center; gap: 4px; padding: 5px; white-space: nowrap; }
 .toolbar button[aria-pressed="true"] { color: #0d2724; background: #a5e8dc; }
 .toolbar .wordless span { display: none; }
 .toolbar .delay { position: relative; }
