@@ -341,3 +341,25 @@ test "a touch that's interrupted while it waits does nothing, and the next waits
   wait(500ms)
   expect is_paused(tab) and neap_at_kips(tab) == 21
 }
+
+// ## The news
+
+fn is_news_clear(tab: BrowserTab) -> Bool {
+  others = tab.bounding_boxes(css(".tag, .masthead, .toolbar, .hint"))
+  tab.bounding_boxes(css(".toast")).all(news => not others.any(other => other.overlaps(news)))
+}
+
+test "at 33 seconds two hatchings cover no name, and a tap on Kip's opens his card" {
+  set_time_limit(4m)
+  tab = open_with([])
+  for (width, height) in [(390, 664), (360, 640), (320, 568)] {
+    tab.resize(width, height)
+    wait(50ms)
+    expect tab.texts(css(".toast span"))
+      == ["Wade's 48 eggs have hatched.", "Kip's 56 eggs have hatched."]
+    expect is_news_clear(tab)
+    tab.tap("Kip")
+    expect tab.texts(css(".father-card h2")) == ["Kip"]
+    tab.tap("Close")
+  }
+}
