@@ -363,3 +363,39 @@ test "at 33 seconds two hatchings cover no name, and a tap on Kip's opens his ca
     tab.tap("Close")
   }
 }
+
+// In a hurry, the first news comes before the hint has gone. The held ebb then brings warnings.
+test "on any upright phone, the news lies clear of the names, the title and the toolbar" {
+  set_time_limit(4m)
+  tab = open_phone()
+  for key in ["e", "e", "e", "h"] { tab.press(key) }
+  for (time, count) in [(9s, 2), (9s, 3)] {
+    pass(tab, time)
+    for (width, height) in [
+      (320, 480), (320, 568), (360, 740), (375, 553), (390, 844), (430, 932),
+    ] {
+      tab.resize(width, height)
+      wait(20ms)
+      expect tab.count(css(".toast")) == count and is_news_clear(tab)
+    }
+  }
+}
+
+// Pointing at a name fails if something else takes the pointer at that point.
+test "where the news lies over a name, only its × keeps the pointer from him" {
+  set_time_limit(4m)
+  tab = open_with([each("Kip", "Tide table")])
+  (list, crosses) = (tab.bounding_box(css(".toasts")), tab.bounding_boxes(css(".toast button")))
+  for name in ["Kip", "Mungo"] {
+    tag = tab.bounding_box(name)
+    expect tag.overlaps(list)
+    for k in 0..25 {
+      (x, y) = (tag.width * F64(k % 5 + 1) / 6.0, tag.height * F64(k / 5 + 1) / 6.0)
+      point = BoundingBox { x: tag.x + x - 1.0, y: tag.y + y - 1.0, width: 2.0, height: 2.0 }
+      if not crosses.any(cross => cross.overlaps(point)) { tab.point_at(name, x, y) }
+    }
+  }
+
+  tab.tap(css(".toast:first-child button"))
+  expect tab.texts(css(".toast span")) == ["Kip's 56 eggs have hatched."]
+}
