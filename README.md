@@ -24,6 +24,7 @@ It's written in Stet, and needs a browser that has WebGPU.
 - **One finger on the picture** waits that fifth of a second before it works a mud tool or ends a pause, and then makes up for the wait. A quicker tap does its work as it lifts. A mouse doesn't wait.
 - **No pinch or double tap enlarges the page itself,** wherever it begins. Nor does a pinch on a trackpad, or the wheel with Ctrl held, which a page can't tell from one. One finger scrolls the card and the help, and the browser's zoom by menu or keys works.
 - **The toolbar stays in reach,** over any name that the view brings to it.
+- **The news** lies under the title, where on an upright phone it's clear of the names and takes the place of the first hint. With a card or the table open there, it moves down to the names. Except on its ×, a tap on it reaches whatever lies behind, be that a name or the flats.
 
 ## The tides, and what's foretold
 

@@ -26,7 +26,9 @@ canvas.dig { cursor: s-resize; }
 .masthead p { margin: 0; font-size: 13px; line-height: 1.35; }
 .masthead .tally { color: #b9c6d8; }
 
-.toasts { --toasts-inset: 96px auto auto 12px; }
+/* Only its × takes a tap, so the news keeps none from a name. */
+.toasts { --toasts-inset: 96px auto auto 12px; pointer-events: none; }
+.toast button { pointer-events: auto; }
 .toast { width: fit-content; min-height: 0; padding: 2px 4px 2px 14px; border: 0; border-radius: 14px; font-size: 13px; color: #a5e8dc; background: rgb(16 22 38 / 0.8); }
 
 /* Each of a father's jobs has one color, in his tag and in his card. */
@@ -110,13 +112,16 @@ dialog.help h2 { font: 500 24px/1.3 var(--font-heading); outline: none; }
 }
 
 @media (max-width: 760px) and (orientation: portrait) {
+  .toolbar { top: auto; right: 50%; bottom: 10px; translate: 50%; }
   .toolbar output { top: auto; bottom: calc(100% + 1px); }
   .panels { inset: 98px 12px 78px; display: flex; flex-direction: column; justify-content: start; }
   .panels:has(.tide-table) { bottom: 78px; }
   .tide-table { flex: none; max-width: 100%; margin: 0; }
   .father-card { align-self: end; width: 372px; max-width: 100%; background: rgb(16 22 38 / 0.95); }
-  .toasts { --toasts-inset: auto auto 66px 12px; }
-  .toolbar { top: auto; right: 50%; bottom: 10px; translate: 50%; }
+
+  /* Under the title, the hint gives way to the news, and the news to a card. */
+  main:has(.toast) .hint { display: none; }
+  :where(main:has(.father-card)) .toasts { --toasts-inset: auto auto 66px 12px; }
 }
 
 @media (max-width: 920px) {
