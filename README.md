@@ -40,11 +40,11 @@ The tides follow a cycle of eight. An ordinary high water is at a height of 26.5
 A tide that misses a door adds nothing to that father's memory, and his ripe eggs wait, still breathing, for one that covers it. He judges by his memory alone, so spring tides cost eggs.
 
 - **The dashed line** marks the coming high water. That's this tide's until the sea is going out, and then the next one's.
-- **The tide table** has this tide and the next seven. A cell gives the seconds for which that tide has yet to cover a father's door, or a dash for no time at all. A time that's longer than the tide he now expects is marked with ▲.
+- **The tide table** has this tide and the next seven. A cell gives the seconds for which that tide has yet to cover a father's door, or a dash for no time at all. A time that's longer than the tide he now expects is marked with ▲. While his door is covered, this tide's cell is marked if the time for which he has been shut in, plus the time that's left, is longer than that. It goes by his own count, which stops at two minutes. A dash is never marked.
 - **"Sea", on his card,** says when the coming high water will reach his door and how long it will stay, or else which tide in the table is the first that will. While the door is covered, it says when the sea will leave.
 - **"Air", on his card,** says for how long his eggs would get all the oxygen that they want, growing as they go, if none were brought or let out.
 
-Times are rounded down, and compared before rounding, so a cell of 0 is a time of under a second. Forecasts go by the mud as it stands and any delay that's been asked for, and follow a change in either at once. **They don't allow for mud settling,** so one for a door that's been piled or dug will drift.
+Times are rounded down, and compared before rounding, so a cell of 0 is a time of under a second. The present sixtieth of a second is both in his count and in the time that's left, so a tide that's exactly as long as he expects is marked once it covers his door. Forecasts go by the mud as it stands and any delay that's been asked for, and follow a change in either at once. **They don't allow for mud settling,** so one for a door that's been piled or dug will drift.
 
 ## Worms
 
