@@ -449,6 +449,7 @@ test "the help opens and closes, and the first hint goes away" {
   expect tab.bounding_box(css("dialog h2")).y > 0.0
   expect tab.has_text(css("dialog"), "an amber ring is one that he still lacks")
   expect tab.has_text(css("dialog"), "▲ marks a time that's longer than that father expects")
+  expect tab.has_text(css("dialog"), "he has been shut in, plus the time that's left")
   expect tab.has_text(css("dl.shortcuts"), "Delay the ebb")
   expect tab.has_text(css("dl.shortcuts"), "Tide table")
   expect tab.has_text(css("dialog"), "Toss him a worm from his card")
@@ -731,6 +732,18 @@ test "the tide table opens and closes, marks the springs, and follows a delay wh
   expect tab.count(css(".tide-table")) == 1 and tab.attribute("Pause", "aria-pressed") == "true"
   tab.click("Tide table")
   expect tab.count(css(".tide-table")) == 0
+}
+
+test "a delay marks the doors that are covered, and the marks stay as their times run down" {
+  set_time_limit(4m)
+  tab = open_world()
+  tab.press("t")
+  pass(tab, 40s)
+  expect marked_in(tab, 1) == 0
+  tab.press("e")
+  expect marked_in(tab, 1) == 6
+  pass(tab, 24950ms)
+  expect table_shown(tab)[0] == "1 7 7 4 5 2 3" and marked_in(tab, 1) == 6
 }
 
 // Hurries the page through about this many ticks, at 48 to a frame.

@@ -41,7 +41,9 @@ pub view Help(on.close) {
         <strong>"The tide table"</strong>
         " gives the seconds for which each tide has yet to cover each door, or a dash for none. "
         "▲ marks a time that's longer than that father expects, and he can't see it coming. "
-        "It goes by the mud as it stands, and any delay that you've asked for."
+        "While his door is covered, this tide is marked if the time for which he has been shut in, plus the time that's left, is longer than he expects. "
+        "He stops counting at two minutes. "
+        "The table goes by the mud as it stands, and any delay that you've asked for."
       </li>
       <li>
         <strong>"Delay the ebb"</strong>

@@ -22,10 +22,9 @@ pub fn of(now: Tide, fathers: [Father], ground: Flats) -> List<Row> {
 
 fn cell(now: Tide, number: Size, father: Father, ground: Flats) -> Cell {
   ticks = forecast.cover(now, number, father.burrow.door_height(ground)).ticks()
-  Cell {
-    seconds: if ticks > 0 { ticks / second } else { none },
-    is_unexpected: ticks > father.memory.expected_tide(),
-  }
+  if ticks == 0 { return Cell { seconds: none, is_unexpected: false } }
+  so_far = if number == now.number { father.memory.shut_for } else { 0 }
+  Cell { seconds: ticks / second, is_unexpected: so_far + ticks > father.memory.expected_tide() }
 }
 
 pub fn Cell.text(self) -> Text {

@@ -60,6 +60,46 @@ test "this tide's row counts down to dashes" {
   expect line(rows_of(world)[0]) == "– – – – – –"
 }
 
+// This tide's row, once the morning has gone on for this many ticks.
+fn row_at(edit world: World, ticks: Int) -> Text {
+  run_for(edit world, ticks - world.ticks)
+  line(rows_of(world)[0])
+}
+
+test "left alone, a spring tide keeps its marks until it leaves each door, and others get none" {
+  var world = World.new()
+  for (seconds, number, marks) in [(41, 1, 0), (130, 2, 6), (150, 2, 6)] {
+    expect row_at(edit world, seconds * second).bytes.count(c => c == '!') == marks
+    expect world.tide.number == number
+  }
+
+  expect row_at(edit world, 161 * second + second / 2) == "1! 1! – – – –"
+  expect not row_at(edit world, 230 * second).has('!') and world.tide.number == 3
+}
+
+test "a delay at 40 seconds marks every door at once, and still has at 65" {
+  var world = World.new()
+  run_for(edit world, 40 * second)
+  world.delay_ebb()
+  expect rows_of(world)[0].cells.all(one => one.is_unexpected)
+  expect row_at(edit world, 65 * second) == "7! 7! 4! 5! 2! 3!"
+}
+
+test "no mark comes or goes, in any row, while a door is covered" {
+  var world = World.new()
+  for _ in 0..each(0..=3) { world.delay_ebb() }
+  while world.tide.number <= 4 {
+    before = rows_of(world)
+    run_for(edit world, second / 2)
+    for host, father in world.fathers {
+      if father.memory.shut_for == 0 { continue }
+      for ahead, row in rows_of(world) {
+        expect row.cells[host].is_unexpected == before[ahead].cells[host].is_unexpected
+      }
+    }
+  }
+}
+
 test "once the sea is going out, a delay lengthens the next tide" {
   var world = World.new()
   run_for(edit world, 50 * second)
@@ -100,6 +140,29 @@ fn remembering(ticks: Int) -> Father {
 test "a time is compared with what he expects before it's rounded" {
   rows = of(Tide.new(0), [remembering(1500), remembering(1501)], two_terraces(10_000, 0, 10_000))
   expect line(rows[0]) == "30! 30"
+}
+
+// He remembers tides of one length, and has now been shut in for this many ticks.
+fn shut_in(ticks: Int, remembered: Int) -> Father {
+  var father = remembering(remembered), ground = Flats.new()
+  for _ in 0..ticks { father.step(edit ground, 40) }
+  father
+}
+
+// Each expects 1,920 ticks, and 1,801 are left.
+test "his count is added to the time that's left before either is rounded" {
+  fathers = [shut_in(119, 1600), shut_in(120, 1600)]
+  expect line(of(Tide.new(0), fathers, two_terraces(10_000, 0, 10_000))[0]) == "30 30!"
+}
+
+// The first expects 144 seconds, so he's marked if over 24 are left. The second expects 30.
+test "his count stops at two minutes, and however long it is, a dash isn't marked" {
+  father = shut_in(200 * second, 120 * second)
+  (grains, shown) = each((10_000, "30!"), (20_000, "18"))
+  ground = two_terraces(grains, 0, grains)
+  expect line(of(Tide.new(0), [father], ground)[0]) == shown
+  expect line(of(Tide.new(0), [shut_in(200 * second, 1500)], two_terraces(34_000, 0, 34_000))[0])
+    == "–"
 }
 
 test "less than a second is 0, and not a dash" {
