@@ -2,7 +2,7 @@ import ../life/burrow { Burrow }
 import ../life/father { full_belly }
 import ../life/flats { Flats }
 import ../life/world { World, at_start_of_tide, run_for }
-import ../rules/brood { ripe_age }
+import ../rules/brood { EggCount, ripe_age }
 import ../rules/memory { Memory, Span }
 import ../rules/nest { nest_holding, nest_with }
 
@@ -26,12 +26,35 @@ test "a store is measured against his eggs' need, or else against what he wants 
   (nest, seconds_shut_in, text) = each(
     (nest_holding(0), 20, "0.0 mouthfuls, and he wants 2.0 before he courts"),
     (nest_holding(240_000), 20, "2.0 mouthfuls, enough to court"),
-    (nest_holding(971_999), 75, "8.1 mouthfuls, and he wants 8.1 before he courts"),
+    (nest_holding(971_999), 75, "8.0 mouthfuls, and he wants 8.1 before he courts"),
     (nest_holding(972_000), 75, "8.1 mouthfuls, enough to court"),
     (nest_with(9, 40, 0), 75, "9.0 mouthfuls, and he expects to need 5.4"),
   )
 
   expect store(father_of(nest, seconds_shut_in * second)) == text
+}
+
+test "Wade's card doesn't say that he wants what he already has" {
+  var world = World.new()
+  run_for(edit world, 66 * second)
+  expect store(world.fathers[5]) == "1.0 mouthfuls, and he wants 2.0 before he courts"
+  run_for(edit world, 3 * second)
+  wade = world.fathers[5]
+  expect (wade.nest.chamber.oxygen, welcome(wade.memory)) == (240_000, 241_920)
+  expect store(wade) == "2.0 mouthfuls, and he wants 2.1 before he courts"
+}
+
+fn brooding(oxygen: Size, eggs: EggCount, tide: Span) -> Father {
+  var nest = nest_holding(oxygen, stale: 120_000)
+  nest.lay(eggs, age: ripe_age)
+  father_of(nest, tide)
+}
+
+test "a father whose eggs are a few units short reads as short, and one with just enough doesn't" {
+  (short, stocked) = (brooding(548_256, 56, 34 * second), brooding(548_352, 56, 34 * second))
+  expect short.need() == 548_352
+  expect store(short) == "4.5 mouthfuls, and he expects to need 4.6"
+  expect store(stocked) == "4.6 mouthfuls, and he expects to need 4.6"
 }
 
 fn sea_at(world: World, host: Int) -> Text {
