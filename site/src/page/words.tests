@@ -57,6 +57,31 @@ test "a father whose eggs are a few units short reads as short, and one with jus
   expect store(stocked) == "4.6 mouthfuls, and he expects to need 4.6"
 }
 
+// His store is `spare` units above what he wants or needs, or below it.
+test "a store reads as less than the goal just when he's short, and both are within a tenth" (
+  eggs: EggCount,
+  tide: Span,
+  spare: i16,
+) {
+  unstocked = brooding(0, eggs, tide)
+  goal = if eggs > 0 { unstocked.need() } else { welcome(unstocked.memory) }
+  oxygen = max(goal + spare, 0)
+  text = store(brooding(oxygen, eggs, tide))
+  [has, wants] = text.words().list().filter_map(word => word.to_float()) else {
+    expect eggs == 0 and oxygen >= goal and text.ends_with("enough to court")
+    return
+  }
+
+  expect (has < wants) == (oxygen < goal)
+  expect (has * 120_000.0 - F64(oxygen)).abs() < 12_000.0
+  expect (wants * 120_000.0 - F64(goal)).abs() < 12_000.0
+
+  // Figures that are right to the nearest tenth are left so.
+  if oxygen >= goal or mouthfuls(oxygen) != mouthfuls(goal) {
+    expect (has.to_fixed(1), wants.to_fixed(1)) == (mouthfuls(oxygen), mouthfuls(goal))
+  }
+}
+
 fn sea_at(world: World, host: Int) -> Text {
   sea(forecast.outlook(world.tide, world.fathers[host].burrow.door_height(world.flats)))
 }
