@@ -9,7 +9,7 @@ Six mudskipper fathers keep their eggs in pockets of air under a tidal flat. At 
 - Tap a name, or a burrow while Startle is chosen, to see what that father knows. Scroll or pinch to look closer, hurry or pause, and press `?` for the keys.
 - **Toss him a worm** with the button on his card, or `W`.
 
-A silver bead above a nursery is a mouthful in store. While his door is open, an amber ring is one that the father still lacks for his eggs. With no eggs he has no rings, and his card says how much he wants before he courts, and its oxygen bar fills toward that.
+A silver bead above a nursery is a mouthful in store. While his door is open, an amber ring is one that the father still lacks for his eggs. With no eggs he has no rings, and his card says how much he wants before he courts, and its oxygen bar fills toward that. The card gives mouthfuls to the nearest tenth. But if he's short and the two figures would read the same, his store is rounded down, and what he wants or needs is rounded up.
 
 It's written in Stet, and needs a browser that has WebGPU.
 

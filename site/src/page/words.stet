@@ -2,7 +2,7 @@
 import ../life/conduct
 import ../life/father { Father }
 import ../rules/brood { Brood, stage_at }
-import ../rules/chamber { in_mouthfuls }
+import ../rules/chamber { in_mouthfuls, mouthful }
 import ../rules/clock { second }
 import ../rules/duty { welcome }
 import ../rules/forecast { Outlook }
@@ -26,16 +26,24 @@ pub fn describe(clutch: Brood) -> Text {
 
 // The oxygen that he has, and what he's working toward.
 pub fn store(father: Father) -> Text {
-  (oxygen, wanted) = (father.nest.chamber.oxygen, welcome(father.memory))
-  goal = if father.nest.brood.eggs > 0 {
-    "and he expects to need {mouthfuls(father.need())}"
-  } else if oxygen < wanted {
-    "and he wants {mouthfuls(wanted)} before he courts"
+  (oxygen, has_eggs) = (father.nest.chamber.oxygen, father.nest.brood.eggs > 0)
+  goal = if has_eggs { father.need() } else { welcome(father.memory) }
+  (stored, wanted) = figures(oxygen, goal)
+  if has_eggs {
+    "{stored} mouthfuls, and he expects to need {wanted}"
+  } else if oxygen < goal {
+    "{stored} mouthfuls, and he wants {wanted} before he courts"
   } else {
-    "enough to court"
+    "{stored} mouthfuls, enough to court"
   }
+}
 
-  "{mouthfuls(oxygen)} mouthfuls, {goal}"
+// Both are to the nearest tenth of a mouthful, unless that would hide that he's short.
+fn figures(oxygen: Size, goal: Size) -> (Text, Text) {
+  (stored, wanted) = (mouthfuls(oxygen), mouthfuls(goal))
+  if oxygen >= goal or stored != wanted { return (stored, wanted) }
+  tenth = mouthful / 10
+  (mouthfuls(oxygen / tenth * tenth), mouthfuls(goal.ceil_div(tenth) * tenth))
 }
 
 pub fn sea(outlook: Outlook) -> Text {
