@@ -17,7 +17,7 @@ It's written in Stet, and needs a browser that has WebGPU.
     stet prove    # proves the claims
     stet test     # runs the tests, some of them in Chromium
 
-## Fingers
+## Fingers, and the news
 
 - **Two fingers, each on the picture or a name,** zoom and move the view with any tool, and open no card. The wheel zooms over a name too.
 - **If they land within a fifth of a second of each other,** no mud moves and a pause goes on. If the second is later, what the first did stays done.
@@ -96,6 +96,8 @@ These are only tested.
 - Ripe eggs behind a door that a neap misses hatch in the next tide that covers it, or in that neap if the door is dug.
 - The tides' heights and timing, the mud tools, how a crab behaves and how fast it lets air out, courtship, the fry's way out, and the camera.
 - The view's keys work wherever the focus is, one press of `U` is half a second of a mud tool, and only the pointer's main button uses a tool. In windows of ten shapes, the tags, the hint, the title and the toolbar stay apart, and so do the tide table, the card, the title and the toolbar. At 1120 by 700, the table ends above the highest that a door can be, until the view is zoomed or moved.
+- Two fingers that land together on the picture or the names change only the view, with each tool, and one finger digs as much as a mouse. No pinch at any of 21 places enlarges the page, whatever is open, and the toolbar stays in reach. On upright phones of eight sizes the news is clear of the names, the title and the toolbar, and where it covers a name, a tap gets through. Touch is emulated, and hasn't been tried on a real phone. A trackpad's pinch and a double tap have no test, and were only tried by hand in Chromium.
+- A father's store reads as less than what he wants or needs just when it is less.
 - The beads and rings count what they should, and the smallest pocket is drawn over every egg.
 - The picture and the text. site/src/app.tests opens the page on a software GPU, looks for each kind of creature and for the pockets, eggs, beads, worm, sea and dashed line, and reads the tags, the card, its ripeness and oxygen bars, the tide table, the news and the tally. It can't read the red of danger or see the table's ▲, only which are marked, and it hasn't been run on a real GPU.
 
