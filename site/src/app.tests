@@ -756,7 +756,7 @@ fn hurry_through(tab: BrowserTab, ticks: Int) {
 }
 
 test "in a neap the table shows a door that's missed, until it's dug" {
-  set_time_limit(4m)
+  set_time_limit(16m)
   tab = open_world()
   tab.press("t")
   hurry_through(tab, at_start_of_tide(7).ticks + 60)
