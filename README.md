@@ -107,6 +107,8 @@ These are only tested.
 - **The keys reach only the chosen father's door.** `U` uses the tool there, and does nothing if no father is chosen. Only a pointer can shape the mud between doors, or startle the crowd or a crab from a distance.
 - **A second finger counts from when the browser reports it,** and only on the picture or a name. So the first may begin to dig if the page stalls just then, or if the other lands on a card or the toolbar.
 - **A delay doesn't stop an ebb that has begun.** It holds the sea only at high water.
+- **About one fry in six fades away over the flats,** and never swims out to sea. The tally still counts it as hatched.
+- **Holding `P`, `H` or `T` toggles at each repeat of the key,** so it may end either way.
 
 ## Where the brief was silent
 
