@@ -1,36 +1,34 @@
-import test_tabs { BrowserTab, css, open_blank_tab, open_tab, wait }
+import test_tabs { BrowserTab, css, open_tab, wait }
 
 import ./life/pose { Pose }
 import ./life/shore
 import ./life/world { World, at_start_of_tide }
+import ./page/viewer {
+  activity_of, card_name, card_row, card_selector, hold_mouse, is_anyone_hiding, is_on, is_paused,
+  loading_time, open_card, open_world, pass, table_shown,
+}
 import ./paint/cast
 import ./paint/light { Light }
 import ./paint/passersby
 
 with test_tabs
 
-// At this size, the window shows the whole scene, with three pixels to each of the world's units.
-fn open_world() -> BrowserTab {
-  tab = open_blank_tab()
-  tab.add_gpu()
-  tab.resize(672, 420)
-  tab.set_gpu_drawing(false)
-  tab.visit("/")
-  wait(50ms)
-  tab
-}
+// Two frames are enough for a picture.
+const drawing_time = 35ms
 
-// Lets time pass without drawing.
-fn skip(tab: BrowserTab, time: Duration) {
-  tab.set_frame_rate(5)
-  wait(time)
-  tab.set_frame_rate(60)
-  wait(200ms)
-}
+// The world begins at the page's first frame, so it's this old by the time that the page is open.
+const age_on_opening = 25ms
 
 fn draw(tab: BrowserTab) {
   tab.set_gpu_drawing(true)
-  wait(35ms)
+  wait(drawing_time)
+  tab.set_gpu_drawing(false)
+}
+
+// Draws the moment that's just this long from now.
+fn draw_after(tab: BrowserTab, time: Duration) {
+  pass(tab, time - drawing_time)
+  draw(tab)
 }
 
 data Seen { r: Int, g: Int, b: Int }
@@ -57,9 +55,7 @@ test "the sun rises over brown mud and blue clay, and then the sea covers the fl
   expect is_near(tab, egret.x + 1, egret.y, seen => seen.r > 230 and seen.g > 215)
   expect is_near(tab, 204, -66, seen => seen.g > seen.r + 20 and seen.g > seen.b + 15)
 
-  tab.set_gpu_drawing(false)
-  skip(tab, 40s)
-  draw(tab)
+  draw_after(tab, 40s)
   expect look(tab, 104, -20).is_sea() and look(tab, 104, -32).is_sea()
   expect look(tab, 12, 8).is_mud()
 }
@@ -76,7 +72,6 @@ test "a dashed line marks this high water, and then the next once the sea is goi
   tab = open_world()
   draw(tab)
   expect has_dashes_at(tab, 28.2) and not has_dashes_at(tab, 31.9)
-  tab.set_gpu_drawing(false)
   pass(tab, 70s)
   draw(tab)
   expect has_dashes_at(tab, 31.9) and not has_dashes_at(tab, 28.2)
@@ -106,8 +101,7 @@ fn is_near(tab: BrowserTab, x: F32, y: F32, matches: fn(Seen) -> Bool) -> Bool {
 test "the cutaway shows tunnels, pockets as deep as their air, eggs by their age, and beads" {
   set_time_limit(4m)
   tab = open_world()
-  skip(tab, 1s)
-  draw(tab)
+  draw_after(tab, 1s)
   expect look(tab, 124.2, 34.2).is_burrow_water() and not look(tab, 124.2, 28).is_burrow_water()
 
   // Kip has five mouthfuls, and Silas has one.
@@ -127,12 +121,9 @@ test "the cutaway shows tunnels, pockets as deep as their air, eggs by their age
 test "a pocket dims while the sea is over its door" {
   set_time_limit(4m)
   tab = open_world()
-  skip(tab, 20s)
-  draw(tab)
+  draw_after(tab, 20s)
   before = look(tab, 73.4, 19)
-  tab.set_gpu_drawing(false)
-  skip(tab, 36s)
-  draw(tab)
+  draw_after(tab, 36s)
   after = look(tab, 73.4, 19)
   expect before.is_silver() and after.b < before.b - 60 and not after.is_burrow_water()
 }
@@ -140,7 +131,7 @@ test "a pocket dims while the sea is over its door" {
 test "two fingers zoom in on a nursery" {
   set_time_limit(4m)
   tab = open_world()
-  skip(tab, 1s)
+  pass(tab, 1s)
   tab.finger_down(css("canvas"), 287.0, 325.0)
   tab.finger_down(css("canvas"), 327.0, 325.0, finger: 2)
   tab.finger_move(css("canvas"), 247.0, 325.0)
@@ -161,8 +152,7 @@ fn open_when(is_reached: fn(World) -> Bool) -> (BrowserTab, World) {
   }
 
   tab = open_world()
-  skip(tab, Duration.from_ms(twin.ticks * 1000 / 60) - 260ms)
-  draw(tab)
+  draw_after(tab, Duration.from_ms(twin.ticks * 1000 / 60) - age_on_opening)
   (tab, twin)
 }
 
@@ -218,9 +208,7 @@ test "a ripe nursery is flooded, with bubbles going up its tunnel, and its fry s
     else panic("no bubble")
   expect is_near(tab, bubble.at.x, bubble.at.y, seen => seen.r > 150 and seen.b > 170)
 
-  tab.set_gpu_drawing(false)
-  skip(tab, 10s - 235ms)
-  draw(tab)
+  draw_after(tab, 10s)
   var later = copy twin
   for _ in 0..600 { later.step() }
   expect look(tab, 189.4, 12).is_burrow_water()
@@ -230,10 +218,7 @@ test "a ripe nursery is flooded, with bubbles going up its tunnel, and its fry s
 }
 
 fn hold(tab: BrowserTab, x: F64, y: F64, time: Duration) {
-  tab.point_at(css("canvas"), x * 3.0, (y + 86.0) * 3.0)
-  tab.pointer_down()
-  wait(time)
-  tab.pointer_up()
+  hold_mouse(tab, x * 3.0, (y + 86.0) * 3.0, time: time)
 }
 
 fn Seen.is_crust(self) -> Bool { @r > @g + 20 and @r > @b + 35 and @g < 110 and @r < 150 }
@@ -245,7 +230,7 @@ test "piling raises the cut face where it's held, and digging lowers it" {
   hold(tab, 73.0, -10.0, 1s)
   tab.press("d")
   hold(tab, 161.0, -10.0, 1s)
-  expect tab.attribute("Dig", "aria-pressed") == "true"
+  expect is_on(tab, "Dig")
   draw(tab)
 
   // These were at heights of 8 and 14.
@@ -259,15 +244,15 @@ test "a delayed ebb keeps the sea in, counts down, and turns airless eggs gray" 
   for _ in 0..3 { tab.click("Delay the ebb") }
   expect tab.is_visible("+45 s") and tab.is_disabled("Delay the ebb")
   tab.click("Hurry")
-  skip(tab, 18s)
+  pass(tab, 18200ms)
   tab.click("Pause")
-  skip(tab, 3s)
+  pass(tab, 3s)
   expect tab.is_visible("+13 s")
   draw(tab)
   expect look(tab, 104, -20).is_sea()
 
   // Mungo's oxygen has run out, and his yellow eggs have turned gray.
-  expect tab.texts(css(".tag small"))[3] == "Out of oxygen"
+  expect activity_of(tab, "Mungo") == "Out of oxygen"
   expect is_near(tab, 131.4, 10.5, seen => seen.r > 150)
   expect not is_near(tab, 131.4, 10.5, seen => seen.r > seen.b + 70)
 }
@@ -279,9 +264,7 @@ test "a tap sends out a ring, and the nearest father down his burrow" {
   wait(200ms)
   draw(tab)
   expect is_near(tab, 117, -4.5, seen => seen.r > 150 and seen.b > 170)
-  tab.set_gpu_drawing(false)
-  skip(tab, 2s)
-  draw(tab)
+  draw_after(tab, 2s)
   expect not is_near(tab, 117, -4.5, seen => seen.r > 170 and seen.b > 190)
   expect is_near(tab, 116.5, 3, seen => seen.r > 110)
 }
@@ -290,19 +273,18 @@ test "the tags, the card and the tally say what's happening" {
   set_time_limit(4m)
   tab = open_world()
   tab.resize(1120, 700)
-  skip(tab, 2s)
+  pass(tab, 2200ms)
   tab.click("Pause")
   expect tab.texts(css(".tag strong")) == ["Bram", "Otto", "Kip", "Mungo", "Silas", "Wade"]
-  expect tab.texts(css(".tag small"))[3..] == ["Leaping for a mate", "Carrying air", "Feeding"]
+  expect ["Mungo", "Silas", "Wade"].map(name => activity_of(tab, name))
+    == ["Leaping for a mate", "Carrying air", "Feeding"]
   expect tab.texts(css(".masthead p")) == ["Tide 1: low water", "0 hatched, 0 lost"]
 
   // Silas's tag is under his bend, and a tap on his nursery opens his card.
   tag = tab.bounding_box("Silas")
   expect (tag.x + tag.width / 2.0 - 153.2 * 5.0).abs() < 2.0
-  tab.point_at(css("canvas"), 800.0, 520.0)
-  tab.pointer_down()
-  tab.pointer_up()
-  expect tab.texts(css(".father-card h2")) == ["Silas"]
+  hold_mouse(tab, 800.0, 520.0)
+  expect card_name(tab) == "Silas"
   expect tab.texts(css(".father-card dd")) == [
     "52 eggs, growing eyes",
     "1.8 mouthfuls, and he expects to need 2.7",
@@ -316,73 +298,68 @@ test "the tags, the card and the tally say what's happening" {
 
   tab.click("Close")
   tab.click("Pause")
-  skip(tab, 30s)
-  expect tab.count(css(".father-card")) == 0
+  pass(tab, 30s)
+  expect card_name(tab) is none
   expect tab.is_visible("Wade's 48 eggs have hatched.")
   expect tab.texts(css(".masthead p")) == ["Tide 1: coming in", "104 hatched, 0 lost"]
 }
 
-// How much of the open card's oxygen bar is drawn, as a percentage.
-fn oxygen_shown(tab: BrowserTab) -> F64 {
-  parts = tab.bounding_boxes(css(".father-card dd:nth-of-type(2) .bar span"))
-  parts.sum(part => part.width) / tab.bounding_boxes(css(".father-card .bar"))[1].width * 100.0
+// How much of the bar in one of the card's rows these parts fill, as a percentage.
+fn bar_shown(tab: BrowserTab, label: Str, parts: Str = "span") -> F64 {
+  bar = "{card_selector(tab, label)} .bar"
+  filled = tab.bounding_boxes(css("{bar} {parts}")).sum(part => part.width)
+  filled / tab.bounding_box(css(bar)).width * 100.0
 }
 
 test "Mungo's card says what he wants before he courts, and he carries air until he has it" {
   set_time_limit(4m)
   tab = open_world()
-  tab.press_in("Mungo", "enter")
-  expect tab.texts(css(".father-card dd"))[1] == "2.0 mouthfuls, and he wants 2.3 before he courts"
-  expect 86.0 <= oxygen_shown(tab) <= 87.0
+  open_card(tab, "Mungo")
+  expect card_row(tab, "Oxygen") == "2.0 mouthfuls, and he wants 2.3 before he courts"
+  expect 86.0 <= bar_shown(tab, "Oxygen") <= 87.0
   expect tab.texts(css(".father-card header span")) == ["Carrying air"]
-  skip(tab, 2s)
-  expect tab.texts(css(".father-card dd"))[1] == "3.0 mouthfuls, enough to court"
-  expect oxygen_shown(tab) == 100.0
+  pass(tab, 2s)
+  expect card_row(tab, "Oxygen") == "3.0 mouthfuls, enough to court"
+  expect bar_shown(tab, "Oxygen") == 100.0
   expect tab.texts(css(".father-card header span")) == ["Leaping for a mate"]
 }
-
-// Lets just this much time pass, counting the moment that `skip` adds.
-pub fn pass(tab: BrowserTab, time: Duration) { skip(tab, time - 200ms) }
-
-fn sea_shown(tab: BrowserTab) -> Text { tab.texts(css(".father-card dd"))[6] }
 
 test "a card says when the sea will come and go, and follows a delay even while paused" {
   set_time_limit(4m)
   tab = open_world()
-  tab.press_in("Kip", "enter")
-  expect sea_shown(tab) == "Reaches his door in 25 s, and stays 29 s"
+  open_card(tab, "Kip")
+  expect card_row(tab, "Sea") == "Reaches his door in 25 s, and stays 29 s"
   pass(tab, 30s)
   tab.press("p")
-  tab.press_in("Bram", "enter")
-  expect sea_shown(tab) == "Leaves his door in 27 s"
+  open_card(tab, "Bram")
+  expect card_row(tab, "Sea") == "Leaves his door in 27 s"
   tab.press("e")
-  expect sea_shown(tab) == "Leaves his door in 42 s"
+  expect card_row(tab, "Sea") == "Leaves his door in 42 s"
 }
 
 test "a card says how long the air lasts, but only if there are eggs" {
   set_time_limit(4m)
   tab = open_world()
-  tab.press_in("Bram", "enter")
-  expect tab.texts(css(".father-card dt"))[6..] == ["Sea", "Air"]
-  expect tab.texts(css(".father-card dd"))[7] == "Lasts 42 s"
-  tab.press_in("Mungo", "enter")
-  expect tab.texts(css(".father-card dt"))[6..] == ["Sea"]
+  open_card(tab, "Bram")
+  labels: List<Text> = ["Brood", "Oxygen", "Belly", "Low tide", "Memory", "In all", "Sea"]
+  expect tab.texts(css(".father-card dt")) == labels + ["Air"]
+  expect card_row(tab, "Air") == "Lasts 42 s"
+  open_card(tab, "Mungo")
+  expect tab.texts(css(".father-card dt")) == labels
 }
 
 // What the open card says of the brood, and how full its ripeness bar is drawn, as a percentage.
 fn brood_shown(tab: BrowserTab) -> (Text, F64) {
-  filled = tab.bounding_box(css(".ripeness")).width
-  whole = tab.bounding_boxes(css(".father-card .bar"))[0].width
-  (tab.texts(css(".father-card dd"))[0], (filled / whole * 100.0).round())
+  (card_row(tab, "Brood"), bar_shown(tab, "Brood", parts: ".ripeness").round())
 }
 
 test "the ripeness bar is empty before a first brood, and from a hatch until the next is laid" {
   set_time_limit(4m)
   tab = open_world()
-  tab.press_in("Mungo", "enter")
+  open_card(tab, "Mungo")
   pass(tab, 5s)
   expect brood_shown(tab) == ("No eggs", 0.0)
-  tab.press_in("Kip", "enter")
+  open_card(tab, "Kip")
   pass(tab, 15s)
   expect brood_shown(tab) == ("56 eggs, ready to hatch", 100.0)
   pass(tab, 40s)
@@ -399,7 +376,7 @@ test "the ripeness bar stays empty after a brood has died" {
   set_time_limit(4m)
   tab = open_world()
   for _ in 0..3 { tab.click("Delay the ebb") }
-  tab.press_in("Silas", "enter")
+  open_card(tab, "Silas")
   pass(tab, 125s)
   expect brood_shown(tab) == ("No eggs", 0.0)
 }
@@ -407,7 +384,7 @@ test "the ripeness bar stays empty after a brood has died" {
 test "the ripeness bar stays empty for a father who's kept from courting" {
   set_time_limit(4m)
   tab = open_world()
-  tab.press_in("Mungo", "enter")
+  open_card(tab, "Mungo")
   tab.set_frame_rate(5)
   for elapsed in 0..200 by 3 {
     tab.press("u")
@@ -420,7 +397,7 @@ test "the ripeness bar stays empty for a father who's kept from courting" {
 test "eggs that suffocate during a flood get a warning and a marked tag, even in a hurry" {
   set_time_limit(4m)
   tab = open_world()
-  tab.press_in("Silas", "enter")
+  open_card(tab, "Silas")
   tab.press("h")
   pass(tab, 18750ms)
   tab.set_frame_rate(20)
@@ -455,7 +432,7 @@ test "the help opens and closes, and the first hint goes away" {
   expect tab.has_text(css("dialog"), "Toss him a worm from his card")
   expect tab.has_text(css("dl.shortcuts"), "Toss the chosen father a worm")
   tab.click("Back to the flats")
-  skip(tab, 17s)
+  pass(tab, 17s)
   expect tab.count(css("dialog")) == 0 and tab.count(css(".hint")) == 0
 }
 
@@ -468,7 +445,7 @@ test "on a phone the controls fit, and keys alone can find a father and startle 
   bar = tab.bounding_box(css(".toolbar"))
   expect bar.x >= 0.0 and bar.x + bar.width <= 360.0
   expect tab.bounding_box("Wade").x > 360.0
-  tab.press_in("Wade", "enter")
+  open_card(tab, "Wade")
   expect 100.0 < tab.bounding_box("Wade").x < 260.0
   tab.press("u")
   wait(100ms)
@@ -495,7 +472,7 @@ test "at night the sky is dark, the nurseries still shine, and there are firefli
 test "when the GPU is lost and comes back, the world goes on from where it was" {
   set_time_limit(4m)
   tab = open_world()
-  skip(tab, 34s)
+  pass(tab, 34s)
   tab.lose_gpu(missing_for: 3s)
   wait(6s)
   draw(tab)
@@ -517,21 +494,21 @@ test "at high water the crowd floats on the sea" {
 test "a pause stops the world until it's touched, and a new visit begins the morning again" {
   set_time_limit(4m)
   tab = open_world()
-  tab.press_in("Silas", "enter")
+  open_card(tab, "Silas")
   pass(tab, 2s)
   tab.click("Pause")
   paused = tab.texts(css(".father-card dd"))
-  expect paused[5] == "2 carried, 0.2 used, 0.0 released"
+  expect card_row(tab, "In all") == "2 carried, 0.2 used, 0.0 released"
   pass(tab, 5s)
   expect tab.texts(css(".father-card dd")) == paused
 
   hold(tab, 20.0, -30.0, 10ms)
-  expect tab.attribute("Pause", "aria-pressed") == "false"
+  expect not is_paused(tab)
   pass(tab, 30s)
   expect tab.texts(css(".tally")) == ["104 hatched, 0 lost"]
 
   tab.reload()
-  wait(50ms)
+  wait(loading_time)
   expect tab.texts(css(".masthead p")) == ["Tide 1: low water", "0 hatched, 0 lost"]
 }
 
@@ -539,13 +516,13 @@ test "a pause stops the world until it's touched, and a new visit begins the mor
 fn is_otto_dug_under(tab: BrowserTab) -> Bool {
   pass(tab, 13s)
   expect tab.texts(css(".tide")) == ["Tide 1: low water"]
-  tab.texts(css(".tag small"))[1] == "Waiting out the tide"
+  activity_of(tab, "Otto") == "Waiting out the tide"
 }
 
 test "the key's digging stops, though the card is closed and the key is pressed again" {
   set_time_limit(4m)
   tab = open_world()
-  tab.press_in("Otto", "enter")
+  open_card(tab, "Otto")
   tab.press("d")
   tab.press("u")
   wait(100ms)
@@ -559,26 +536,26 @@ type Distraction = close_card | startle | change_tool | choose_another | zoom
 // Digs at Otto's door with the key, and returns what his card says of the tides after the first.
 fn dig_despite(tab: BrowserTab, distraction: Distraction) -> Text {
   for key in ["+", "+", "d"] { tab.press(key) }
-  tab.press_in("Otto", "enter")
+  open_card(tab, "Otto")
   tab.press("u")
   wait(50ms)
   match distraction {
     :close_card => {
       tab.click("Close")
       tab.press("u")
-      tab.press_in("Otto", "enter")
+      open_card(tab, "Otto")
     }
     :startle => for key in ["s", "u", "d"] { tab.press(key) }
     :change_tool => tab.press("m")
-    :choose_another => tab.press_in("Wade", "enter")
+    :choose_another => open_card(tab, "Wade")
     :zoom => for key in ["-", "-", "right"] { tab.press(key) }
   }
 
   pass(tab, 1s)
-  if distraction == :choose_another { tab.press_in("Otto", "enter") }
+  if distraction == :choose_another { open_card(tab, "Otto") }
   tab.press("h")
   pass(tab, 18s)
-  tab.texts(css(".father-card dd"))[4]
+  card_row(tab, "Memory")
 }
 
 test "the key works the mud at one door for half a second, whatever is done meanwhile" {
@@ -596,7 +573,7 @@ test "the key works the mud at one door for half a second, whatever is done mean
   for distraction in Distraction.all {
     expect dig_despite(tab, distraction) == "Shut in for 36 s, 36 s, 36 s, {shut_for} s"
     tab.reload()
-    wait(50ms)
+    wait(loading_time)
   }
 }
 
@@ -636,10 +613,10 @@ test "a right click startles nobody" {
   tab = open_world()
   tab.right_click(css("canvas"))
   wait(100ms)
-  expect not tab.texts(css(".tag small")).has("Hiding")
+  expect not is_anyone_hiding(tab)
   tab.click(css("canvas"))
   wait(100ms)
-  expect tab.texts(css(".tag small")).has("Hiding")
+  expect is_anyone_hiding(tab)
 }
 
 // Any use of a tool wakes a paused world.
@@ -650,9 +627,9 @@ test "each tool answers to the main button, and not to the menu's" {
     tab.click(tool)
     tab.click("Pause")
     tab.right_click(css("canvas"))
-    expect tab.attribute("Pause", "aria-pressed") == "true"
+    expect is_paused(tab)
     tab.click(css("canvas"))
-    expect tab.attribute("Pause", "aria-pressed") == "false"
+    expect not is_paused(tab)
   }
 }
 
@@ -661,7 +638,8 @@ fn open_with_wide_tags() -> BrowserTab {
   tab = open_world()
   pass(tab, 11s)
   tab.press("p")
-  expect tab.texts(css(".tag small"))[2..4] == ["Defending the doorway", "Leaping for a mate"]
+  expect activity_of(tab, "Kip") == "Defending the doorway"
+  expect activity_of(tab, "Mungo") == "Leaping for a mate"
   tab
 }
 
@@ -693,10 +671,6 @@ test "in a window of any shape, no text falls off the bottom or overlaps other t
   }
 }
 
-pub fn table_shown(tab: BrowserTab) -> List<Text> {
-  tab.texts(css(".tide-table td")).chunks(7).list().map(row => row.join(" "))
-}
-
 fn marked_in(tab: BrowserTab, row: Int) -> Int {
   tab.count(css(".tide-table tbody tr:nth-child({row}) .unexpected"))
 }
@@ -726,10 +700,9 @@ test "the tide table opens and closes, marks the springs, and follows a delay wh
   expect table_shown(tab)[0] == "1 49 49 44 45 40 41" and table_shown(tab)[1..] == morning[1..]
   expect marked_in(tab, 1) == 6
   tab.press("t")
-  expect tab.count(css(".tide-table")) == 0
-    and tab.attribute("Tide table", "aria-pressed") == "false"
+  expect tab.count(css(".tide-table")) == 0 and not is_on(tab, "Tide table")
   tab.press("t")
-  expect tab.count(css(".tide-table")) == 1 and tab.attribute("Pause", "aria-pressed") == "true"
+  expect tab.count(css(".tide-table")) == 1 and is_paused(tab)
   tab.click("Tide table")
   expect tab.count(css(".tide-table")) == 0
 }
@@ -760,12 +733,12 @@ test "in a neap the table shows a door that's missed, until it's dug" {
   tab = open_world()
   tab.press("t")
   hurry_through(tab, at_start_of_tide(7).ticks + 60)
-  tab.press_in("Wade", "enter")
+  open_card(tab, "Wade")
   expect tab.texts(css(".tide")) == ["Tide 7 (neap): low water"]
   expect tab.texts(css(".tide-table td:first-child")).join(", ")
     == "7 (neap), 8, 9, 10 (spring), 11 (spring), 12, 13, 14 (neap)"
   expect table_shown(tab)[0] == "7 (neap) 20 21 9 10 – –"
-  expect sea_shown(tab) == "Won't reach his door until tide 8"
+  expect card_row(tab, "Sea") == "Won't reach his door until tide 8"
 
   tab.press("d")
   for _ in 0..2 {
@@ -773,7 +746,7 @@ test "in a neap the table shows a door that's missed, until it's dug" {
     wait(500ms)
   }
 
-  expect tab.texts(css(".tide-table td"))[6] != "–" and sea_shown(tab).starts_with("Reaches")
+  expect tab.texts(css(".tide-table td"))[6] != "–" and card_row(tab, "Sea").starts_with("Reaches")
 }
 
 test "a colony whose table and cards are open ends just as one that nobody looks at" {
@@ -782,7 +755,7 @@ test "a colony whose table and cards are open ends just as one that nobody looks
   tab = open_world()
   tab.press("t")
   for father in twin.fathers {
-    tab.press_in(father.name, "enter")
+    open_card(tab, father.name)
     hurry_through(tab, twin.ticks / 6)
   }
 
@@ -799,16 +772,14 @@ test "in a window of 1120 by 700 the table is above the highest door, and the to
   tab = open_world()
   tab.resize(1120, 700)
   for key in ["t", "p"] { tab.press(key) }
-  tab.press_in("Kip", "enter")
+  open_card(tab, "Kip")
 
   // Mud can be piled to a height of 34, and every nursery is below its door.
   table = tab.bounding_box(css(".tide-table"))
   expect table.y + table.height < (86.0 - 34.0) * 5.0
   expect not table.overlaps(tab.bounding_box(css(".father-card")))
-  tab.point_at(css("canvas"), table.x + 100.0, table.y + 100.0)
-  tab.pointer_down()
-  tab.pointer_up()
-  expect tab.attribute("Pause", "aria-pressed") == "false"
+  hold_mouse(tab, table.x + 100.0, table.y + 100.0)
+  expect not is_paused(tab)
 }
 
 // The heading is at its longest in a spring tide that's held.
@@ -820,7 +791,7 @@ test "in a window of any shape, the table, the card, the heading and the toolbar
   pass(tab, 47s)
   tab.press("p")
   expect tab.texts(css(".tide")) == ["Tide 2 (spring): the ebb is held back"]
-  tab.press_in("Kip", "enter")
+  open_card(tab, "Kip")
   for panels in [3, 4] {
     for (width, height) in window_shapes + [(390, 844), (930, 700), (1120, 700)] {
       tab.resize(width, height)
@@ -844,42 +815,40 @@ test "in a window of any shape, the table, the card, the heading and the toolbar
 
 const toss = "Toss him a worm"
 
-fn belly_shown(tab: BrowserTab) -> Text { tab.texts(css(".father-card dd"))[2] }
-
 test "the button tosses Wade a worm, and his tag and card say that he's eating it" {
   set_time_limit(4m)
   tab = open_world()
-  tab.press_in("Wade", "enter")
+  open_card(tab, "Wade")
   tab.click(toss)
   wait(50ms)
   expect tab.texts(css(".tag small")).find("Eating a worm") == 5 and tab.is_disabled(toss)
   expect tab.texts(css(".father-card header span")) == ["Eating a worm"]
   pass(tab, 2800ms)
-  expect belly_shown(tab) == "93% full" and not tab.is_disabled(toss)
-  expect tab.texts(css(".father-card dd"))[3] == "0 s on air, 1 s on food, 0 s on defense"
+  expect card_row(tab, "Belly") == "93% full" and not tab.is_disabled(toss)
+  expect card_row(tab, "Low tide") == "0 s on air, 1 s on food, 0 s on defense"
 }
 
 test "three presses of W toss one worm, and leave a paused world paused" {
   set_time_limit(4m)
   tab = open_world()
   tab.press("p")
-  tab.press_in("Wade", "enter")
-  before = belly_shown(tab)
+  open_card(tab, "Wade")
+  before = card_row(tab, "Belly")
   expect not tab.is_disabled(toss)
   for _ in 0..3 { tab.press("w") }
   pass(tab, 2s)
-  expect tab.is_disabled(toss) and tab.attribute("Pause", "aria-pressed") == "true"
-  expect belly_shown(tab) == before
+  expect tab.is_disabled(toss) and is_paused(tab)
+  expect card_row(tab, "Belly") == before
 
   // A second worm would have filled him.
   tab.press("p")
   pass(tab, 2900ms)
-  expect belly_shown(tab) == "93% full" and not tab.is_disabled(toss)
+  expect card_row(tab, "Belly") == "93% full" and not tab.is_disabled(toss)
 
   // The button leaves the world paused too, and the keys still work once it's disabled.
   tab.press("p")
   tab.click(toss)
-  expect tab.is_disabled(toss) and tab.attribute("Pause", "aria-pressed") == "true"
+  expect tab.is_disabled(toss) and is_paused(tab)
   tab.press("p")
   wait(50ms)
   expect tab.texts(css(".father-card header span")) == ["Eating a worm"]
@@ -888,16 +857,16 @@ test "three presses of W toss one worm, and leave a paused world paused" {
 test "W tosses nothing with no father chosen, or to a door that's covered" {
   set_time_limit(4m)
   tab = open_world()
-  tab.press_in("Wade", "enter")
+  open_card(tab, "Wade")
   tab.click("Close")
   tab.press("w")
   for name in ["Otto", "Kip", "Mungo", "Silas", "Wade", "Bram"] {
-    tab.press_in(name, "enter")
+    open_card(tab, name)
     expect not tab.is_disabled(toss)
   }
 
   pass(tab, 30s)
-  expect sea_shown(tab) == "Leaves his door in 27 s" and tab.is_disabled(toss)
+  expect card_row(tab, "Sea") == "Leaves his door in 27 s" and tab.is_disabled(toss)
   tab.press("w")
   expect tab.count(css(".has-worm")) == 0
   pass(tab, 28s)
@@ -907,7 +876,7 @@ test "W tosses nothing with no father chosen, or to a door that's covered" {
 test "in a window of any shape, the worm's button is a finger's size and needs no scrolling" {
   set_time_limit(4m)
   tab = open_with_wide_tags()
-  tab.press_in("Kip", "enter")
+  open_card(tab, "Kip")
 
   // The table opens, a worm is tossed, and the table closes.
   for key in ["", "t", "w", "t"] {
@@ -938,20 +907,18 @@ test "a pink worm is drawn at his door, even while paused, and wriggles until it
   set_time_limit(4m)
   (tab, twin) = (open_world(), World.new())
   tab.press("p")
-  tab.press_in("Wade", "enter")
+  open_card(tab, "Wade")
   tab.press("w")
   tab.click("Close")
   draw(tab)
   expect has_worm_at(tab, 175, twin) and not has_worm_at(tab, 146, twin)
   before = pink_above(tab, 180, twin.flats.height_at(180))
 
-  tab.set_gpu_drawing(false)
   tab.press("p")
   wait(350ms)
   draw(tab)
   expect has_worm_at(tab, 175, twin) and pink_above(tab, 180, twin.flats.height_at(180)) != before
 
-  tab.set_gpu_drawing(false)
   pass(tab, 2500ms)
   draw(tab)
   expect not has_worm_at(tab, 175, twin)
@@ -964,20 +931,20 @@ test "a worm stays on the surface of mud that's piled under it" {
   for _ in 0..30 { twin.shape(146, 1) }
   expect twin.flats.height_at(149) > World.new().flats.height_at(149) + 3
   tab = open_world()
-  tab.press_in("Silas", "enter")
+  open_card(tab, "Silas")
   for key in ["w", "m", "u"] { tab.press(key) }
   tab.click("Close")
   pass(tab, 1s)
   draw(tab)
   expect has_worm_at(tab, 146, twin) and not has_worm_at(tab, 146, World.new())
-  expect tab.texts(css(".tag small"))[4] == "Carrying air"
+  expect activity_of(tab, "Silas") == "Carrying air"
 }
 
 test "in a window of any shape, the card ends above the worm at the highest door" {
   set_time_limit(4m)
   tab = open_world()
   tab.press("p")
-  tab.press_in("Silas", "enter")
+  open_card(tab, "Silas")
   tab.press("w")
 
   // The top of his worm is at a height of 18, and the middle of the window is at 16.

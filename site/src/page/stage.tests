@@ -1,20 +1,9 @@
 // What fingers do to the page. A place is in pixels from the window's top left.
-import test_tabs { BoundingBox, BrowserTab, css, open_blank_tab, wait }
+import test_tabs { BoundingBox, BrowserTab, css, wait }
 
-import ../app { pass, table_shown }
+import ./viewer { card_name, is_anyone_hiding, is_on, is_paused, open_phone, pass, table_shown }
 
 with test_tabs
-
-fn open_phone() -> BrowserTab {
-  tab = open_blank_tab()
-  tab.add_gpu()
-  tab.add_touch_screen()
-  tab.resize(390, 664)
-  tab.set_gpu_drawing(false)
-  tab.visit("/")
-  wait(50ms)
-  tab
-}
 
 // A step has to name an element that's in use, and measures from its corner.
 fn frame_of(tab: BrowserTab) -> (Text, BoundingBox) {
@@ -47,7 +36,7 @@ test "a pinch on Kip's card leaves the title and the toolbar where they were" {
   land(tab, 230.0, 230.0, finger: 2)
   slide(tab, 100.0, 230.0)
   slide(tab, 280.0, 230.0, finger: 2)
-  expect title_and_toolbar(tab) == before and tab.texts(css(".father-card h2")) == ["Kip"]
+  expect title_and_toolbar(tab) == before and card_name(tab) == "Kip"
 }
 
 // The news of two hatchings is showing, and the world is paused with this much open over it.
@@ -113,8 +102,6 @@ fn tides_shown(tab: BrowserTab) -> List<Text> {
   rows
 }
 
-fn is_paused(tab: BrowserTab) -> Bool { tab.attribute("Pause", "aria-pressed") == "true" }
-
 fn lift_both(tab: BrowserTab) {
   for finger in [1, 2] { tab.finger_up(finger: finger) }
 }
@@ -134,8 +121,8 @@ test "a pinch on Kip's name and his burrow zooms, and neither digs nor startles"
   lift_both(tab)
   wait(100ms)
   expect tides_shown(tab)[5] == "6 (neap) 29 30 21 22 – –"
-  expect closeness(tab) == 2.0 and tab.count(css(".father-card")) == 0
-  expect not tab.texts(css(".tag small")).has("Hiding")
+  expect closeness(tab) == 2.0 and card_name(tab) is none
+  expect not is_anyone_hiding(tab)
 }
 
 test "a pinch whose second finger is a tenth of a second late leaves the mud and a pause alone" {
@@ -199,7 +186,7 @@ test "fingers that land together change only the view, with any tool, however th
         tab.finger_up(finger: first_up)
         wait(250ms)
         tab.finger_up(finger: 3 - first_up)
-        expect is_paused(tab) and tab.count(css(".father-card")) == 0
+        expect is_paused(tab) and card_name(tab) is none
       }
     }
   }
@@ -227,7 +214,7 @@ test "Dig can still be tapped once a pinch has brought Kip's name down to it" {
   lift_both(tab)
   expect tab.bounding_box("Kip").overlaps(tab.bounding_box("Dig"))
   tab.tap("Dig")
-  expect tab.attribute("Dig", "aria-pressed") == "true"
+  expect is_on(tab, "Dig")
 }
 
 // Pointing at a button fails if something else lies over that point.
@@ -293,10 +280,10 @@ test "one finger on a name opens his card if it taps, and never works a tool or 
   slide(tab, 160.0, 470.0)
   wait(500ms)
   tab.finger_up()
-  expect tab.count(css(".father-card")) == 0
+  expect card_name(tab) is none
   tab.tap("Kip")
   wait(500ms)
-  expect tab.texts(css(".father-card h2")) == ["Kip"] and is_paused(tab)
+  expect card_name(tab) == "Kip" and is_paused(tab)
   expect (tides_shown(tab), tab.bounding_box("Kip")) == before
 }
 
@@ -307,7 +294,7 @@ test "a mouse digs at once, and a press on a name that's let go elsewhere opens 
   tab.pointer_down()
   tab.point_at(css("canvas"), 110.0, 470.0)
   tab.pointer_up()
-  expect is_paused(tab) and tab.count(css(".father-card")) == 0
+  expect is_paused(tab) and card_name(tab) is none
   tab.pointer_down()
   expect not is_paused(tab)
   wait(100ms)
@@ -359,7 +346,7 @@ test "at 33 seconds two hatchings cover no name, and a tap on Kip's opens his ca
       == ["Wade's 48 eggs have hatched.", "Kip's 56 eggs have hatched."]
     expect is_news_clear(tab)
     tab.tap("Kip")
-    expect tab.texts(css(".father-card h2")) == ["Kip"]
+    expect card_name(tab) == "Kip"
     tab.tap("Close")
   }
 }
