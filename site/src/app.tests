@@ -1,8 +1,8 @@
 // The page as a whole.
 import test_tabs { BrowserTab, css, open_tab, wait }
 
-import ./life/world { World, at_start_of_tide }
-import ./page/viewer { activity_of, card_name, card_row, card_selector, hold_mouse, is_anyone_hiding, is_on, is_paused, loading_time, open_card, open_world, pass, table_shown }
+import ./life/world { World }
+import ./page/viewer { activity_of, card_name, card_row, hold_mouse, is_anyone_hiding, is_paused, loading_time, open_card, open_with_wide_tags, open_world, pass, window_shapes }
 
 with test_tabs
 
@@ -45,96 +45,6 @@ test "the tags, the card and the tally say what's happening" {
   expect card_name(tab) is none
   expect tab.is_visible("Wade's 48 eggs have hatched.")
   expect tab.texts(css(".masthead p")) == ["Tide 1: coming in", "104 hatched, 0 lost"]
-}
-
-// How much of the bar in one of the card's rows these parts fill, as a percentage.
-fn bar_shown(tab: BrowserTab, label: Str, parts: Str = "span") -> F64 {
-  bar = "{card_selector(tab, label)} .bar"
-  filled = tab.bounding_boxes(css("{bar} {parts}")).sum(part => part.width)
-  filled / tab.bounding_box(css(bar)).width * 100.0
-}
-
-test "Mungo's card says what he wants before he courts, and he carries air until he has it" {
-  set_time_limit(4m)
-  tab = open_world()
-  open_card(tab, "Mungo")
-  expect card_row(tab, "Oxygen") == "2.0 mouthfuls, and he wants 2.3 before he courts"
-  expect 86.0 <= bar_shown(tab, "Oxygen") <= 87.0
-  expect tab.texts(css(".father-card header span")) == ["Carrying air"]
-  pass(tab, 2s)
-  expect card_row(tab, "Oxygen") == "3.0 mouthfuls, enough to court"
-  expect bar_shown(tab, "Oxygen") == 100.0
-  expect tab.texts(css(".father-card header span")) == ["Leaping for a mate"]
-}
-
-test "a card says when the sea will come and go, and follows a delay even while paused" {
-  set_time_limit(4m)
-  tab = open_world()
-  open_card(tab, "Kip")
-  expect card_row(tab, "Sea") == "Reaches his door in 25 s, and stays 29 s"
-  pass(tab, 30s)
-  tab.press("p")
-  open_card(tab, "Bram")
-  expect card_row(tab, "Sea") == "Leaves his door in 27 s"
-  tab.press("e")
-  expect card_row(tab, "Sea") == "Leaves his door in 42 s"
-}
-
-test "a card says how long the air lasts, but only if there are eggs" {
-  set_time_limit(4m)
-  tab = open_world()
-  open_card(tab, "Bram")
-  labels: List<Text> = ["Brood", "Oxygen", "Belly", "Low tide", "Memory", "In all", "Sea"]
-  expect tab.texts(css(".father-card dt")) == labels + ["Air"]
-  expect card_row(tab, "Air") == "Lasts 42 s"
-  open_card(tab, "Mungo")
-  expect tab.texts(css(".father-card dt")) == labels
-}
-
-// What the open card says of the brood, and how full its ripeness bar is drawn, as a percentage.
-fn brood_shown(tab: BrowserTab) -> (Text, F64) {
-  (card_row(tab, "Brood"), bar_shown(tab, "Brood", parts: ".ripeness").round())
-}
-
-test "the ripeness bar is empty before a first brood, and from a hatch until the next is laid" {
-  set_time_limit(4m)
-  tab = open_world()
-  open_card(tab, "Mungo")
-  pass(tab, 5s)
-  expect brood_shown(tab) == ("No eggs", 0.0)
-  open_card(tab, "Kip")
-  pass(tab, 15s)
-  expect brood_shown(tab) == ("56 eggs, ready to hatch", 100.0)
-  pass(tab, 40s)
-  expect brood_shown(tab) == ("No eggs", 0.0)
-  pass(tab, 18s)
-  expect brood_shown(tab) == ("No eggs", 0.0)
-  pass(tab, 42s)
-  expect brood_shown(tab) == ("50 eggs, newly laid", 23.0)
-  pass(tab, 30s)
-  expect tab.texts(css(".tally")) == ["206 hatched, 0 lost"]
-}
-
-test "the ripeness bar stays empty after a brood has died" {
-  set_time_limit(4m)
-  tab = open_world()
-  for _ in 0..3 { tab.click("Delay the ebb") }
-  open_card(tab, "Silas")
-  pass(tab, 125s)
-  expect brood_shown(tab) == ("No eggs", 0.0)
-}
-
-test "the ripeness bar stays empty for a father who's kept from courting" {
-  set_time_limit(4m)
-  tab = open_world()
-  open_card(tab, "Mungo")
-  tab.set_frame_rate(5)
-  for elapsed in 0..200 by 3 {
-    tab.press("u")
-    wait(1s * min(3, 200 - elapsed))
-  }
-
-  expect brood_shown(tab) == ("No eggs", 0.0)
 }
 
 test "eggs that suffocate during a flood get a warning and a marked tag, even in a hurry" {
@@ -340,16 +250,6 @@ test "each tool answers to the main button, and not to the menu's" {
   }
 }
 
-// Kip is defending his doorway and Mungo is leaping for a mate, which make the two widest tags.
-fn open_with_wide_tags() -> BrowserTab {
-  tab = open_world()
-  pass(tab, 11s)
-  tab.press("p")
-  expect activity_of(tab, "Kip") == "Defending the doorway"
-  expect activity_of(tab, "Mungo") == "Leaping for a mate"
-  tab
-}
-
 test "on a phone that's on its side, neighbors' tags stay apart" {
   set_time_limit(4m)
   tab = open_with_wide_tags()
@@ -357,11 +257,6 @@ test "on a phone that's on its side, neighbors' tags stay apart" {
   wait(50ms)
   expect not tab.bounding_box("Kip").overlaps(tab.bounding_box("Mungo"))
 }
-
-const window_shapes: List<(Int, Int)> = [
-  (320, 568), (360, 740), (768, 1024), (568, 320), (667, 375), (844, 390), (900, 500), (1024, 600),
-  (1366, 650), (1440, 790),
-]
 
 test "in a window of any shape, no text falls off the bottom or overlaps other text" {
   set_time_limit(4m)
@@ -376,117 +271,6 @@ test "in a window of any shape, no text falls off the bottom or overlaps other t
       for other in boxes[..k] { expect not box.overlaps(other) }
     }
   }
-}
-
-fn marked_in(tab: BrowserTab, row: Int) -> Int {
-  tab.count(css(".tide-table tbody tr:nth-child({row}) .unexpected"))
-}
-
-test "the tide table opens and closes, marks the springs, and follows a delay while paused" {
-  set_time_limit(4m)
-  tab = open_world()
-  tab.press("p")
-  expect tab.count(css(".tide-table")) == 0
-  tab.click("Tide table")
-  expect tab.texts(css(".tide-table th"))
-    == ["Tide", "Bram", "Otto", "Kip", "Mungo", "Silas", "Wade"]
-  morning = table_shown(tab)
-  expect morning == [
-    "1 34 34 29 30 25 26",
-    "2 (spring) 56 57 52 53 48 49",
-    "3 (spring) 52 52 47 48 43 44",
-    "4 39 40 35 35 30 31",
-    "5 35 35 29 29 23 24",
-    "6 (neap) 29 30 21 22 – –",
-    "7 (neap) 20 21 9 10 – –",
-    "8 33 33 27 28 22 23",
-  ]
-
-  expect List.filled_by(8, k => marked_in(tab, k + 1)) == [0, 6, 6, 0, 0, 0, 0, 0]
-  tab.click("Delay the ebb")
-  expect table_shown(tab)[0] == "1 49 49 44 45 40 41" and table_shown(tab)[1..] == morning[1..]
-  expect marked_in(tab, 1) == 6
-  tab.press("t")
-  expect tab.count(css(".tide-table")) == 0 and not is_on(tab, "Tide table")
-  tab.press("t")
-  expect tab.count(css(".tide-table")) == 1 and is_paused(tab)
-  tab.click("Tide table")
-  expect tab.count(css(".tide-table")) == 0
-}
-
-test "a delay marks the doors that are covered, and the marks stay as their times run down" {
-  set_time_limit(4m)
-  tab = open_world()
-  tab.press("t")
-  pass(tab, 40s)
-  expect marked_in(tab, 1) == 0
-  tab.press("e")
-  expect marked_in(tab, 1) == 6
-  pass(tab, 24950ms)
-  expect table_shown(tab)[0] == "1 7 7 4 5 2 3" and marked_in(tab, 1) == 6
-}
-
-// Hurries the page through about this many ticks, at 48 to a frame.
-fn hurry_through(tab: BrowserTab, ticks: Int) {
-  tab.set_frame_rate(5)
-  tab.press("h")
-  wait(200ms * ticks.ceil_div(48))
-  tab.press("h")
-  tab.set_frame_rate(60)
-}
-
-test "in a neap the table shows a door that's missed, until it's dug" {
-  set_time_limit(16m)
-  tab = open_world()
-  tab.press("t")
-  hurry_through(tab, at_start_of_tide(7).ticks + 60)
-  open_card(tab, "Wade")
-  expect tab.texts(css(".tide")) == ["Tide 7 (neap): low water"]
-  expect tab.texts(css(".tide-table td:first-child")).join(", ")
-    == "7 (neap), 8, 9, 10 (spring), 11 (spring), 12, 13, 14 (neap)"
-  expect table_shown(tab)[0] == "7 (neap) 20 21 9 10 – –"
-  expect card_row(tab, "Sea") == "Won't reach his door until tide 8"
-
-  tab.press("d")
-  for _ in 0..2 {
-    tab.press("u")
-    wait(500ms)
-  }
-
-  expect tab.texts(css(".tide-table td"))[6] != "–" and card_row(tab, "Sea").starts_with("Reaches")
-}
-
-test "a colony whose table and cards are open ends just as one that nobody looks at" {
-  set_time_limit(32m)
-  twin = at_start_of_tide(25)
-  tab = open_world()
-  tab.press("t")
-  for father in twin.fathers {
-    open_card(tab, father.name)
-    hurry_through(tab, twin.ticks / 6)
-  }
-
-  // The page is a few seconds ahead of its twin, at a low water when nothing hatches or dies.
-  (hatched, lost) =
-    (twin.fathers.sum(one => one.nest.hatched), twin.fathers.sum(one => one.nest.lost))
-  expect tab.texts(css(".masthead p"))
-    == ["Tide 25: low water", "{hatched.with_commas()} hatched, {lost} lost"]
-  expect tab.texts(css(".tally")) == ["2,285 hatched, 129 lost"]
-}
-
-test "in a window of 1120 by 700 the table is above the highest door, and the tools work under it" {
-  set_time_limit(4m)
-  tab = open_world()
-  tab.resize(1120, 700)
-  for key in ["t", "p"] { tab.press(key) }
-  open_card(tab, "Kip")
-
-  // Mud can be piled to a height of 34, and every nursery is below its door.
-  table = tab.bounding_box(css(".tide-table"))
-  expect table.y + table.height < (86.0 - 34.0) * 5.0
-  expect not table.overlaps(tab.bounding_box(css(".father-card")))
-  hold_mouse(tab, table.x + 100.0, table.y + 100.0)
-  expect not is_paused(tab)
 }
 
 // The heading is at its longest in a spring tide that's held.
@@ -517,100 +301,5 @@ test "in a window of any shape, the table, the card, the heading and the toolbar
     }
 
     tab.press("t")
-  }
-}
-
-const toss = "Toss him a worm"
-
-test "the button tosses Wade a worm, and his tag and card say that he's eating it" {
-  set_time_limit(4m)
-  tab = open_world()
-  open_card(tab, "Wade")
-  tab.click(toss)
-  wait(50ms)
-  expect tab.texts(css(".tag small")).find("Eating a worm") == 5 and tab.is_disabled(toss)
-  expect tab.texts(css(".father-card header span")) == ["Eating a worm"]
-  pass(tab, 2800ms)
-  expect card_row(tab, "Belly") == "93% full" and not tab.is_disabled(toss)
-  expect card_row(tab, "Low tide") == "0 s on air, 1 s on food, 0 s on defense"
-}
-
-test "three presses of W toss one worm, and leave a paused world paused" {
-  set_time_limit(4m)
-  tab = open_world()
-  tab.press("p")
-  open_card(tab, "Wade")
-  before = card_row(tab, "Belly")
-  expect not tab.is_disabled(toss)
-  for _ in 0..3 { tab.press("w") }
-  pass(tab, 2s)
-  expect tab.is_disabled(toss) and is_paused(tab)
-  expect card_row(tab, "Belly") == before
-
-  // A second worm would have filled him.
-  tab.press("p")
-  pass(tab, 2900ms)
-  expect card_row(tab, "Belly") == "93% full" and not tab.is_disabled(toss)
-
-  // The button leaves the world paused too, and the keys still work once it's disabled.
-  tab.press("p")
-  tab.click(toss)
-  expect tab.is_disabled(toss) and is_paused(tab)
-  tab.press("p")
-  wait(50ms)
-  expect tab.texts(css(".father-card header span")) == ["Eating a worm"]
-}
-
-test "W tosses nothing with no father chosen, or to a door that's covered" {
-  set_time_limit(4m)
-  tab = open_world()
-  open_card(tab, "Wade")
-  tab.click("Close")
-  tab.press("w")
-  for name in ["Otto", "Kip", "Mungo", "Silas", "Wade", "Bram"] {
-    open_card(tab, name)
-    expect not tab.is_disabled(toss)
-  }
-
-  pass(tab, 30s)
-  expect card_row(tab, "Sea") == "Leaves his door in 27 s" and tab.is_disabled(toss)
-  tab.press("w")
-  expect tab.count(css(".has-worm")) == 0
-  pass(tab, 28s)
-  expect not tab.is_disabled(toss)
-}
-
-test "in a window of any shape, the worm's button is a finger's size and needs no scrolling" {
-  set_time_limit(4m)
-  tab = open_with_wide_tags()
-  open_card(tab, "Kip")
-
-  // The table opens, a worm is tossed, and the table closes.
-  for key in ["", "t", "w", "t"] {
-    if key != "" { tab.press(key) }
-    for (width, height) in window_shapes {
-      tab.resize(width, height)
-      wait(20ms)
-      (card, button) = (tab.bounding_box(css(".father-card")), tab.bounding_box(toss))
-      expect button.width >= 44.0 and button.height >= 44.0
-      expect button.y >= card.y and button.y + button.height <= card.y + card.height
-      expect not tab.overflows_horizontally(css(".father-card"))
-    }
-  }
-}
-
-test "in a window of any shape, the card ends above the worm at the highest door" {
-  set_time_limit(4m)
-  tab = open_world()
-  tab.press("p")
-  open_card(tab, "Silas")
-  tab.press("w")
-
-  // The top of his worm is at a height of 18, and the middle of the window is at 16.
-  for (width, height) in window_shapes + [(375, 667), (1120, 700)] {
-    tab.resize(width, height)
-    wait(20ms)
-    card = tab.bounding_box(css(".father-card"))
-    expect card.y + card.height < F64(height) * 0.487
   }
 }

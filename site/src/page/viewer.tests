@@ -83,3 +83,20 @@ pub fn card_row(tab: BrowserTab, label: Str) -> Text {
 pub fn table_shown(tab: BrowserTab) -> List<Text> {
   tab.texts(css(".tide-table td")).chunks(7).list().map(row => row.join(" "))
 }
+
+// ## Laying out the page
+
+pub const window_shapes: List<(Int, Int)> = [
+  (320, 568), (360, 740), (768, 1024), (568, 320), (667, 375), (844, 390), (900, 500), (1024, 600),
+  (1366, 650), (1440, 790),
+]
+
+// Kip is defending his doorway and Mungo is leaping for a mate, which make the two widest tags.
+pub fn open_with_wide_tags() -> BrowserTab {
+  tab = open_world()
+  pass(tab, 11s)
+  tab.press("p")
+  expect activity_of(tab, "Kip") == "Defending the doorway"
+  expect activity_of(tab, "Mungo") == "Leaping for a mate"
+  tab
+}
