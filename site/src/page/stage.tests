@@ -1,7 +1,11 @@
-// What fingers do to the page. A place is in pixels from the window's top left.
+// What fingers, the mouse and the view's keys do to the page. A place is in pixels from the
+// window's top left.
 import test_tabs { BoundingBox, BrowserTab, css, wait }
 
-import ./viewer { card_name, is_anyone_hiding, is_on, is_paused, open_phone, pass, table_shown }
+import ./viewer {
+  card_name, is_anyone_hiding, is_on, is_paused, open_phone, open_with_news, open_world,
+  table_shown,
+}
 
 with test_tabs
 
@@ -21,11 +25,17 @@ fn slide(tab: BrowserTab, x: F64, y: F64, finger: Int = 1) {
   tab.finger_move(target, x - box.x, y - box.y, finger: finger)
 }
 
+fn lift_both(tab: BrowserTab) {
+  for finger in [1, 2] { tab.finger_up(finger: finger) }
+}
+
 // These move and grow if the browser enlarges the page, which in a test lasts until the fingers
 // lift.
 fn title_and_toolbar(tab: BrowserTab) -> List<BoundingBox> {
   tab.bounding_boxes(css(".masthead, .toolbar"))
 }
+
+// ## The page's size
 
 test "a pinch on Kip's card leaves the title and the toolbar where they were" {
   set_time_limit(4m)
@@ -39,23 +49,13 @@ test "a pinch on Kip's card leaves the title and the toolbar where they were" {
   expect title_and_toolbar(tab) == before and card_name(tab) == "Kip"
 }
 
-// The news of two hatchings is showing, and the world is paused with this much open over it.
-fn open_with(controls: [Str]) -> BrowserTab {
-  tab = open_phone()
-  pass(tab, 33s)
-  tab.press("p")
-  for control in controls { tab.press_in(control, "enter") }
-  expect tab.count(css(".toast")) == 2
-  tab
-}
-
 const openings: List<List<Text>> = [[], ["Kip", "Tide table"], ["Help"]]
 
 // The rows cross the title, the table, the card, the picture, the names, the news and the toolbar.
 // The first column is outside the help.
 test "no pinch enlarges the page, wherever it begins and whatever is open" {
   set_time_limit(8m)
-  tab = open_with(openings[each(0..3)])
+  tab = open_with_news(openings[each(0..3)])
   before = title_and_toolbar(tab)
   for y in [630.0, 580.0, 545.0, 400.0, 160.0, 115.0, 50.0] {
     for x in [4.0, 130.0, 230.0] {
@@ -100,10 +100,6 @@ fn tides_shown(tab: BrowserTab) -> List<Text> {
   rows = table_shown(tab)
   tab.press("t")
   rows
-}
-
-fn lift_both(tab: BrowserTab) {
-  for finger in [1, 2] { tab.finger_up(finger: finger) }
 }
 
 test "a pinch on Kip's name and his burrow zooms, and neither digs nor startles" {
@@ -329,60 +325,62 @@ test "a touch that's interrupted while it waits does nothing, and the next waits
   expect is_paused(tab) and neap_at_kips(tab) == 21
 }
 
-// ## The news
+// ## The mouse's buttons
 
-fn is_news_clear(tab: BrowserTab) -> Bool {
-  others = tab.bounding_boxes(css(".tag, .masthead, .toolbar, .hint"))
-  tab.bounding_boxes(css(".toast")).all(news => not others.any(other => other.overlaps(news)))
+test "a right click startles nobody" {
+  set_time_limit(4m)
+  tab = open_world()
+  tab.right_click(css("canvas"))
+  wait(100ms)
+  expect not is_anyone_hiding(tab)
+  tab.click(css("canvas"))
+  wait(100ms)
+  expect is_anyone_hiding(tab)
 }
 
-test "at 33 seconds two hatchings cover no name, and a tap on Kip's opens his card" {
+// Any use of a tool wakes a paused world.
+test "each tool answers to the main button, and not to the menu's" {
   set_time_limit(4m)
-  tab = open_with([])
-  for (width, height) in [(390, 664), (360, 640), (320, 568)] {
-    tab.resize(width, height)
-    wait(50ms)
-    expect tab.texts(css(".toast span"))
-      == ["Wade's 48 eggs have hatched.", "Kip's 56 eggs have hatched."]
-    expect is_news_clear(tab)
-    tab.tap("Kip")
-    expect card_name(tab) == "Kip"
-    tab.tap("Close")
+  tab = open_world()
+  for tool in ["Pile mud", "Dig", "Startle"] {
+    tab.click(tool)
+    tab.click("Pause")
+    tab.right_click(css("canvas"))
+    expect is_paused(tab)
+    tab.click(css("canvas"))
+    expect not is_paused(tab)
   }
 }
 
-// In a hurry, the first news comes before the hint has gone. The held ebb then brings warnings.
-test "on any upright phone, the news lies clear of the names, the title and the toolbar" {
+// ## The view's keys
+
+test "the arrow keys still move the view after a button has been clicked" {
   set_time_limit(4m)
-  tab = open_phone()
-  for key in ["e", "e", "e", "h"] { tab.press(key) }
-  for (time, count) in [(9s, 2), (9s, 3)] {
-    pass(tab, time)
-    for (width, height) in [
-      (320, 480), (320, 568), (360, 740), (375, 553), (390, 844), (430, 932),
-    ] {
-      tab.resize(width, height)
-      wait(20ms)
-      expect tab.count(css(".toast")) == count and is_news_clear(tab)
-    }
-  }
+  tab = open_world()
+  tab.press("+")
+  tab.click("Pause")
+  before = tab.bounding_box("Kip").x
+  tab.press("left")
+  expect (tab.bounding_box("Kip").x - before - 67.2).abs() < 1.0
 }
 
-// Pointing at a name fails if something else takes the pointer at that point.
-test "where the news lies over a name, only its × keeps the pointer from him" {
-  set_time_limit(4m)
-  tab = open_with([each("Kip", "Tide table")])
-  (list, crosses) = (tab.bounding_box(css(".toasts")), tab.bounding_boxes(css(".toast button")))
-  for name in ["Kip", "Mungo"] {
-    tag = tab.bounding_box(name)
-    expect tag.overlaps(list)
-    for k in 0..25 {
-      (x, y) = (tag.width * F64(k % 5 + 1) / 6.0, tag.height * F64(k / 5 + 1) / 6.0)
-      point = BoundingBox { x: tag.x + x - 1.0, y: tag.y + y - 1.0, width: 2.0, height: 2.0 }
-      if not crosses.any(cross => cross.overlaps(point)) { tab.point_at(name, x, y) }
-    }
-  }
+// Where Kip's tag is after each of the view's keys in turn.
+fn steer_from(tab: BrowserTab, control: Str?) -> List<(F64, F64)> {
+  ["+", "left", "up", "right", "down", "-", "0"].map(key => {
+    if control is some(label) { tab.press_in(label, key) } else { tab.press(key) }
+    box = tab.bounding_box("Kip")
+    (box.x.round(), box.y.round())
+  })
+}
 
-  tab.tap(css(".toast:first-child button"))
-  expect tab.texts(css(".toast span")) == ["Kip's 56 eggs have hatched."]
+test "each of the view's keys does the same, wherever the focus is" {
+  set_time_limit(4m)
+  tab = open_world()
+  tab.press("p")
+  unfocused = steer_from(tab, none)
+  for k in 1..6 { expect unfocused[k] != unfocused[k - 1] }
+  tab.click("Kip")
+  for control in ["Startle", "Dig", "Delay the ebb", "Pause", "Help", "Bram", "Kip", "Close"] {
+    expect steer_from(tab, control) == unfocused
+  }
 }

@@ -86,6 +86,16 @@ pub fn table_shown(tab: BrowserTab) -> List<Text> {
 
 // ## Laying out the page
 
+// The news of two hatchings is showing, and the world is paused with this much open over it.
+pub fn open_with_news(controls: [Str]) -> BrowserTab {
+  tab = open_phone()
+  pass(tab, 33s)
+  tab.press("p")
+  for control in controls { tab.press_in(control, "enter") }
+  expect tab.count(css(".toast")) == 2
+  tab
+}
+
 pub const window_shapes: List<(Int, Int)> = [
   (320, 568), (360, 740), (768, 1024), (568, 320), (667, 375), (844, 390), (900, 500), (1024, 600),
   (1366, 650), (1440, 790),
