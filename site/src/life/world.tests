@@ -344,6 +344,30 @@ test "with no worm tossed, every father reaches tide 25 as he always has" {
   ]
 }
 
+test "a worm, digging, a startle and two delays bring the colony to tide 9 with just these books" {
+  set_time_limit(2m)
+  var world = World.new()
+  world.toss_worm(wade)
+  for _ in 0..60 {
+    world.shape(88, -1)
+    world.step()
+  }
+
+  run_for(edit world, 600 - world.ticks)
+  world.startle(world.fathers[4].burrow.door(world.flats))
+  run_for(edit world, 2400 - world.ticks)
+  for _ in 0..2 { world.delay_ebb() }
+  while world.tide.number < 9 { world.step() }
+  expect world.ticks == 45_480
+  books = world.fathers.map(
+    one => (one.nest.hatched, one.nest.lost, one.nest.chamber.mouthfuls, one.belly)
+  )
+  expect books == [
+    (96, 5, 62, 3753), (162, 0, 71, 7458), (155, 0, 63, 5991), (74, 37, 52, 7683),
+    (56, 46, 56, 7692), (154, 0, 68, 7179),
+  ]
+}
+
 test "fathers who are tossed every worm that they can be still keep their eggs alive" {
   var world = World.new()
   while world.tide.number == 1 {

@@ -2,8 +2,8 @@
 import test_tabs { BrowserTab, css, wait }
 
 import ./viewer {
-  card_row, card_selector, is_paused, open_card, open_with_wide_tags, open_world, pass,
-  window_shapes,
+  card_row, card_selector, is_paused, open_card, open_desktop, open_with_wide_tags, open_world,
+  pass, window_shapes,
 }
 
 with test_tabs
@@ -66,6 +66,16 @@ test "the ripeness bar stays empty for a father who's kept from courting" {
 }
 
 // ## The oxygen and the sea
+
+test "Silas's oxygen bar is silver for what he has, and then amber for what he lacks" {
+  set_time_limit(4m)
+  tab = open_desktop()
+  tab.press("p")
+  open_card(tab, "Silas")
+  expect card_row(tab, "Oxygen") == "1.0 mouthfuls, and he expects to need 2.7"
+  expect (bar_shown(tab, "Oxygen", parts: ".stocking") - 37.0).abs() <= 1.0
+  expect (bar_shown(tab, "Oxygen", parts: ".stocking + .lacking") - 63.0).abs() <= 1.0
+}
 
 test "Mungo's card says what he wants before he courts, and he carries air until he has it" {
   set_time_limit(4m)

@@ -22,3 +22,14 @@ test "the help opens and closes, and the first hint goes away" {
   pass(tab, 17s)
   expect tab.count(css("dialog")) == 0 and tab.count(css(".hint")) == 0
 }
+
+test "the first hint gives way to the tide table, unless there's room for it under the burrows" {
+  set_time_limit(4m)
+  (width, height, has_room) = each((1120, 700, false), (390, 844, false), (1440, 900, true))
+  tab = open_world(width: width, height: height)
+  expect tab.is_visible(css(".hint"))
+  tab.press("t")
+  expect tab.is_visible(css(".hint")) == has_room
+  tab.press("t")
+  expect tab.is_visible(css(".hint"))
+}

@@ -1,7 +1,9 @@
 // The world's pace.
 import test_tabs { css, wait }
 
-import ./viewer { card_row, hold_mouse, is_paused, loading_time, open_card, open_world, pass }
+import ./viewer {
+  card_row, hold_mouse, is_on, is_paused, loading_time, open_card, open_desktop, open_world, pass,
+}
 
 with test_tabs
 
@@ -24,4 +26,27 @@ test "a pause stops the world until it's touched, and a new visit begins the mor
   tab.reload()
   wait(loading_time)
   expect tab.texts(css(".masthead p")) == ["Tide 1: low water", "0 hatched, 0 lost"]
+}
+
+test "Hurry and Pause each turn the other off, and Pause twice leaves both off" {
+  set_time_limit(4m)
+  tab = open_desktop()
+  paces = ["h", "p", "p", "p", "h"].map(key => {
+    tab.press(key)
+    ["Hurry", "Pause"].filter(button => is_on(tab, button)).join(" and ")
+  })
+
+  expect paces == ["Hurry", "Pause", "", "Pause", "Hurry"]
+}
+
+test "the world keeps time at four frames a second, and no frame moves it by more than 250 ms" {
+  set_time_limit(4m)
+  (frame_rate, seconds_left) = each((4, [5].list()), (1, [19, 20].list()))
+  tab = open_desktop()
+  open_card(tab, "Kip")
+  expect card_row(tab, "Sea").starts_with("Reaches his door in 25 s")
+  tab.set_frame_rate(frame_rate)
+  wait(20s)
+  sea = card_row(tab, "Sea")
+  expect seconds_left.any(left => sea.starts_with("Reaches his door in {left} s"))
 }

@@ -2,10 +2,7 @@
 // window's top left.
 import test_tabs { BoundingBox, BrowserTab, css, wait }
 
-import ./viewer {
-  card_name, is_anyone_hiding, is_on, is_paused, open_phone, open_with_news, open_world,
-  table_shown,
-}
+import ./viewer { card_name, is_anyone_hiding, is_on, is_paused, open_phone, open_with_news, open_world, tides_shown }
 
 with test_tabs
 
@@ -92,14 +89,6 @@ fn closeness(tab: BrowserTab) -> F64 {
   (kip, mungo) = (tab.bounding_box("Kip"), tab.bounding_box("Mungo"))
   apart = mungo.x + mungo.width / 2.0 - kip.x - kip.width / 2.0
   (apart / (29.0 * 664.0 / 190.0)).round_to(1)
-}
-
-// The tide table's rows, which any mud that's moved at a door changes.
-fn tides_shown(tab: BrowserTab) -> List<Text> {
-  tab.press("t")
-  rows = table_shown(tab)
-  tab.press("t")
-  rows
 }
 
 test "a pinch on Kip's name and his burrow zooms, and neither digs nor startles" {

@@ -2,9 +2,26 @@
 import test_tabs { BrowserTab, css, wait }
 
 import ../life/world { World }
-import ./viewer { activity_of, card_row, loading_time, open_card, open_world, pass }
+import ./viewer {
+  activity_of, card_row, hold_mouse, loading_time, open_card, open_desktop, open_world, pass,
+  table_shown, tides_shown,
+}
 
 with test_tabs
+
+// Tide 6's row, after half a second of digging at Kip's door.
+const dug_at_kips = "6 (neap) 29 28 29 20 – –"
+
+// ## By the mouse
+
+test "half a second of the mouse digs as much in a hurry as otherwise" {
+  set_time_limit(4m)
+  tab = open_desktop()
+  tab.press("d")
+  if each(false, true) { tab.press("h") }
+  hold_mouse(tab, 440.0, 380.0, time: 500ms)
+  expect tides_shown(tab)[5] == dug_at_kips
+}
 
 // ## By the key
 
@@ -71,4 +88,26 @@ test "the key works the mud at one door for half a second, whatever is done mean
     tab.reload()
     wait(loading_time)
   }
+}
+
+test "a pause holds the key's digging, which then goes on and does as much as with no pause" {
+  set_time_limit(4m)
+  tab = open_desktop()
+  open_card(tab, "Kip")
+  for key in ["t", "d", "u"] { tab.press(key) }
+  wait(250ms)
+  if each(true, false) {
+    tab.press("p")
+    halfway = table_shown(tab)
+    for _ in 0..4 {
+      wait(500ms)
+      expect table_shown(tab) == halfway
+    }
+
+    expect halfway[5] != dug_at_kips
+    tab.press("p")
+  }
+
+  wait(300ms)
+  expect table_shown(tab)[5] == dug_at_kips
 }

@@ -19,6 +19,8 @@ pub fn open_world(width: Int = 672, height: Int = 420, is_touched: Bool = false)
   tab
 }
 
+pub fn open_desktop() -> BrowserTab { open_world(width: 1120, height: 700) }
+
 pub fn open_phone() -> BrowserTab { open_world(width: 390, height: 664, is_touched: true) }
 
 // Lets just this much time pass, and is quicker than `wait` because it has fewer frames. The last
@@ -82,6 +84,14 @@ pub fn card_row(tab: BrowserTab, label: Str) -> Text {
 // The rows of the tide table, which has to be open.
 pub fn table_shown(tab: BrowserTab) -> List<Text> {
   tab.texts(css(".tide-table td")).chunks(7).list().map(row => row.join(" "))
+}
+
+// Opens the tide table just to read its rows, which any mud that's moved at a door changes.
+pub fn tides_shown(tab: BrowserTab) -> List<Text> {
+  tab.press("t")
+  rows = table_shown(tab)
+  tab.press("t")
+  rows
 }
 
 // ## Laying out the page
