@@ -1,22 +1,18 @@
-import ../rules/memory { Memory }
 import ../rules/nest { nest_with }
-import ./burrow { Burrow }
-import ./father { full_belly }
+import ./father { lone_father }
 
-fn one_father() -> List<Father> {
-  burrow = Burrow { x: 88, bend_y: 28 }
-  [Father.new("Otto", burrow, nest_with(6, 10, 0), Memory.new(30 * second), full_belly)]
-}
+// A colony of one, whose eggs have so much air that he stays at home.
+fn stocked_colony() -> List<Father> { [lone_father(nest_with(6, 10, 0))] }
 
 test "a crab that nobody stops lets out seven seconds of oxygen, and leaves" {
-  var fathers = one_father(), crab = Crab.new(100, 0), rng = random.new(1)
+  var fathers = stocked_colony(), crab = Crab.new(100, 0), rng = random.new(1)
   ground = Flats.new()
   for _ in 0..9 * second { crab.step(edit fathers, ground, 0, edit rng) }
   expect fathers[0].nest.chamber.released == (7 * second - 1) * 500 and crab.victim() is none
 }
 
 test "a father who's at home drives it off before much is lost" {
-  var fathers = one_father(), crab = Crab.new(100, 0), rng = random.new(1), ground = Flats.new()
+  var fathers = stocked_colony(), crab = Crab.new(100, 0), rng = random.new(1), ground = Flats.new()
   for _ in 0..5 * second {
     fathers[0].step(edit ground, 0, intruder: crab.victim().map(_ => crab.x))
     crab.step(edit fathers, ground, 0, edit rng)
@@ -27,7 +23,7 @@ test "a father who's at home drives it off before much is lost" {
 }
 
 test "a crab waits out the tide under the mud" {
-  var fathers = one_father(), crab = Crab.new(100, 0), rng = random.new(1)
+  var fathers = stocked_colony(), crab = Crab.new(100, 0), rng = random.new(1)
   ground = Flats.new()
   for _ in 0..9 * second { crab.step(edit fathers, ground, 28, edit rng) }
   expect (crab.risen, fathers[0].nest.chamber.released) == (0, 0)
@@ -36,7 +32,7 @@ test "a crab waits out the tide under the mud" {
 }
 
 test "a startled crab stops digging, and stays under the mud for eight seconds" {
-  var fathers = one_father(), crab = Crab.new(100, 0), rng = random.new(1)
+  var fathers = stocked_colony(), crab = Crab.new(100, 0), rng = random.new(1)
   ground = Flats.new()
   while crab.victim() is none { crab.step(edit fathers, ground, 0, edit rng) }
   expect crab.x == 96
@@ -48,7 +44,7 @@ test "a startled crab stops digging, and stays under the mud for eight seconds" 
 }
 
 test "a crab goes back to digging if the father stops facing it" {
-  var fathers = one_father(), crab = Crab.new(100, 0), rng = random.new(1), ground = Flats.new()
+  var fathers = stocked_colony(), crab = Crab.new(100, 0), rng = random.new(1), ground = Flats.new()
   while crab.mood != :squabbling(0) {
     fathers[0].step(edit ground, 0, intruder: crab.victim().map(_ => crab.x))
     crab.step(edit fathers, ground, 0, edit rng)
@@ -67,8 +63,7 @@ test "a crab costs no eggs to a father who has met their need and is shut in by 
   sea_level = ground.height_at(88) + 1
   expect sea_level < ground.height_at(88 + rim)
 
-  (burrow, nest) = (Burrow { x: 88, bend_y: 28 }, nest_with(3, 50, 120 * second))
-  var fathers = [Father.new("Otto", burrow, nest, Memory.new(25 * second), full_belly)].list()
+  var fathers: List<Father> = [lone_father(nest_with(3, 50, 120 * second), tide: 25 * second)]
   expect fathers[0].nest.chamber.oxygen == fathers[0].need()
   for _ in 0..25 * second {
     fathers[0].step(edit ground, sea_level, intruder: crab.victim().map(_ => crab.x))

@@ -1,12 +1,5 @@
-import ../rules/memory { Memory, Span }
-import ../rules/nest { nest_holding }
-import ./burrow { Burrow }
-import ./father { full_belly }
-
-fn suitor(oxygen: Size = 360_000, tide: Span = 30 * second) -> List<Father> {
-  burrow = Burrow { x: 88, bend_y: 28 }
-  [Father.new("Otto", burrow, nest_holding(oxygen), Memory.new(tide), full_belly)]
-}
+import ../rules/nest { nest_holding, nest_with }
+import ./father { lone_father }
 
 fn fish_at(x: F32, is_female: Bool = true) -> Wanderer {
   Wanderer {
@@ -19,7 +12,7 @@ fn fish_at(x: F32, is_female: Bool = true) -> Wanderer {
   }
 }
 
-// A female who's on her way to the suitor, and has reached this step of her visit.
+// A female who's on her way to the first father, and has reached this step of her visit.
 fn visitor_at(step: Step, edit fathers: List<Father>) -> Wanderer {
   var female = Wanderer { ..fish_at(70), visit: Visit { host: 0 } }, rng = random.new(1)
   ground = Flats.new()
@@ -47,7 +40,7 @@ test "a leap is answered by the nearest female who's neither busy nor frightened
 test "the sea or a startle ends a visit before she's inside, and neither does afterward" {
   (step, eggs) = each((Step.approach, 0), (Step.descend, 48))
   is_startled = each(false, true)
-  var fathers = suitor(), rng = random.new(1)
+  var fathers = [lone_father(nest_with(3, 0, 0))].list(), rng = random.new(1)
   var female = visitor_at(step, edit fathers)
   if is_startled { female.startle(88, edit rng) }
   go_on(edit female, edit fathers, if is_startled { -4 } else { 28 })
@@ -57,7 +50,7 @@ test "the sea or a startle ends a visit before she's inside, and neither does af
 
 test "she lays under the dome, and brings no air, whatever the size of her clutch" {
   (size, eggs) = each((F32(0.72), 40), (F32(0.91), 59), (F32(0.92), 60))
-  var fathers = suitor(), rng = random.new(1)
+  var fathers = [lone_father(nest_with(3, 0, 0))].list(), rng = random.new(1)
   var female = Wanderer { ..visitor_at(:descend, edit fathers), size }
   ground = Flats.new()
   while fathers[0].nest.laid == 0 { female.step(edit fathers, ground, -4, edit rng) }
@@ -69,7 +62,7 @@ test "she lays under the dome, and brings no air, whatever the size of her clutc
 test "she lays only if he has enough for her clutch when she gets there, whatever the sea does" {
   (leaked, eggs) = each((162_000, 50), (162_001, 0))
   sea_level = each(F32(-4), F32(28))
-  var fathers = suitor(oxygen: 972_000, tide: 75 * second)
+  var fathers = [lone_father(nest_holding(972_000), tide: 75 * second)].list()
   var female = Wanderer { ..visitor_at(:descend, edit fathers), size: 0.825 }
   fathers[0].suffer_leak(leaked)
   go_on(edit female, edit fathers, sea_level)
@@ -78,7 +71,7 @@ test "she lays only if he has enough for her clutch when she gets there, whateve
 }
 
 test "a female who finds too little air turns back at once, and leaves him as he was" {
-  before = suitor(oxygen: 809_999, tide: 75 * second)
+  before = [lone_father(nest_holding(809_999), tide: 75 * second)].list()
   var fathers = copy before, rng = random.new(1)
   var female = Wanderer { ..visitor_at(:descend, edit fathers), size: 0.825 }
   ground = Flats.new()

@@ -1,11 +1,14 @@
 import ../rules/brood { ripe_age }
+import ../rules/memory { Span }
 import ../rules/nest { nest_with }
 
 const low_water: F32 = -4
 const high_water: F32 = 28
 
-fn father_of(nest: Nest, belly: Belly) -> Father {
-  Father.new("Otto", Burrow { x: 88, bend_y: 28 }, nest, Memory.new(30 * second), belly)
+// Otto, for a test that needs a father and no world. He's on his porch, his door is at 88, and each
+// tide that he remembers was `tide` ticks long.
+pub fn lone_father(nest: Nest, tide: Span = 30 * second, belly: Belly = full_belly) -> Father {
+  Father.new("Otto", Burrow { x: 88, bend_y: 28 }, nest, Memory.new(tide), belly)
 }
 
 fn live_for(edit father: Father, seconds: Int, sea_level: F32) {
@@ -14,7 +17,7 @@ fn live_for(edit father: Father, seconds: Int, sea_level: F32) {
 }
 
 test "a starving father stocks the nursery first, and then eats" {
-  var father = father_of(nest_with(1, 50, 120 * second), 0)
+  var father = lone_father(nest_with(1, 50, 120 * second), belly: 0)
   live_for(edit father, 12, low_water)
   expect (father.duty, father.belly, father.timesheet.feeding) == (:carry_air, 0, 0)
   live_for(edit father, 40, low_water)
@@ -22,7 +25,7 @@ test "a starving father stocks the nursery first, and then eats" {
 }
 
 test "each mouthful is gulped at the porch, and let go under the dome" {
-  var father = father_of(nest_with(1, 50, 120 * second), full_belly), ground = Flats.new()
+  var father = lone_father(nest_with(1, 50, 120 * second)), ground = Flats.new()
   for _ in 0..30 * second {
     (had_mouthful, delivered) = (father.has_mouthful(), copy father.nest.chamber.mouthfuls)
     father.step(edit ground, low_water)
@@ -37,14 +40,14 @@ test "each mouthful is gulped at the porch, and let go under the dome" {
 }
 
 test "no air comes while the door is covered, however badly it's needed" {
-  var father = father_of(nest_with(1, 50, 120 * second), full_belly)
+  var father = lone_father(nest_with(1, 50, 120 * second))
   live_for(edit father, 20, high_water)
   expect (father.duty, father.nest.chamber.mouthfuls) == (:shelter, 1)
   expect father.nest.lost == 20 and father.nest.chamber.released == 0
 }
 
 test "ripe eggs wait for the sea, and then he floods them" {
-  var father = father_of(nest_with(4, 50, ripe_age), full_belly)
+  var father = lone_father(nest_with(4, 50, ripe_age))
   live_for(edit father, 20, low_water)
   expect father.nest.hatched == 0
   live_for(edit father, 10, high_water)
@@ -52,7 +55,7 @@ test "ripe eggs wait for the sea, and then he floods them" {
 }
 
 test "after a long tide he expects more, and starts a new timesheet" {
-  var father = father_of(nest_with(9, 20, 120 * second), 0)
+  var father = lone_father(nest_with(9, 20, 120 * second), belly: 0)
   live_for(edit father, 5, low_water)
   expect (father.need(), father.timesheet.feeding) == (20 * 4 * 36 * second, 5 * second)
   live_for(edit father, 40, high_water)
@@ -60,11 +63,11 @@ test "after a long tide he expects more, and starts a new timesheet" {
   expect (father.need(), father.timesheet.feeding) == (20 * 4 * 48 * second, second)
 }
 
-// Six eggs used to suffocate if the door opened when he had let out nearly all of their air.
+// The worst moment for the door to open is when he has let out nearly all of their air.
 test "a flood that the ebb interrupts goes on, and the whole brood hatches" {
   ticks_of_flooding = each(1, 60, 152, 160, 165, 166)
   nest = nest_with(5, 60, ripe_age - 29 * second + ticks_of_flooding)
-  var father = father_of(nest, full_belly)
+  var father = lone_father(nest)
   expect father.nest.chamber.oxygen >= father.need()
   live_for(edit father, 29, high_water)
   live_for(edit father, 20, low_water)
@@ -85,7 +88,7 @@ fn ticks_until(edit father: Father, is_reached: fn(Father) -> Bool, intruder: F3
 
 // He has eggs that need air, and is on his porch with a mouthful for them.
 fn father_with_mouthful() -> Father {
-  var father = father_of(nest_with(1, 50, 120 * second), full_belly)
+  var father = lone_father(nest_with(1, 50, 120 * second))
   expect ticks_until(edit father, one => one.has_mouthful()) == second / 2
   father
 }
@@ -128,7 +131,7 @@ test "a startle reaches him in the mouth of his burrow, and not deep in it" {
 
 test "a mouthful that he has when the sea comes is delivered, and half of one isn't" {
   (gulped_for, mouthfuls) = each((second / 2, 2), (second / 2 - 1, 1))
-  var father = father_of(nest_with(1, 50, 120 * second), full_belly)
+  var father = lone_father(nest_with(1, 50, 120 * second))
   _ = ticks_until(edit father, one => one.gulp == gulped_for)
   live_for(edit father, 5, high_water)
   expect father.nest.chamber.mouthfuls == mouthfuls
@@ -137,7 +140,7 @@ test "a mouthful that he has when the sea comes is delivered, and half of one is
 type Errand = walk_to_porch | swim_down | swim_up | charge_crab | walk_to_food | walk_to_worm
 
 fn ticks_taken(errand: Errand, belly: Belly) -> Int {
-  var father = father_of(nest_with(1, 50, 120 * second), belly)
+  var father = lone_father(nest_with(1, 50, 120 * second), belly: belly)
   match errand {
     :walk_to_porch => {
       father.body.x = 30
@@ -171,7 +174,7 @@ test "a starving father takes about a third longer over each errand" {
 }
 
 test "hunger keeps him from courting, and a meal goes on until he's nearly full" {
-  var father = father_of(nest_with(3, 0, 0), full_belly * 70 / 100)
+  var father = lone_father(nest_with(3, 0, 0), belly: full_belly * 70 / 100)
   expect ticks_until(edit father, one => one.duty == :court) == 1
   expect ticks_until(edit father, one => one.duty == :feed) == 1
   _ = ticks_until(edit father, one => one.duty != :feed)
@@ -179,8 +182,7 @@ test "hunger keeps him from courting, and a meal goes on until he's nearly full"
 }
 
 test "after the longest tide that he can count, he carries eighteen mouthfuls and then courts" {
-  var father = father_of(nest_with(0, 0, 0), full_belly), ground = Flats.new()
-  father.memory = Memory.new(120 * second)
+  var father = lone_father(nest_with(0, 0, 0), tide: 120 * second), ground = Flats.new()
   while father.duty != :court and father.ticks < 180 * second {
     father.step(edit ground, low_water)
   }
@@ -191,21 +193,20 @@ test "after the longest tide that he can count, he carries eighteen mouthfuls an
 
 test "a store that just meets the need sees the eggs through the longest tide that he remembers" {
   age = each(100 * second, ripe_age - 25 * second, ripe_age - second, ripe_age)
-  var father = father_of(nest_with(3, 50, age), full_belly)
-  father.memory = Memory.new(25 * second)
+  var father = lone_father(nest_with(3, 50, age), tide: 25 * second)
   expect father.nest.chamber.oxygen == father.need()
   live_for(edit father, 25, high_water)
   expect father.nest.lost == 0 and father.nest.brood.eggs + father.nest.hatched == 50
 }
 
 test "he goes down to the dome before he lets any air out" {
-  var father = father_of(nest_with(4, 50, ripe_age), full_belly), ground = Flats.new()
+  var father = lone_father(nest_with(4, 50, ripe_age)), ground = Flats.new()
   while father.nest.chamber.released == 0 { father.step(edit ground, high_water) }
   expect father.body.inside > father.burrow.route(ground).length()
 }
 
 test "he chooses no pasture that's under water" {
-  var father = father_of(nest_with(9, 10, 0), 0), ground = Flats.new()
+  var father = lone_father(nest_with(9, 10, 0), belly: 0), ground = Flats.new()
   sea_level = ground.height_at(88) - 0.1
   father.body.x = 75
   for _ in 0..10 * second {
@@ -217,7 +218,7 @@ test "he chooses no pasture that's under water" {
 }
 
 test "the timesheet counts each tick under its own job, and leaves out hiding and keeping watch" {
-  var father = father_of(nest_with(1, 50, 0), full_belly * 72 / 100), ground = Flats.new()
+  var father = lone_father(nest_with(1, 50, 0), belly: full_belly * 72 / 100), ground = Flats.new()
   var duties = List<Duty>()
   father.startle()
   for ticks in 0..60 * second {
@@ -241,7 +242,7 @@ fn flooded_slope(mound_x: F32) -> (Flats, F32) {
 }
 
 test "he leaves a pasture that the sea has covered since he chose it, and eats at a dry one" {
-  var father = father_of(nest_with(9, 10, 0), 0)
+  var father = lone_father(nest_with(9, 10, 0), belly: 0)
   (slope, sea_level) = flooded_slope(98)
   var ground = slope
   father.pasture = 78
@@ -255,7 +256,7 @@ test "he leaves a pasture that the sea has covered since he chose it, and eats a
 }
 
 test "if the sea is over his porch and not his door, he climbs out of it to gulp" {
-  var father = father_of(nest_with(1, 50, 120 * second), full_belly)
+  var father = lone_father(nest_with(1, 50, 120 * second))
   (slope, sea_level) = flooded_slope(98)
   var ground = slope
   expect sea_level > ground.height_at(father.burrow.porch()) + 3
@@ -270,14 +271,14 @@ test "if the sea is over his porch and not his door, he climbs out of it to gulp
 
 test "he charges a crab on either side, stops twelve units short, and faces it" {
   (crab_x, side) = each((F32(120), F32(1)), (F32(50), F32(-1)))
-  var father = father_of(nest_with(9, 10, 0), full_belly), ground = Flats.new()
+  var father = lone_father(nest_with(9, 10, 0)), ground = Flats.new()
   for _ in 0..3 * second { father.step(edit ground, low_water, intruder: crab_x) }
   expect 11 < (crab_x - father.body.x) * side <= 12 and father.body.heading == side
 }
 
 // His eggs have all the air that they need, and he's on his porch with a worm in front of him.
 fn father_with_worm(belly: Belly) -> Father {
-  var father = father_of(nest_with(9, 10, 0), belly)
+  var father = lone_father(nest_with(9, 10, 0), belly: belly)
   father.receive_worm()
   father
 }
@@ -316,7 +317,7 @@ test "a worm waits until he has carried all the air that his eggs need" {
 }
 
 test "he drops a mouthful that's only for courting, and comes back up for a worm" {
-  var father = father_of(nest_with(1, 0, 0), full_belly)
+  var father = lone_father(nest_with(1, 0, 0))
   _ = ticks_until(edit father, one => one.body.inside > 30)
   father.receive_worm()
   expect ticks_until(edit father, one => one.duty == :eat_worm and not one.has_mouthful()) == 1
@@ -359,7 +360,7 @@ test "if the sea is over his porch and not his door, he climbs out of it to eat 
 }
 
 test "even a starving father with the hungriest brood finds an unbroken second between mouthfuls" {
-  var father = father_of(nest_with(each(1..=5), 60, ripe_age), 0), ground = Flats.new()
+  var father = lone_father(nest_with(each(1..=5), 60, ripe_age), belly: 0), ground = Flats.new()
   father.receive_worm()
   for _ in 0..60 * second {
     is_short = father.need() > father.nest.chamber.oxygen

@@ -1,14 +1,11 @@
 import ../rules/clock { second }
-import ../rules/memory { Memory }
 import ../rules/nest { nest_with }
-import ./burrow { Burrow }
-import ./father { full_belly }
+import ./father { lone_father }
 
 // What's shown when a nest goes from one state to the other.
 fn traces_of(before: Nest, now: Nest) -> Traces {
-  father = Father.new("Otto", Burrow { x: 88, bend_y: 28 }, now, Memory.new(0), full_belly)
   var traces = Traces.new()
-  traces.record(before, father, Flats.new())
+  traces.record(before, lone_father(now), Flats.new())
   traces
 }
 

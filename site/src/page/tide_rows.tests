@@ -1,8 +1,6 @@
-import ../life/burrow { Burrow }
-import ../life/father { full_belly }
+import ../life/father { lone_father }
 import ../life/flats { two_terraces }
 import ../life/world { World, at_start_of_tide, run_for }
-import ../rules/memory { Memory }
 import ../rules/nest { Nest }
 
 fn rows_of(world: World) -> List<Row> { of(world.tide, world.fathers, world.flats) }
@@ -132,19 +130,16 @@ test "a door above every tide has only dashes, and one below low water has whole
   expect rows[1].cells[1].seconds == 105
 }
 
-fn remembering(ticks: Int) -> Father {
-  Father.new("Otto", Burrow { x: 88, bend_y: 28 }, Nest.new(), Memory.new(ticks), full_belly)
-}
-
 // The first tide is over a height of 10 for 1,801 ticks. These two expect 1,800 and 1,801.
 test "a time is compared with what he expects before it's rounded" {
-  rows = of(Tide.new(0), [remembering(1500), remembering(1501)], two_terraces(10_000, 0, 10_000))
+  fathers = [1500, 1501].map(ticks => lone_father(Nest.new(), tide: ticks))
+  rows = of(Tide.new(0), fathers, two_terraces(10_000, 0, 10_000))
   expect line(rows[0]) == "30! 30"
 }
 
 // He remembers tides of one length, and has now been shut in for this many ticks.
 fn shut_in(ticks: Int, remembered: Int) -> Father {
-  var father = remembering(remembered), ground = Flats.new()
+  var father = lone_father(Nest.new(), tide: remembered), ground = Flats.new()
   for _ in 0..ticks { father.step(edit ground, 40) }
   father
 }
@@ -166,6 +161,6 @@ test "his count stops at two minutes, and however long it is, a dash isn't marke
 }
 
 test "less than a second is 0, and not a dash" {
-  rows = of(Tide.new(0), [remembering(1500)], two_terraces(28_194, 0, 28_194))
+  rows = of(Tide.new(0), [lone_father(Nest.new(), tide: 1500)], two_terraces(28_194, 0, 28_194))
   expect line(rows[0]) == "0"
 }

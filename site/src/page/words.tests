@@ -1,14 +1,9 @@
-import ../life/burrow { Burrow }
-import ../life/father { full_belly }
+import ../life/father { lone_father }
 import ../life/flats { Flats }
 import ../life/world { World, at_start_of_tide, run_for }
 import ../rules/brood { EggCount, ripe_age }
-import ../rules/memory { Memory, Span }
+import ../rules/memory { Span }
 import ../rules/nest { nest_holding, nest_with }
-
-fn father_of(nest: Nest, tide: Span) -> Father {
-  Father.new("Otto", Burrow { x: 88, bend_y: 28 }, nest, Memory.new(tide), full_belly)
-}
 
 test "springs and neaps are named, and other tides are only numbered" {
   expect List.filled_by(10, k => tide_title(k + 1)).join(", ")
@@ -31,7 +26,7 @@ test "a store is measured against his eggs' need, or else against what he wants 
     (nest_with(9, 40, 0), 75, "9.0 mouthfuls, and he expects to need 5.4"),
   )
 
-  expect store(father_of(nest, seconds_shut_in * second)) == text
+  expect store(lone_father(nest, tide: seconds_shut_in * second)) == text
 }
 
 test "Wade's card doesn't say that he wants what he already has" {
@@ -47,7 +42,7 @@ test "Wade's card doesn't say that he wants what he already has" {
 fn brooding(oxygen: Size, eggs: EggCount, tide: Span) -> Father {
   var nest = nest_holding(oxygen, stale: 120_000)
   nest.lay(eggs, age: ripe_age)
-  father_of(nest, tide)
+  lone_father(nest, tide: tide)
 }
 
 test "a father whose eggs are a few units short reads as short, and one with just enough doesn't" {
@@ -160,7 +155,7 @@ fn Told.follow(edit self, was: Father, now: Father) {
 fn flood_with(oxygen: Size, stale: Size, covered_at: Int = 0) -> (Told, Nest) {
   var nest = nest_holding(oxygen, stale: stale), told = Told {}, ground = Flats.new()
   nest.lay(50, age: ripe_age)
-  var father = father_of(nest, 30 * second)
+  var father = lone_father(nest)
   for ticks in 0..covered_at + 10 * second {
     was = copy father
     father.step(edit ground, if ticks < covered_at { -4 } else { 28 })
