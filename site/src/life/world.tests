@@ -1,101 +1,18 @@
 import ../rules/mud
 import ../rules/tide { period }
 import ./burrow
-import ./father { full_belly }
+import ./colony { bram, kip, mungo, otto, silas, wade }
+import ./father { Belly, full_belly }
 import ./shore
+
+// ## Running a world
 
 pub fn run_for(edit world: World, ticks: Int) {
   for _ in 0..ticks { world.step() }
 }
 
-test "a courting father gets one visitor, who lays and goes back to the flats" {
-  var world = World.new(), steps = List<crowd.Step>()
-  for _ in 0..26 * second {
-    world.step()
-    visits = world.crowd.filter_map(wanderer => wanderer.visit)
-    expect visits.size <= 1
-    if visits.first() is some(visit) and steps.last() != visit.step { steps.push(visit.step) }
-  }
-
-  expect steps == [:approach, :descend, :lay, :leave]
-  expect 40 <= world.fathers[3].nest.brood.eggs <= 60
-  expect world.crowd.all(wanderer => wanderer.visit is none and wanderer.body.nearness < 1)
-}
-
-test "left alone, every father raises brood after brood, and spring tides cost a few eggs" {
-  set_time_limit(2m)
-  var world = World.new(each(1..=3)), lost_in_springs = 0
-  for number in 1..=24 {
-    lost_before = total_lost(world)
-    expect finish_tide(edit world) == 0
-    if number % 8 is 2 | 3 { lost_in_springs += total_lost(world) - lost_before }
-  }
-
-  (laid, lost) = (world.fathers.sum(father => father.nest.laid), total_lost(world))
-  expect 2 * laid <= 100 * lost <= 10 * laid and 10 * lost_in_springs >= 9 * lost
-  for father in world.fathers { expect father.nest.hatched >= 250 }
-  expect world.crowd.all(wanderer => 0 < wanderer.body.x < flats.width)
-}
-
-// A world that has been left alone until this tide begins.
-pub fn at_start_of_tide(number: Int) -> World {
-  var world = World.new()
-  while world.tide.number < number { world.step() }
-  world
-}
-
-test "a neap that misses a door isn't remembered, and ripe eggs wait for the next tide" {
-  var world = at_start_of_tide(7)
-  was = copy world.fathers[5]
-  expect was.nest.brood.is_ripe()
-  while world.tide.number == 7 {
-    world.step()
-    expect world.fathers[5].duty != :flood
-  }
-
-  now = copy world.fathers[5]
-  expect now.nest.brood == was.nest.brood and now.memory.tides == was.memory.tides
-  expect now.nest.chamber.used - was.nest.chamber.used > 4 * was.nest.brood.eggs * period
-  _ = finish_tide(edit world)
-  expect world.fathers[5].nest.hatched == was.nest.hatched + was.nest.brood.eggs
-}
-
-test "every egg that hatches becomes a fry, which leaves by the door and stays in the water" {
-  var world = World.new()
-  run_for(edit world, 42 * second)
-  fry = world.traces.drifters.filter(one => one.kind == :fry)
-  expect fry.size == 56 + 48 and fry.size == world.fathers.sum(father => father.nest.hatched)
-  expect fry.all(one => world.flats.height_at(one.at.x) < -one.at.y < world.tide.level())
-  run_for(edit world, 30 * second)
-  expect not world.traces.drifters.any(one => one.kind == :fry)
-}
-
-fn total_lost(world: World) -> Int { world.fathers.sum(father => father.nest.lost) }
-
-test "a startle scatters those who are near, and costs a father his mouthful" {
-  var world = World.new()
-  while not world.fathers[4].has_mouthful() { world.step() }
-  world.startle(vec2(150, -18))
-  run_for(edit world, 3 * second)
-  expect world.fathers[4].duty == :hide and world.fathers[4].nest.chamber.mouthfuls == 1
-  expect world.fathers[0].duty != :hide
-  expect world.crabs.map(crab => crab.risen) == [1, 0, 1]
-  expect not world.crowd.any(
-    wanderer => wanderer.body.nearness > 0.6 and 135 < wanderer.body.x < 165
-  )
-}
-
-test "a long delay of the ebb costs eggs, but the fathers learn from it" {
-  var world = World.new(), losses = List<Int>()
-  for number in 1..=4 {
-    lost_before = total_lost(world)
-    for _ in 0..2 { world.delay_ebb() }
-    while world.tide.number == number { world.step() }
-    losses.push(total_lost(world) - lost_before)
-  }
-
-  expect losses[0] > 40 and losses[2] + losses[3] < losses[0] / 4
-}
+// Runs until the world is this many ticks old.
+pub fn run_to(edit world: World, ticks: Int) { run_for(edit world, ticks - world.ticks) }
 
 // Runs to the end of this tide, and returns the number of broods that were laid short of oxygen.
 fn finish_tide(edit world: World) -> Int {
@@ -114,6 +31,171 @@ fn finish_tide(edit world: World) -> Int {
   short_broods
 }
 
+// A world that has been left alone for this many ticks.
+fn at_tick(ticks: Int) -> World {
+  var world = World.new()
+  run_for(edit world, ticks)
+  world
+}
+
+// A world that has been left alone until this tide begins.
+pub fn at_start_of_tide(number: Int) -> World {
+  var world = World.new()
+  while world.tide.number < number { world.step() }
+  world
+}
+
+fn total_lost(world: World) -> Int { world.fathers.sum(father => father.nest.lost) }
+
+// For each father, the eggs that have hatched and been lost, his mouthfuls in all, and his belly.
+fn books(world: World) -> List<(Size, Size, Size, Belly)> {
+  world.fathers.map(one => (one.nest.hatched, one.nest.lost, one.nest.chamber.mouthfuls, one.belly))
+}
+
+// ## Left alone
+
+test "every visit begins at low water, with six fathers and five broods under way" {
+  world = World.new()
+  expect world.tide.state() == :low
+  expect world.fathers.map(father => father.nest.brood.eggs) == [44, 50, 56, 0, 52, 48]
+}
+
+test "left alone, every father raises brood after brood, and spring tides cost a few eggs" {
+  set_time_limit(2m)
+  var world = World.new(each(1..=3)), lost_in_springs = 0
+  for number in 1..=24 {
+    lost_before = total_lost(world)
+    expect finish_tide(edit world) == 0
+    if number % 8 is 2 | 3 { lost_in_springs += total_lost(world) - lost_before }
+  }
+
+  (laid, lost) = (world.fathers.sum(father => father.nest.laid), total_lost(world))
+  expect 2 * laid <= 100 * lost <= 10 * laid and 10 * lost_in_springs >= 9 * lost
+  for father in world.fathers { expect father.nest.hatched >= 250 }
+  expect world.crowd.all(wanderer => 0 < wanderer.body.x < flats.width)
+}
+
+test "left alone, the colony reaches tide 25 with just these books" {
+  set_time_limit(2m)
+  expect books(at_start_of_tide(25)) == [
+    (380, 24, 174, 2883), (382, 0, 176, 6177), (468, 7, 181, 7932), (376, 46, 175, 4786),
+    (353, 24, 199, 7140), (326, 28, 193, 7086),
+  ]
+}
+
+test "a courting father gets one visitor, who lays and goes back to the flats" {
+  var world = World.new(), steps = List<crowd.Step>()
+  for _ in 0..26 * second {
+    world.step()
+    visits = world.crowd.filter_map(wanderer => wanderer.visit)
+    expect visits.size <= 1
+    if visits.first() is some(visit) and steps.last() != visit.step { steps.push(visit.step) }
+  }
+
+  expect steps == [:approach, :descend, :lay, :leave]
+  expect 40 <= world.fathers[mungo].nest.brood.eggs <= 60
+  expect world.crowd.all(wanderer => wanderer.visit is none and wanderer.body.nearness < 1)
+}
+
+test "no female comes to a father who's kept from courting" {
+  var world = World.new()
+  for _ in 0..20 * second {
+    world.fathers[mungo].startle()
+    world.step()
+    expect world.crowd.all(wanderer => wanderer.visit is none)
+  }
+}
+
+test "every egg that hatches becomes a fry, which leaves by the door and stays in the water" {
+  var world = World.new()
+  run_for(edit world, 42 * second)
+  fry = world.traces.drifters.filter(one => one.kind == :fry)
+  expect fry.size == 56 + 48 and fry.size == world.fathers.sum(father => father.nest.hatched)
+  expect fry.all(one => world.flats.height_at(one.at.x) < -one.at.y < world.tide.level())
+  run_for(edit world, 30 * second)
+  expect not world.traces.drifters.any(one => one.kind == :fry)
+}
+
+test "a neap that misses a door isn't remembered, and ripe eggs wait for the next tide" {
+  var world = at_start_of_tide(7)
+  was = copy world.fathers[wade]
+  expect was.nest.brood.is_ripe()
+  while world.tide.number == 7 {
+    world.step()
+    expect world.fathers[wade].duty != :flood
+  }
+
+  now = copy world.fathers[wade]
+  expect now.nest.brood == was.nest.brood and now.memory.tides == was.memory.tides
+  expect now.nest.chamber.used - was.nest.chamber.used > 4 * was.nest.brood.eggs * period
+  _ = finish_tide(edit world)
+  expect world.fathers[wade].nest.hatched == was.nest.hatched + was.nest.brood.eggs
+}
+
+test "the algae grow back fastest where the world's own sea is" {
+  var world = World.new()
+  for _ in 0..3 * second {
+    world.flats.graze(2)
+    world.flats.graze(222)
+  }
+
+  run_for(edit world, 5 * second)
+  expect world.flats.algae_at(2) > 0.06 and world.flats.algae_at(222) < 0.03
+}
+
+// ## Startles and taps
+
+test "a startle scatters those who are near, and costs a father his mouthful" {
+  var world = World.new()
+  while not world.fathers[silas].has_mouthful() { world.step() }
+  world.startle(vec2(150, -18))
+  run_for(edit world, 3 * second)
+  expect world.fathers[silas].duty == :hide and world.fathers[silas].nest.chamber.mouthfuls == 1
+  expect world.fathers[bram].duty != :hide
+  expect world.crabs.map(crab => crab.risen) == [1, 0, 1]
+  expect not world.crowd.any(
+    wanderer => wanderer.body.nearness > 0.6 and 135 < wanderer.body.x < 165
+  )
+}
+
+test "a startle is felt just as far in the air as along the mud, and no farther" {
+  (offset, is_felt) = each((F32(35), true), (F32(37), false))
+  direction = each(vec2(1, 0), vec2(0, -1))
+  var world = World.new()
+  x = copy world.fathers[silas].body.x
+  world.startle(vec2(x, -world.flats.height_at(x)) + direction * offset)
+  world.step()
+  expect (world.fathers[silas].duty == :hide) == is_felt
+}
+
+test "a startle makes the near part of the crowd leap, and leaves the rest alone" {
+  var world = World.new()
+  world.startle(vec2(40, -15))
+  leaping = world.crowd.filter(wanderer => wanderer.body.climb > 0)
+  expect leaping.size >= 3 and leaping.all(wanderer => wanderer.body.x < 76)
+}
+
+test "a place belongs to a father if it's under the mud, between his shaft and his dome" {
+  world = World.new()
+  expect [26.5, 54, 55.5, 102, 199].map(x => world.owner_of(vec2(F32(x), 20)))
+    == [bram, bram, otto, kip, wade]
+  expect [vec2(25, 20), vec2(201, 20), vec2(88, -8)].all(at => world.owner_of(at) is none)
+}
+
+// ## Delaying the ebb
+
+test "a long delay of the ebb costs eggs, but the fathers learn from it" {
+  var world = World.new(), losses = List<Int>()
+  for number in 1..=4 {
+    lost_before = total_lost(world)
+    for _ in 0..2 { world.delay_ebb() }
+    while world.tide.number == number { world.step() }
+    losses.push(total_lost(world) - lost_before)
+  }
+
+  expect losses[0] > 40 and losses[2] + losses[3] < losses[0] / 4
+}
+
 test "when every ebb is long delayed, no brood is laid short, and few eggs die after the first" {
   set_time_limit(2m)
   var world = World.new(), short_broods = 0, lost_at_first = 0
@@ -126,6 +208,8 @@ test "when every ebb is long delayed, no brood is laid short, and few eggs die a
   expect total_lost(world) - lost_at_first < 80 and short_broods == 0
   for father in world.fathers { expect father.nest.hatched >= 200 }
 }
+
+// ## Shaping the mud
 
 test "no brood is laid short behind a door that's dug in every tide" {
   set_time_limit(2m)
@@ -148,8 +232,8 @@ test "a father whose door is piled higher comes to expect shorter tides" {
     run_for(edit plain, period)
   }
 
-  expect raised.fathers[1].memory.expected_tide()
-    < plain.fathers[1].memory.expected_tide() - 5 * second
+  expect raised.fathers[otto].memory.expected_tide()
+    < plain.fathers[otto].memory.expected_tide() - 5 * second
 }
 
 // Both tides are longer than any that Otto remembers, and the second outlasts his oxygen.
@@ -162,56 +246,7 @@ test "a brood hatches if digging has its father begin the flood just as the sea 
   }
 
   while world.tide.number == 1 { world.step() }
-  expect (world.fathers[1].nest.hatched, world.fathers[1].nest.lost) == (50 - lost, lost)
-}
-
-test "every visit begins at low water, with six fathers and five broods under way" {
-  world = World.new()
-  expect world.tide.state() == :low
-  expect world.fathers.map(father => father.nest.brood.eggs) == [44, 50, 56, 0, 52, 48]
-}
-
-test "a startle is felt just as far in the air as along the mud, and no farther" {
-  (offset, is_felt) = each((F32(35), true), (F32(37), false))
-  direction = each(vec2(1, 0), vec2(0, -1))
-  var world = World.new()
-  x = copy world.fathers[4].body.x
-  world.startle(vec2(x, -world.flats.height_at(x)) + direction * offset)
-  world.step()
-  expect (world.fathers[4].duty == :hide) == is_felt
-}
-
-test "a startle makes the near part of the crowd leap, and leaves the rest alone" {
-  var world = World.new()
-  world.startle(vec2(40, -15))
-  leaping = world.crowd.filter(wanderer => wanderer.body.climb > 0)
-  expect leaping.size >= 3 and leaping.all(wanderer => wanderer.body.x < 76)
-}
-
-test "a place belongs to a father if it's under the mud, between his shaft and his dome" {
-  world = World.new()
-  expect [26.5, 54, 55.5, 102, 199].map(x => world.owner_of(vec2(F32(x), 20))) == [0, 0, 1, 2, 5]
-  expect [vec2(25, 20), vec2(201, 20), vec2(88, -8)].all(at => world.owner_of(at) is none)
-}
-
-test "no female comes to a father who's kept from courting" {
-  var world = World.new()
-  for _ in 0..20 * second {
-    world.fathers[3].startle()
-    world.step()
-    expect world.crowd.all(wanderer => wanderer.visit is none)
-  }
-}
-
-test "the algae grow back fastest where the world's own sea is" {
-  var world = World.new()
-  for _ in 0..3 * second {
-    world.flats.graze(2)
-    world.flats.graze(222)
-  }
-
-  run_for(edit world, 5 * second)
-  expect world.flats.algae_at(2) > 0.06 and world.flats.algae_at(222) < 0.03
+  expect (world.fathers[otto].nest.hatched, world.fathers[otto].nest.lost) == (50 - lost, lost)
 }
 
 test "the lowest that mud can be is over every dome, and the highest is under the horizon" {
@@ -222,15 +257,7 @@ test "the lowest that mud can be is over every dome, and the highest is under th
   expect F32(-mud.highest) / 1000 > shore.horizon
 }
 
-const kip = 2
-const mungo = 3
-const wade = 5
-
-fn at_tick(ticks: Int) -> World {
-  var world = World.new()
-  run_for(edit world, ticks)
-  world
-}
+// ## Worms
 
 test "Wade eats a worm in the first three seconds, and nobody else does anything differently" {
   var world = World.new(), plain = World.new()
@@ -258,7 +285,7 @@ test "Mungo leaves his courting for a worm that he hardly has room for, and then
   }
 
   expect world.fathers[mungo].belly == full_belly - 1
-  run_for(edit world, 6 * second - world.ticks)
+  run_to(edit world, 6 * second)
   expect world.fathers[mungo].duty == :court
 }
 
@@ -333,16 +360,18 @@ test "a worm can be tossed to just the doors that the sea isn't over, all throug
   }
 }
 
-// These are the books that the colony kept before there were any worms.
-test "with no worm tossed, every father reaches tide 25 as he always has" {
-  set_time_limit(2m)
-  books = at_start_of_tide(25).fathers
-    .map(one => (one.nest.hatched, one.nest.lost, one.nest.chamber.mouthfuls, one.belly))
-  expect books == [
-    (380, 24, 174, 2883), (382, 0, 176, 6177), (468, 7, 181, 7932), (376, 46, 175, 4786),
-    (353, 24, 199, 7140), (326, 28, 193, 7086),
-  ]
+test "fathers who are tossed every worm that they can be still keep their eggs alive" {
+  var world = World.new()
+  while world.tide.number == 1 {
+    for host in 0..world.fathers.size { world.toss_worm(host) }
+    world.step()
+  }
+
+  expect total_lost(world) == 0
+  for father in world.fathers { expect father.belly > full_belly / 2 }
 }
+
+// ## Everything together
 
 test "a worm, digging, a startle and two delays bring the colony to tide 9 with just these books" {
   set_time_limit(2m)
@@ -353,30 +382,16 @@ test "a worm, digging, a startle and two delays bring the colony to tide 9 with 
     world.step()
   }
 
-  run_for(edit world, 600 - world.ticks)
-  world.startle(world.fathers[4].burrow.door(world.flats))
-  run_for(edit world, 2400 - world.ticks)
+  run_to(edit world, 600)
+  world.startle(world.fathers[silas].burrow.door(world.flats))
+  run_to(edit world, 2400)
   for _ in 0..2 { world.delay_ebb() }
   while world.tide.number < 9 { world.step() }
   expect world.ticks == 45_480
-  books = world.fathers.map(
-    one => (one.nest.hatched, one.nest.lost, one.nest.chamber.mouthfuls, one.belly)
-  )
-  expect books == [
+  expect books(world) == [
     (96, 5, 62, 3753), (162, 0, 71, 7458), (155, 0, 63, 5991), (74, 37, 52, 7683),
     (56, 46, 56, 7692), (154, 0, 68, 7179),
   ]
-}
-
-test "fathers who are tossed every worm that they can be still keep their eggs alive" {
-  var world = World.new()
-  while world.tide.number == 1 {
-    for host in 0..world.fathers.size { world.toss_worm(host) }
-    world.step()
-  }
-
-  expect total_lost(world) == 0
-  for father in world.fathers { expect father.belly > full_belly / 2 }
 }
 
 type Meddling = pile(u8) | dig(u8) | startle(u8) | toss(u8) | delay | wait(u8)

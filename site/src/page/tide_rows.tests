@@ -1,6 +1,7 @@
+import ../life/colony { bram, otto, wade }
 import ../life/father { lone_father }
 import ../life/flats { two_terraces }
-import ../life/world { World, at_start_of_tide, run_for }
+import ../life/world { World, at_start_of_tide, run_for, run_to }
 import ../rules/nest { Nest }
 
 fn rows_of(world: World) -> List<Row> { of(world.tide, world.fathers, world.flats) }
@@ -53,14 +54,15 @@ test "this tide's row counts down to dashes" {
   run_for(edit world, 30 * second)
   var delayed = copy world
   delayed.delay_ebb()
-  expect rows_of(world)[0].cells[0].seconds == 27 and rows_of(delayed)[0].cells[0].seconds == 42
+  expect rows_of(world)[0].cells[bram].seconds == 27
+    and rows_of(delayed)[0].cells[bram].seconds == 42
   run_for(edit world, 40 * second)
   expect line(rows_of(world)[0]) == "– – – – – –"
 }
 
 // This tide's row, once the morning has gone on for this many ticks.
 fn row_at(edit world: World, ticks: Int) -> Text {
-  run_for(edit world, ticks - world.ticks)
+  run_to(edit world, ticks)
   line(rows_of(world)[0])
 }
 
@@ -105,29 +107,29 @@ test "once the sea is going out, a delay lengthens the next tide" {
   world.delay_ebb()
   after = rows_of(world)
   expect after[0] == before[0] and after[2..] == before[2..]
-  expect (before[1].cells[0].seconds, after[1].cells[0].seconds) == (56, 71)
+  expect (before[1].cells[bram].seconds, after[1].cells[bram].seconds) == (56, 71)
 }
 
 test "digging brings a neap to a door that it would have missed" {
   var world = at_start_of_tide(7)
-  was = copy world.fathers[5].nest
+  was = copy world.fathers[wade].nest
   expect rows_of(world).map(row => row.number) == [7, 8, 9, 10, 11, 12, 13, 14]
-  expect rows_of(world)[0].cells[5].seconds is none
+  expect rows_of(world)[0].cells[wade].seconds is none
   for ticks in 0..2 * second {
-    if ticks == second { expect rows_of(world)[0].cells[5].seconds is not none }
+    if ticks == second { expect rows_of(world)[0].cells[wade].seconds is not none }
     world.shape(175, -1)
     world.step()
   }
 
   while world.tide.number == 7 { world.step() }
-  expect was.brood.is_ripe() and world.fathers[5].nest.hatched == was.hatched + was.brood.eggs
+  expect was.brood.is_ripe() and world.fathers[wade].nest.hatched == was.hatched + was.brood.eggs
 }
 
 test "a door above every tide has only dashes, and one below low water has whole tides" {
   world = World.new()
   rows = of(world.tide, world.fathers, two_terraces(34_000, 45, -5000))
-  expect rows.all(row => row.cells[0] == Cell { seconds: none, is_unexpected: false })
-  expect rows[1].cells[1].seconds == 105
+  expect rows.all(row => row.cells[bram] == Cell { seconds: none, is_unexpected: false })
+  expect rows[1].cells[otto].seconds == 105
 }
 
 // The first tide is over a height of 10 for 1,801 ticks. These two expect 1,800 and 1,801.

@@ -1,6 +1,7 @@
 // How much work the mud tools do. stage.tests has what's particular to fingers.
 import test_tabs { BrowserTab, css, wait }
 
+import ../life/colony { otto }
 import ../life/world { World }
 import ./viewer {
   activity_of, card_row, hold_mouse, loading_time, open_card, open_desktop, open_world, pass,
@@ -81,7 +82,7 @@ test "the key works the mud at one door for half a second, whatever is done mean
     twin.step()
   }
 
-  shut_for = twin.fathers[1].memory.tides[3] / 60
+  shut_for = twin.fathers[otto].memory.tides[3] / 60
   tab = open_world()
   for distraction in Distraction.all {
     expect dig_despite(tab, distraction) == "Shut in for 36 s, 36 s, 36 s, {shut_for} s"

@@ -1,3 +1,4 @@
+import ../life/colony { bram, kip, otto, silas, wade }
 import ../life/father { lone_father }
 import ../life/flats { Flats }
 import ../life/world { World, at_start_of_tide, run_for }
@@ -32,11 +33,11 @@ test "a store is measured against his eggs' need, or else against what he wants 
 test "Wade's card doesn't say that he wants what he already has" {
   var world = World.new()
   run_for(edit world, 66 * second)
-  expect store(world.fathers[5]) == "1.0 mouthfuls, and he wants 2.0 before he courts"
+  expect store(world.fathers[wade]) == "1.0 mouthfuls, and he wants 2.0 before he courts"
   run_for(edit world, 3 * second)
-  wade = world.fathers[5]
-  expect (wade.nest.chamber.oxygen, welcome(wade.memory)) == (240_000, 241_920)
-  expect store(wade) == "2.0 mouthfuls, and he wants 2.1 before he courts"
+  father = world.fathers[wade]
+  expect (father.nest.chamber.oxygen, welcome(father.memory)) == (240_000, 241_920)
+  expect store(father) == "2.0 mouthfuls, and he wants 2.1 before he courts"
 }
 
 fn brooding(oxygen: Size, eggs: EggCount, tide: Span) -> Father {
@@ -83,15 +84,15 @@ fn sea_at(world: World, host: Int) -> Text {
 
 test "a card says when the sea will come and go, and allows for a delay" {
   var world = World.new()
-  expect sea_at(world, 2) == "Reaches his door in 25 s, and stays 29 s"
+  expect sea_at(world, kip) == "Reaches his door in 25 s, and stays 29 s"
   run_for(edit world, 30 * second)
-  expect sea_at(world, 0) == "Leaves his door in 27 s"
+  expect sea_at(world, bram) == "Leaves his door in 27 s"
   world.delay_ebb()
-  expect sea_at(world, 0) == "Leaves his door in 42 s"
+  expect sea_at(world, bram) == "Leaves his door in 42 s"
 }
 
 test "a card says when a door is above the coming tide, above every tide, or below low water" {
-  expect sea_at(at_start_of_tide(7), 5) == "Won't reach his door until tide 8"
+  expect sea_at(at_start_of_tide(7), wade) == "Won't reach his door until tide 8"
   expect sea(forecast.outlook(World.new().tide, 34)) == "Out of the sea's reach"
   expect sea(forecast.outlook(World.new().tide, -5)) == "Won't leave his door"
 }
@@ -102,8 +103,8 @@ test "a hatching and a shortage are each announced once" {
   for _ in 0..100 * second {
     before = world.fathers.map(father => father.nest)
     world.step()
-    for k in [2, 4] {
-      if news(before[k], world.fathers[k]) is some(item) { heard.push(item.text) }
+    for host in [kip, silas] {
+      if news(before[host], world.fathers[host]) is some(item) { heard.push(item.text) }
     }
   }
 
@@ -117,10 +118,10 @@ test "a flood that outlasts the tide is announced as a hatching, and never as a 
     world.step()
   }
 
-  while world.fathers[1].nest.hatched == 0 and world.tide.number == 1 {
-    before = copy world.fathers[1].nest
+  while world.fathers[otto].nest.hatched == 0 and world.tide.number == 1 {
+    before = copy world.fathers[otto].nest
     world.step()
-    if news(before, world.fathers[1]) is some(item) { heard.push(item.text) }
+    if news(before, world.fathers[otto]) is some(item) { heard.push(item.text) }
   }
 
   expect heard == ["Otto's 50 eggs have hatched."]
@@ -131,9 +132,9 @@ test "a tag says that the oxygen is out only while he's shut in, and otherwise w
   for _ in 0..2 { world.delay_ebb() }
   while world.tide.number == 1 {
     world.step()
-    silas = world.fathers[4]
-    now = (Text(activity(silas)), silas.nest.is_suffocating())
-    if (silas.duty == :shelter or now.1) and said.last() != now { said.push(now) }
+    father = world.fathers[silas]
+    now = (Text(activity(father)), father.nest.is_suffocating())
+    if (father.duty == :shelter or now.1) and said.last() != now { said.push(now) }
   }
 
   expect said == [("Waiting out the tide", false), ("Out of oxygen", true), ("Carrying air", true)]
@@ -188,9 +189,9 @@ test "a flood whose oxygen outlasts its stale air raises no alarm, however its l
 test "Kip's flood in the first tide raises no alarm" {
   var world = World.new(), told = Told {}
   while world.tide.number == 1 {
-    was = copy world.fathers[2]
+    was = copy world.fathers[kip]
     world.step()
-    told.follow(was, world.fathers[2])
+    told.follow(was, world.fathers[kip])
   }
 
   expect told == Told { heard: ["Kip's 56 eggs have hatched."] }

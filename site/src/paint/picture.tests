@@ -1,6 +1,7 @@
 // What's drawn, as it's read back from a software GPU.
 import test_tabs { BrowserTab, css, wait }
 
+import ../life/colony { mungo, silas, wade }
 import ../life/pose { Pose }
 import ../life/shore
 import ../page/viewer { activity_of, hold_mouse, is_on, open_card, open_world, pass }
@@ -222,7 +223,7 @@ test "a delayed ebb keeps the sea in, counts down, and turns airless eggs gray" 
 
 test "a ripe nursery is flooded, with bubbles going up its tunnel, and its fry swim out to sea" {
   set_time_limit(4m)
-  (tab, twin) = open_when(world => world.fathers[5].nest.hatched > 0)
+  (tab, twin) = open_when(world => world.fathers[wade].nest.hatched > 0)
   bubble = twin.traces.drifters.last_where(one => one.kind == :bubble and one.at.y < 5)
     else panic("no bubble")
   expect is_near(tab, bubble.at.x, bubble.at.y, seen => seen.r > 150 and seen.b > 170)
@@ -241,22 +242,22 @@ test "a ripe nursery is flooded, with bubbles going up its tunnel, and its fry s
 test "a father is drawn where he is, with a silver cheek when he has a mouthful" {
   set_time_limit(4m)
   (tab, twin) = open_when(world => {
-    (mungo, silas) = (world.fathers[3], world.fathers[4])
-    silas.has_mouthful()
-      and silas.body.inside > 22
-      and mungo.duty == :court
-      and mungo.body.inside == 0
+    (courter, carrier) = (world.fathers[mungo], world.fathers[silas])
+    carrier.has_mouthful()
+      and carrier.body.inside > 22
+      and courter.duty == :court
+      and courter.body.inside == 0
   })
 
-  silas = twin.fathers[4]
-  route = silas.burrow.route(twin.flats)
-  (cheek, ahead) = (route.at(silas.body.inside + 4), route.at(silas.body.inside + 14))
+  carrier = twin.fathers[silas]
+  route = carrier.burrow.route(twin.flats)
+  (cheek, ahead) = (route.at(carrier.body.inside + 4), route.at(carrier.body.inside + 14))
   expect is_near(tab, cheek.x, cheek.y, seen => seen.is_silver())
   expect look(tab, ahead.x, ahead.y).is_burrow_water()
 
   // Mungo is courting, with his blue sail up.
-  mungo = twin.fathers[3]
-  pose = Pose.at_cutaway(mungo.body, mungo.burrow.route(twin.flats), twin.flats)
+  courter = twin.fathers[mungo]
+  pose = Pose.at_cutaway(courter.body, courter.burrow.route(twin.flats), twin.flats)
   expect is_near(tab, pose.at.x, pose.at.y - 4, seen => seen.b > seen.r + 40)
 }
 
