@@ -28,27 +28,6 @@ pub fn welcome(memory: Memory) -> Size {
   max(expected_need(Brood { eggs: most_eggs }, memory), 2 * mouthful)
 }
 
-// The nest after a tide in which nobody touches it. The page never calls this. It's here for its
-// claim, which says that the expected need is enough for a tide that's no longer than one that he
-// remembers. life/conduct.stet says the same of the ticks that he really lives through.
-pub fn after_a_familiar_tide(stocked: Nest, memory: Memory, tide: Size) -> Nest {
-  require stocked.chamber.oxygen >= expected_need(stocked.brood, memory)
-  require memory.tides.any(remembered => tide <= remembered)
-  claim result.brood.eggs == stocked.brood.eggs
-
-  spec span = memory.expected_tide()
-  var later = stocked
-  for passed in 0..tide {
-    invariant later.brood.eggs == stocked.brood.eggs
-    invariant later.brood.age <= stocked.brood.age + passed
-    invariant later.chamber.oxygen >= stocked.brood.breath_after(span) * (span - passed)
-
-    later.breathe()
-  }
-
-  later
-}
-
 pub table Duty | label: Str {
   flood        | "Flooding the nursery"
   shelter      | "Waiting out the tide"

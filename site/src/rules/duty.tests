@@ -60,7 +60,8 @@ test "the sea, a fright, a crab and air that his eggs need all come ahead of a w
 }
 
 test "a store that just meets the need has a sixth left after the longest tide he remembers" {
-  later =
-    after_a_familiar_tide(nest_with(3, 50, 120 * second), Memory.new(25 * second), 25 * second)
-  expect (later.brood.eggs, later.chamber.oxygen) == (50, 60_000)
+  var nest = nest_with(3, 50, 120 * second)
+  expect nest.chamber.oxygen == expected_need(nest.brood, Memory.new(25 * second))
+  for _ in 0..25 * second { nest.breathe() }
+  expect (nest.brood.eggs, nest.chamber.oxygen) == (50, 60_000)
 }
