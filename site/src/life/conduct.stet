@@ -2,7 +2,7 @@
 // viewer's deeds. Father and World claim them of their methods. None of this is ever run.
 import ../rules/chamber { mouthful }
 import ../rules/clock { second }
-import ../rules/duty { expected_need, welcome }
+import ../rules/duty { expected_need, oxygen_to_court }
 import ./father { Father, full_belly }
 import ./flats { Flats }
 
@@ -94,7 +94,8 @@ pub spec fn chooses_rightly(was: Father, now: Father, has_crab_at_door: Bool) ->
   is_free = not (is_shut_in or is_frightened or is_facing_crab)
   may_eat = is_free and not is_short_of_air(was)
   is_hungry = was.belly < full_belly * 70 / 100
-  is_too_poor_to_court = was.nest.brood.eggs == 0 and was.nest.chamber.oxygen < welcome(was.memory)
+  is_too_poor_to_court =
+    was.nest.brood.eggs == 0 and was.nest.chamber.oxygen < oxygen_to_court(was.memory)
 
   // The sea, a fright and a crab come ahead of air, air ahead of food, and food ahead of courting.
   // A worm is food, and comes ahead of grazing.

@@ -4,7 +4,7 @@ import shading { abs, mix, saturate, sin }
 import ../rules/brood { Brood, EggCount, ripe_age }
 import ../rules/chamber { in_mouthfuls, least_pocket }
 import ../rules/clock { second, tick }
-import ../rules/duty { Duty, Senses, expected_need }
+import ../rules/duty { Duty, Senses, expected_need, oxygen_to_court }
 import ../rules/memory { Memory }
 import ../rules/nest { Nest }
 import ./body { Body, Expression }
@@ -75,6 +75,11 @@ pub fn Father.new(name: Str, burrow: Burrow, nest: Nest, memory: Memory, belly: 
 }
 
 pub fn Father.need(self) -> Size { expected_need(@nest.brood, @memory) }
+
+// The store that he's working toward. With no eggs to need any, he stocks up so that he can court.
+pub fn Father.oxygen_goal(self) -> Size {
+  if @nest.brood.eggs > 0 { @need() } else { oxygen_to_court(@memory) }
+}
 
 pub fn Father.has_mouthful(self) -> Bool { @gulp >= gulp_ticks }
 

@@ -4,15 +4,13 @@ import ../life/father { Father, Timesheet, full_belly }
 import ../life/flats { Flats }
 import ../rules/brood { ripe_age }
 import ../rules/chamber { Chamber }
-import ../rules/duty { welcome }
 import ../rules/forecast
 import ../rules/memory { Memory }
 import ../rules/tide { Tide }
 import ./words { mouthfuls, seconds }
 
 pub view Card(father: Father, ground: Flats, tide: Tide, on.toss, on.close) {
-  (oxygen, need) = (father.nest.chamber.oxygen, father.need())
-  goal = if father.nest.brood.eggs > 0 { need } else { welcome(father.memory) }
+  (oxygen, need, goal) = (father.nest.chamber.oxygen, father.need(), father.oxygen_goal())
 
   <aside
     class="father-card glass"

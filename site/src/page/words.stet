@@ -4,7 +4,6 @@ import ../life/father { Father }
 import ../rules/brood { Brood, stage_at }
 import ../rules/chamber { in_mouthfuls, mouthful }
 import ../rules/clock { second }
-import ../rules/duty { welcome }
 import ../rules/forecast { Outlook }
 import ../rules/nest { Nest }
 import ../rules/tide { kind_of }
@@ -26,10 +25,9 @@ pub fn describe(clutch: Brood) -> Text {
 
 // The oxygen that he has, and what he's working toward.
 pub fn store(father: Father) -> Text {
-  (oxygen, has_eggs) = (father.nest.chamber.oxygen, father.nest.brood.eggs > 0)
-  goal = if has_eggs { father.need() } else { welcome(father.memory) }
+  (oxygen, goal) = (father.nest.chamber.oxygen, father.oxygen_goal())
   (stored, wanted) = figures(oxygen, goal)
-  if has_eggs {
+  if father.nest.brood.eggs > 0 {
     "{stored} mouthfuls, and he expects to need {wanted}"
   } else if oxygen < goal {
     "{stored} mouthfuls, and he wants {wanted} before he courts"

@@ -3,6 +3,7 @@ import ../life/father { lone_father }
 import ../life/flats { Flats }
 import ../life/world { World, at_start_of_tide, run_for }
 import ../rules/brood { EggCount, ripe_age }
+import ../rules/duty { oxygen_to_court }
 import ../rules/memory { Span }
 import ../rules/nest { nest_holding, nest_with }
 
@@ -36,7 +37,7 @@ test "Wade's card doesn't say that he wants what he already has" {
   expect store(world.fathers[wade]) == "1.0 mouthfuls, and he wants 2.0 before he courts"
   run_for(edit world, 3 * second)
   father = world.fathers[wade]
-  expect (father.nest.chamber.oxygen, welcome(father.memory)) == (240_000, 241_920)
+  expect (father.nest.chamber.oxygen, oxygen_to_court(father.memory)) == (240_000, 241_920)
   expect store(father) == "2.0 mouthfuls, and he wants 2.1 before he courts"
 }
 
@@ -60,7 +61,7 @@ test "a store reads as less than the goal just when he's short, and both are wit
   spare: i16,
 ) {
   unstocked = brooding(0, eggs, tide)
-  goal = if eggs > 0 { unstocked.need() } else { welcome(unstocked.memory) }
+  goal = if eggs > 0 { unstocked.need() } else { oxygen_to_court(unstocked.memory) }
   oxygen = max(goal + spare, 0)
   text = store(brooding(oxygen, eggs, tide))
   [has, wants] = text.words().list().filter_map(word => word.to_float()) else {

@@ -19,7 +19,7 @@ pub fn expected_need(brood: Brood, memory: Memory) -> Size {
 }
 
 // He won't court until he has this much oxygen to offer.
-pub fn welcome(memory: Memory) -> Size {
+pub fn oxygen_to_court(memory: Memory) -> Size {
   claim result == max(expected_need(Brood { eggs: 60 }, memory), 2 * mouthful)
 
   // It's enough for whichever female answers him.
@@ -72,7 +72,7 @@ pub fn choose(nest: Nest, memory: Memory, senses: Senses) -> Duty {
 
   // He courts only when he's fed, has no eggs, and has enough to offer. Until then he carries air.
   spec wants_a_mate = is_free and not (senses.is_hungry or senses.has_worm) and nest.brood.eggs == 0
-  claim (result == :court) == (wants_a_mate and nest.chamber.oxygen >= welcome(memory))
+  claim (result == :court) == (wants_a_mate and nest.chamber.oxygen >= oxygen_to_court(memory))
   claim if wants_a_mate and result != :court { result == :carry_air }
 
   if senses.is_door_covered {
@@ -85,5 +85,5 @@ pub fn choose(nest: Nest, memory: Memory, senses: Senses) -> Duty {
   if senses.has_worm { return :eat_worm }
   if senses.is_hungry { return :feed }
   if nest.brood.eggs > 0 { return :rest }
-  if nest.chamber.oxygen < welcome(memory) { :carry_air } else { :court }
+  if nest.chamber.oxygen < oxygen_to_court(memory) { :carry_air } else { :court }
 }
