@@ -3,7 +3,8 @@ import random { Rng }
 import shading { Vec2, vec2 }
 import ../rules/brood { Brood }
 import ../rules/clock { second }
-import ../rules/tide { Tide, is_a_tick_later }
+import ../rules/forecast
+import ../rules/tide { Tide }
 import ./colony
 import ./conduct
 import ./crab { Crab }
@@ -76,8 +77,8 @@ pub fn World.new(seed: Int = 1) -> World {
 
 pub fn World.step(edit self) {
   // The sea keeps to the forecast, and no creature goes by it.
-  claim is_a_tick_later(old @tide, @tide)
-  claim never uses Tide.ticks_until
+  claim forecast.is_a_tick_later(old @tide, @tide)
+  claim never uses forecast.ticks_until
   claim never uses Tide.coming
   claim never uses Brood.lasts_on
 

@@ -3,6 +3,7 @@
 import math { pi }
 import shading { mix, random, sin }
 import ./clock { second }
+import ./forecast
 
 part one_peak
 
@@ -46,7 +47,8 @@ fn height_of(number: Size) -> F32 {
   26.5 + 4 * random(number + 1000) + kind_of(number).rise
 }
 
-fn stand_of(number: Size) -> Size {
+// The ticks for which a tide stays at its height, if it's left alone.
+pub fn stand_of(number: Size) -> Size {
   (random(number) * 7).to_int_clamped(0, 7) * second + kind_of(number).lingering
 }
 
@@ -56,7 +58,7 @@ pub type Tide {
   pub readonly number: Size = 1,
   pub readonly phase: Phase,
   pub readonly delay: Delay = 0,
-  stand: Size = 0,
+  pub readonly stand: Size = 0,
 }
   // High water doesn't end while any delay is left, and a delay is used up only by holding the sea.
   claim every method {
@@ -70,7 +72,7 @@ pub type Tide {
 pub fn Tide.new(phase: Phase) -> Tide { Tide { phase } }
 
 pub fn Tide.step(edit self) {
-  claim is_a_tick_later(old self, self)
+  claim forecast.is_a_tick_later(old self, self)
 
   if @phase == high_water and @stand > 0 {
     @stand -= 1
@@ -101,7 +103,7 @@ fn fullness(phase: Phase) -> F32 { sin(F32(phase) / F32(period) * pi).powi(5) }
 
 pub fn Tide.level(self) -> F32 { level_at(@number, @phase) }
 
-fn Tide.is_past_high_water(self) -> Bool { @phase >= high_water + slack }
+pub fn Tide.is_past_high_water(self) -> Bool { @phase >= high_water + slack }
 
 // The number of the tide whose high water is coming. That's this one until the sea is going out.
 pub fn Tide.coming(self) -> Size {
@@ -109,56 +111,6 @@ pub fn Tide.coming(self) -> Size {
 }
 
 pub fn Tide.coming_height(self) -> F32 { height_of(@coming()) }
-
-// The ticks until that tide gets to that phase, if no more delay is asked for, or 0 if it has. A
-// phase of `period` is the tide's end.
-pub fn Tide.ticks_until(self, number: Size, phase: Int) -> Size {
-  require 0 <= phase <= period
-  claim result == @time_to(number, phase)
-
-  moving = (number - @number) * period + phase - @phase
-  if moving <= 0 { return 0 }
-
-  // The sea stops at each high water on the way.
-  last_peak = if phase > high_water { number } else { number - 1 }
-  var standing = if @phase <= high_water and @number <= last_peak { @stand } else { 0 }
-  for later in @number + 1..last_peak + 1 { standing += stand_of(later) }
-  moving + standing + (if @coming() <= last_peak { @delay } else { 0 })
-}
-
-// The same for proofs. What makes it right is `is_a_tick_later`, and that it's 0 on arrival.
-pub spec fn Tide.time_to(self, number: Size, phase: Int) -> Int {
-  claim result >= 0
-  claim if 0 <= phase <= period {
-    (result == 0) == (@number * period + @phase >= number * period + phase)
-  }
-
-  moving = (number - @number) * period + phase - @phase
-  last_peak = if phase > high_water { number } else { number - 1 }
-  own_stand = if @phase <= high_water and @number <= last_peak { @stand } else { 0 }
-  later_stands = stands_between(@number, last_peak)
-  held_peak = if @is_past_high_water() { @number + 1 } else { @number }
-  held = if held_peak <= last_peak { @delay } else { 0 }
-  if moving <= 0 { 0 } else { moving + own_stand + later_stands + held }
-}
-
-// How long the tides after one stand in all, up to and including another.
-spec fn stands_between(earlier: Size, last: Int) -> Int {
-  decreases last - earlier
-  claim result >= 0
-
-  if last <= earlier or last > Size.largest() { return 0 }
-  stand_of(earlier + 1) + stands_between(earlier + 1, last)
-}
-
-// Everything that's yet to come is one tick nearer.
-pub spec fn is_a_tick_later(was: Tide, now: Tide) -> Bool {
-  every number: Size {
-    every phase in 0..=period {
-      now.time_to(number, phase) == max(was.time_to(number, phase) - 1, 0)
-    }
-  }
-}
 
 pub table State | label: Str {
   low           | "low water"
