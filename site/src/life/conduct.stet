@@ -1,5 +1,6 @@
 // The rules that compare a father as he `was` with how he is `now`, after one tick or one of the
 // viewer's deeds. Father and World claim them of their methods. None of this is ever run.
+import ../rules/brood { ripe_age }
 import ../rules/chamber { mouthful }
 import ../rules/clock { second }
 import ../rules/duty { expected_need, oxygen_to_court }
@@ -133,6 +134,23 @@ pub spec fn takes_nothing_from_the_sea(
   if sea_level > ground.height_at(now.body.x) { now.gulp <= was.gulp and now.belly <= was.belly }
 }
 
+// Eggs ripen by one tick if they got all the oxygen that they wanted, and otherwise not at all.
+pub spec fn eggs_ripen_with_each_breath(was: Father, now: Father) -> Bool {
+  (before, after) = (was.nest, now.nest)
+  has_breathed = after.chamber.used == before.chamber.used + before.brood.breath_after(0)
+  if after.brood.eggs > 0 {
+    after.brood.age
+      == (if has_breathed { min(before.brood.age + 1, ripe_age) } else { before.brood.age })
+  }
+}
+
+// Even ripe eggs keep their air until he chooses to flood them.
+pub spec fn keeps_air_until_he_floods(was: Father, now: Father) -> Bool {
+  if now.duty != :flood and not was.nest.is_flooding {
+    now.nest.chamber.released == was.nest.chamber.released
+  }
+}
+
 // Wherever he is, air goes on leaving a flooded nursery until that brood is gone.
 pub spec fn flood_goes_on(was: Father, now: Father) -> Bool {
   (before, after) = (was.nest, now.nest)
@@ -163,9 +181,13 @@ pub spec fn eats_his_worm_whole(was: Father, now: Father) -> Bool {
   }
 }
 
+// In a tick of grazing he swallows a bite of 9 units, and burns 1. That's spelled out here, so that
+// a larger bite in father.stet would break the rule and not loosen it.
+const most_from_grazing = 8
+
 // His belly has gained more than a tick of grazing could account for.
 spec fn is_treated(was: Father, now: Father) -> Bool {
-  now.belly > was.belly + (if now.duty == :feed { 8 } else { 0 })
+  now.belly > was.belly + (if now.duty == :feed { most_from_grazing } else { 0 })
 }
 
 // No worm appears, and a treat uses up one that lay at his own door while that was open. Only a

@@ -1,7 +1,7 @@
 // A father, with his burrow and his nest. In each tick he chooses a duty afresh, and gets on with
 // it.
 import shading { abs, mix, saturate, sin }
-import ../rules/brood { Brood, EggCount, ripe_age }
+import ../rules/brood { Brood, EggCount }
 import ../rules/chamber { in_mouthfuls, least_pocket }
 import ../rules/clock { second, tick }
 import ../rules/duty { Duty, Senses, expected_need, oxygen_to_court }
@@ -136,42 +136,12 @@ pub fn Father.is_confronting(self, x: F32) -> Bool {
 
 // `intruder` is the x of a crab that's at his door.
 pub fn Father.step(edit self, edit ground: Flats, sea_level: F32, intruder: F32? = none) {
-  // Not a bite passes his lips while his expected need exceeds his store.
-  claim if old @need() > old @nest.chamber.oxygen { @belly == max(old @belly - 1, 0) }
-
-  // He lets no oxygen out, and nothing hatches, unless the eggs are ripe.
-  claim if not old @nest.brood.is_ripe() {
-    @nest.chamber.released == old @nest.chamber.released and @nest.hatched == old @nest.hatched
-  }
-
-  // Eggs ripen by one tick if they got all the oxygen that they wanted, and otherwise not at all.
-  claim if @nest.brood.eggs > 0 {
-    if @nest.chamber.used == old @nest.chamber.used + old @nest.brood.breath_after(0) {
-      @nest.brood.age == min(old @nest.brood.age + 1, ripe_age)
-    } else {
-      @nest.brood.age == old @nest.brood.age
-    }
-  }
-
-  // Oxygen arrives one mouthful at a time, and only one that he has gulped and carried.
-  claim @nest.chamber.mouthfuls == old @nest.chamber.mouthfuls
-    or (@nest.chamber.mouthfuls == old @nest.chamber.mouthfuls + 1
-      and old @has_mouthful()
-      and not @has_mouthful())
-
-  // He can't take a new mouthful while the sea is over his door.
-  claim if old @burrow.is_covered(ground, sea_level) { @gulp <= old @gulp }
-  claim conduct.takes_nothing_from_the_sea(old self, self, ground, sea_level)
-
-  // He notices the sea and the intruder that he's given.
+  // Each of these says more of a tick than Father claims of every method.
   claim conduct.remembers_the_tide(old self, self, old @burrow.is_covered(ground, sea_level))
   claim conduct.chooses_rightly(old self, self, intruder is not none)
-
-  // Even ripe eggs keep their air until he chooses to flood them.
-  claim if @duty != :flood and not old @nest.is_flooding {
-    @nest.chamber.released == old @nest.chamber.released
-  }
-
+  claim conduct.takes_nothing_from_the_sea(old self, self, ground, sea_level)
+  claim conduct.eggs_ripen_with_each_breath(old self, self)
+  claim conduct.keeps_air_until_he_floods(old self, self)
   claim conduct.flood_goes_on(old self, self)
   claim conduct.eats_his_worm_whole(old self, self)
 
