@@ -28,7 +28,7 @@ pub spec fn delivers_only_what_he_gulped(was: Father, now: Father) -> Bool {
 // His mouth fills a tick at a time, and only on the surface while his door is open.
 pub spec fn gulps_only_in_open_air(was: Father, now: Father) -> Bool {
   now.gulp <= was.gulp
-    or (now.gulp == was.gulp + 1 and now.memory.shut_for == 0 and now.body.inside == 0)
+    or (now.gulp == was.gulp + 1 and not now.is_shut_in() and now.body.inside == 0)
 }
 
 spec fn is_short_of_air(father: Father) -> Bool {
@@ -89,7 +89,7 @@ pub spec fn is_untouched(was: Father, now: Father) -> Bool {
 // ## What he does in a tick
 
 pub spec fn chooses_rightly(was: Father, now: Father, has_crab_at_door: Bool) -> Bool {
-  is_shut_in = now.memory.shut_for > 0
+  is_shut_in = now.is_shut_in()
   is_frightened = was.fright > 0 and not is_shut_in
   is_facing_crab = has_crab_at_door and was.body.inside == 0 and not (is_shut_in or is_frightened)
   is_free = not (is_shut_in or is_frightened or is_facing_crab)
@@ -169,7 +169,7 @@ pub spec fn eats_his_worm_whole(was: Father, now: Father) -> Bool {
   is_at_worm = now.duty == :eat_worm
     and now.body.inside == 0
     and (identical(now.body.x, now.burrow.porch()) or identical(now.body.x, now.burrow.x))
-  is_gone = was.has_worm and not now.has_worm and now.memory.shut_for == 0
+  is_gone = was.has_worm and not now.has_worm and not now.is_shut_in()
 
   if is_gone {
     is_at_worm
@@ -194,9 +194,7 @@ spec fn is_treated(was: Father, now: Father) -> Bool {
 // toss may break this rule.
 pub spec fn gets_no_worm_for_free(was: Father, now: Father) -> Bool {
   (if now.has_worm { was.has_worm })
-    and (if is_treated(was, now) {
-      was.has_worm and not now.has_worm and now.memory.shut_for == 0
-    })
+    and (if is_treated(was, now) { was.has_worm and not now.has_worm and not now.is_shut_in() })
 }
 
 // A worm feeds only the father that it was tossed to, only once, and not if the sea has covered
@@ -208,7 +206,7 @@ pub proof fn a_worm_feeds_once(moments: [Father]) {
     if is_treated(moments[k - 1], moments[k]) {
       moments[0].has_worm
         and (every earlier in 1..k { not is_treated(moments[earlier - 1], moments[earlier]) })
-        and (every since in 0..=k { moments[since].memory.shut_for == 0 })
+        and (every since in 0..=k { not moments[since].is_shut_in() })
     }
   }
 
@@ -221,12 +219,13 @@ pub proof fn a_worm_feeds_once(moments: [Father]) {
 
 // ## His judgment
 
-// He counts each tick for which he's shut in, up to two minutes. When his door opens, a count of
-// three seconds or more takes the place of the oldest tide.
+// He's shut in just while his door is covered, and counts each tick of that, up to two minutes.
+// When his door opens, a count of three seconds or more takes the place of the oldest tide.
 pub spec fn remembers_the_tide(was: Father, now: Father, is_door_covered: Bool) -> Bool {
   (before, after) = (was.memory, now.memory)
   has_tide_ended = not is_door_covered and before.shut_for >= 3 * second
-  after.shut_for == (if is_door_covered { min(before.shut_for + 1, 120 * second) } else { 0 })
+  now.is_shut_in() == is_door_covered
+    and after.shut_for == (if is_door_covered { min(before.shut_for + 1, 120 * second) } else { 0 })
     and (if has_tide_ended {
       after.tides == before.tides[1..] + [before.shut_for]
     } else {
@@ -241,7 +240,7 @@ spec fn is_provided_for(father: Father) -> Bool {
 
 // His door is shut now, and hadn't yet been shut for as long as in some tide that he remembers.
 spec fn is_in_familiar_tide(was: Father, now: Father) -> Bool {
-  now.memory.shut_for > 0 and was.memory.tides.any(tide => was.memory.shut_for < tide)
+  now.is_shut_in() and was.memory.tides.any(tide => was.memory.shut_for < tide)
 }
 
 // In a familiar tide, a father who's provided for loses no egg. He's still provided for afterward,

@@ -54,7 +54,7 @@ pub fn Crab.step(
   // It only harms the father at whose door it was digging, only by a leak, and not if he's shut in.
   claim fathers.size == old fathers.size
   claim every host, was in old fathers {
-    if old @mood == :digging(host) and was.memory.shut_for == 0 {
+    if old @mood == :digging(host) and not was.is_shut_in() {
       conduct.has_at_most_leaked(was, fathers[host])
     } else {
       identical(fathers[host], was)
@@ -105,7 +105,7 @@ fn Crab.amble(edit self, fathers: [Father], edit rng: Rng) {
 fn Crab.dig(edit self, edit father: Father, host: Size, edit rng: Rng) {
   if father.is_confronting(@x) {
     (@mood, @patience) = (:squabbling(host), second + rng.below(2 * second))
-  } else if @patience == 0 or father.memory.shut_for > 0 {
+  } else if @patience == 0 or father.is_shut_in() {
     @flee(edit rng)
   } else {
     @stride += 14 * tick

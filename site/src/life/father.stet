@@ -56,7 +56,7 @@ pub type Father {
   ticks: Size = 0,
 }
   // No worm lies under the sea, and each one is begun afresh and gone within a second.
-  claim if @has_worm { @memory.shut_for == 0 and @chewed < second } else { @chewed == 0 }
+  claim if @has_worm { not @is_shut_in() and @chewed < second } else { @chewed == 0 }
   claim every pub method except [receive_worm] { conduct.gets_no_worm_for_free(old self, self) }
   claim every pub method {
     conduct.is_proper(old self, self) and conduct.rides_out_the_tide(old self, self)
@@ -80,6 +80,9 @@ pub fn Father.need(self) -> Size { expected_need(@nest.brood, @memory) }
 pub fn Father.oxygen_goal(self) -> Size {
   if @nest.brood.eggs > 0 { @need() } else { oxygen_to_court(@memory) }
 }
+
+// Whether the sea was over his door in his latest tick.
+pub fn Father.is_shut_in(self) -> Bool { @memory.shut_for > 0 }
 
 pub fn Father.has_mouthful(self) -> Bool { @gulp >= gulp_ticks }
 
@@ -110,20 +113,20 @@ pub fn Father.startle(edit self) {
   @body.leap(4)
 }
 
-pub fn Father.can_receive_worm(self) -> Bool { not @has_worm and @memory.shut_for == 0 }
+pub fn Father.can_receive_worm(self) -> Bool { not @has_worm and not @is_shut_in() }
 
 pub spec fn Father.is_same_but_for_worm(self, was: Father) -> Bool {
   identical(self, Father { ..was, has_worm: @has_worm })
 }
 
 pub fn Father.receive_worm(edit self) {
-  claim @is_same_but_for_worm(old self) and @has_worm == (old @memory.shut_for == 0)
+  claim @is_same_but_for_worm(old self) and @has_worm == not old @is_shut_in()
 
   if @can_receive_worm() { @has_worm = true }
 }
 
 pub fn Father.suffer_leak(edit self, amount: Size) {
-  proved require @memory.shut_for == 0
+  proved require not @is_shut_in()
   claim conduct.has_at_most_leaked(old self, self)
   claim @nest.chamber.oxygen >= old @nest.chamber.oxygen - amount
 
@@ -295,7 +298,7 @@ fn Father.keep_watch(edit self) {
 fn Father.note_time(edit self, is_door_covered: Bool) {
   @ticks += 1
   @fright = max(@fright - 1, 0)
-  if not is_door_covered and @memory.shut_for > 0 { @timesheet = Timesheet {} }
+  if not is_door_covered and @is_shut_in() { @timesheet = Timesheet {} }
   match @duty {
     :feed | :eat_worm => @timesheet.feeding += 1
     :defend => @timesheet.defending += 1

@@ -45,7 +45,7 @@ pub type World {
   claim every method {
     every host, was in old @fathers {
       conduct.keeps_air_in(was, @fathers[host])
-        or (is_leaking(old @crabs, host) and @fathers[host].memory.shut_for == 0)
+        or (is_leaking(old @crabs, host) and not @fathers[host].is_shut_in())
     }
   }
   claim every method except [toss_worm] {
@@ -143,7 +143,7 @@ pub fn World.toss_worm(edit self, host: Size) {
   claim identical(self, World { ..old self, fathers: @fathers })
   claim every k, was in old @fathers {
     @fathers[k].is_same_but_for_worm(was)
-      and @fathers[k].has_worm == (was.has_worm or (k == host and was.memory.shut_for == 0))
+      and @fathers[k].has_worm == (was.has_worm or (k == host and not was.is_shut_in()))
   }
 
   @fathers[host].receive_worm()

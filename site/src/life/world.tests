@@ -334,7 +334,7 @@ test "Wade goes on defending until the crab has left, and then eats his worm" {
 test "the sea takes Kip's worm before he can eat it, and the ebb doesn't bring it back" {
   var world = at_tick(49 * second / 2), has_been_covered = false
   world.toss_worm(kip)
-  while not has_been_covered or world.fathers[kip].memory.shut_for > 0 {
+  while not has_been_covered or world.fathers[kip].is_shut_in() {
     belly = copy world.fathers[kip].belly
     world.step()
     has_been_covered =

@@ -30,7 +30,7 @@ test "the morning's table marks the springs, and each door is then shut for just
     var shut_for = [0; 6]
     while world.tide.number == row.number {
       for host, father in world.fathers {
-        if father.memory.shut_for > 0 { shut_for[host] += 1 }
+        if father.is_shut_in() { shut_for[host] += 1 }
       }
 
       world.step()
@@ -92,7 +92,7 @@ test "no mark comes or goes, in any row, while a door is covered" {
     before = rows_of(world)
     run_for(edit world, second / 2)
     for host, father in world.fathers {
-      if father.memory.shut_for == 0 { continue }
+      if not father.is_shut_in() { continue }
       for ahead, row in rows_of(world) {
         expect row.cells[host].is_unexpected == before[ahead].cells[host].is_unexpected
       }

@@ -18,7 +18,7 @@ pub fn of(father: Father) -> List<Bead> {
   oxygen = father.nest.chamber.oxygen
 
   // While his door is shut, there's nothing that he can do about a shortfall.
-  need = if father.memory.shut_for > 0 { 0 } else { father.need() }
+  need = if father.is_shut_in() { 0 } else { father.need() }
   count = max(oxygen, need).ceil_div(mouthful)
   List.filled_by(count, k => {
     (row, place) = (k / beads_to_a_row, k % beads_to_a_row)
