@@ -82,8 +82,8 @@ pub spec fn is_untouched(was: Father, now: Father) -> Bool {
     and identical(now.burrow, was.burrow)
     and now.belly == was.belly
     and now.gulp <= was.gulp
-    and now.chewed == was.chewed
-    and (if was.has_worm { now.has_worm })
+    and now.chewed() == was.chewed()
+    and (if was.has_worm() { now.has_worm() })
 }
 
 // ## What he does in a tick
@@ -105,8 +105,8 @@ pub spec fn chooses_rightly(was: Father, now: Father, has_crab_at_door: Bool) ->
     and (now.duty == :hide) == is_frightened
     and (now.duty == :defend) == is_facing_crab
     and (if is_free and is_short_of_air(was) { now.duty == :carry_air })
-    and (now.duty == :eat_worm) == (may_eat and was.has_worm)
-    and (if may_eat and is_hungry and not was.has_worm { now.duty == :feed })
+    and (now.duty == :eat_worm) == (may_eat and was.has_worm())
+    and (if may_eat and is_hungry and not was.has_worm() { now.duty == :feed })
     and (if is_hungry or was.nest.brood.eggs > 0 { now.duty != :court })
     and (if is_free and is_too_poor_to_court { now.duty is :carry_air | :eat_worm | :feed })
     and keeps_to_his_duty(was, now)
@@ -169,14 +169,14 @@ pub spec fn eats_his_worm_whole(was: Father, now: Father) -> Bool {
   is_at_worm = now.duty == :eat_worm
     and now.body.inside == 0
     and (identical(now.body.x, now.burrow.porch()) or identical(now.body.x, now.burrow.x))
-  is_gone = was.has_worm and not now.has_worm and not now.is_shut_in()
+  is_gone = was.has_worm() and not now.has_worm() and not now.is_shut_in()
 
   if is_gone {
     is_at_worm
-      and was.chewed == second - 1
+      and was.chewed() == second - 1
       and now.belly == min(was.belly + full_belly / 2, full_belly) - 1
   } else {
-    (now.chewed == 0 or (is_at_worm and now.chewed == was.chewed + 1))
+    (now.chewed() == 0 or (is_at_worm and now.chewed() == was.chewed() + 1))
       and (now.duty == :feed or now.belly == max(was.belly - 1, 0))
   }
 }
@@ -193,8 +193,10 @@ spec fn is_treated(was: Father, now: Father) -> Bool {
 // No worm appears, and a treat uses up one that lay at his own door while that was open. Only a
 // toss may break this rule.
 pub spec fn gets_no_worm_for_free(was: Father, now: Father) -> Bool {
-  (if now.has_worm { was.has_worm })
-    and (if is_treated(was, now) { was.has_worm and not now.has_worm and not now.is_shut_in() })
+  (if now.has_worm() { was.has_worm() })
+    and (if is_treated(was, now) {
+      was.has_worm() and not now.has_worm() and not now.is_shut_in()
+    })
 }
 
 // A worm feeds only the father that it was tossed to, only once, and not if the sea has covered
@@ -204,15 +206,15 @@ pub proof fn a_worm_feeds_once(moments: [Father]) {
   require every k in 1..moments.size { gets_no_worm_for_free(moments[k - 1], moments[k]) }
   claim every k in 1..moments.size {
     if is_treated(moments[k - 1], moments[k]) {
-      moments[0].has_worm
+      moments[0].has_worm()
         and (every earlier in 1..k { not is_treated(moments[earlier - 1], moments[earlier]) })
         and (every since in 0..=k { not moments[since].is_shut_in() })
     }
   }
 
   prove every k in 0..moments.size {
-    if moments[k].has_worm {
-      every earlier in 0..=k { moments[earlier].has_worm }
+    if moments[k].has_worm() {
+      every earlier in 0..=k { moments[earlier].has_worm() }
     }
   }
 }
@@ -307,7 +309,7 @@ spec fn is_changed_only_in_nest(was: Father, now: Father) -> Bool {
     and identical(now.burrow, was.burrow)
     and identical(now.body, was.body)
     and (now.belly, now.gulp, now.duty) == (was.belly, was.gulp, was.duty)
-    and (now.has_worm, now.chewed) == (was.has_worm, was.chewed)
+    and now.worm == was.worm
     and now.nest.hatched == was.nest.hatched
     and now.nest.lost == was.nest.lost
     and now.nest.is_flooding == was.nest.is_flooding

@@ -35,9 +35,11 @@ const bare: F32 = 0.08
 // The ticks that he has spent on each of his three jobs, since his door last opened.
 pub data Timesheet { feeding: Size = 0, defending: Size = 0, stocking: Size = 0 }
 
+// A worm that lies at his door. `chewed` counts his unbroken ticks at it.
+pub data Worm { chewed: Size = 0 }
+
 // `gulp` counts the ticks for which he has been filling his mouth, and `pasture` is where he means
 // to graze. `swell` is the size of his pocket as it looks, in mouthfuls, which lags a little.
-// `has_worm` is true while one lies at his door, and `chewed` counts his unbroken ticks at it.
 pub type Father {
   pub readonly name: Text,
   pub readonly burrow: Burrow,
@@ -50,13 +52,12 @@ pub type Father {
   pub readonly swell: F32 = 0,
   pub readonly gulp: Size = 0,
   pub readonly fright: Size = 0,
-  pub readonly has_worm: Bool = false,
-  pub readonly chewed: Size = 0,
+  pub readonly worm: Worm? = none,
   pasture: F32? = none,
   ticks: Size = 0,
 }
-  // No worm lies under the sea, and each one is begun afresh and gone within a second.
-  claim if @has_worm { not @is_shut_in() and @chewed < second } else { @chewed == 0 }
+  // No worm lies under the sea, and each one is gone within a second of chewing.
+  claim if @worm is some(worm) { not @is_shut_in() and worm.chewed < second }
   claim every pub method except [receive_worm] { conduct.gets_no_worm_for_free(old self, self) }
   claim every pub method {
     conduct.is_proper(old self, self) and conduct.rides_out_the_tide(old self, self)
@@ -68,7 +69,7 @@ pub type Father {
   }
 
 pub fn Father.new(name: Str, burrow: Burrow, nest: Nest, memory: Memory, belly: Belly) -> Father {
-  claim result.gulp == 0 and not result.has_worm and identical(result.nest, nest)
+  claim result.gulp == 0 and not result.has_worm() and identical(result.nest, nest)
 
   swell = in_mouthfuls(nest.chamber.air())
   Father { name, burrow, nest, memory, belly, body: Body { x: burrow.porch() }, swell }
@@ -113,16 +114,21 @@ pub fn Father.startle(edit self) {
   @body.leap(4)
 }
 
-pub fn Father.can_receive_worm(self) -> Bool { not @has_worm and not @is_shut_in() }
+pub fn Father.has_worm(self) -> Bool { @worm is not none }
 
+pub fn Father.chewed(self) -> Size { @worm?.chewed else 0 }
+
+pub fn Father.can_receive_worm(self) -> Bool { not @has_worm() and not @is_shut_in() }
+
+// He differs at most in whether he has a worm, so one that he has just been given is whole.
 pub spec fn Father.is_same_but_for_worm(self, was: Father) -> Bool {
-  identical(self, Father { ..was, has_worm: @has_worm })
+  identical(self, Father { ..was, worm: @worm }) and @chewed() == was.chewed()
 }
 
 pub fn Father.receive_worm(edit self) {
-  claim @is_same_but_for_worm(old self) and @has_worm == not old @is_shut_in()
+  claim @is_same_but_for_worm(old self) and @has_worm() == not old @is_shut_in()
 
-  if @can_receive_worm() { @has_worm = true }
+  if @can_receive_worm() { @worm = Worm {} }
 }
 
 pub fn Father.suffer_leak(edit self, amount: Size) {
@@ -152,22 +158,23 @@ pub fn Father.step(edit self, edit ground: Flats, sea_level: F32, intruder: F32?
   claim identical(ground.mud, old ground.mud)
 
   is_door_covered = @burrow.is_covered(ground, sea_level)
-  if is_door_covered { (@has_worm, @chewed) = (false, 0) }
+  if is_door_covered { @worm = none }
   @duty = duty.choose(@nest, @memory, @senses(is_door_covered, intruder))
-  if @duty != :eat_worm { @chewed = 0 }
   route = @burrow.route(ground)
+  var is_at_worm = false
   match @duty {
     :flood => if @go_to_nursery(route) { @nest.begin_flood() }
     :shelter => _ = @go_to_nursery(route)
     :hide => @body.go_in(route, hiding_depth, swimming_speed)
     :defend => @defend(intruder else @burrow.x)
     :carry_air => @carry_air(route, @dry_doorstep(ground, sea_level))
-    :eat_worm => @eat_worm(@dry_doorstep(ground, sea_level))
+    :eat_worm => is_at_worm = @go_to_worm(@dry_doorstep(ground, sea_level))
     :feed => @feed(edit ground, sea_level)
     :court => @court()
     :rest => @keep_watch()
   }
 
+  @chew(is_at_worm)
   @note_time(is_door_covered)
   @memory.observe(is_door_covered)
   @nest.step()
@@ -183,7 +190,7 @@ fn Father.senses(self, is_door_covered: Bool, intruder: F32?) -> Senses {
     is_door_covered,
     is_frightened: @fright > 0,
     sees_intruder: intruder is not none and @body.is_on_surface(),
-    has_worm: @has_worm,
+    has_worm: @has_worm(),
     is_hungry: @belly < appetite,
   }
 }
@@ -236,19 +243,20 @@ fn Father.defend(edit self, intruder: F32) {
   @body.face(intruder)
 }
 
-fn Father.eat_worm(edit self, eating_place: F32) {
-  proved require @has_worm
-
+// Returns true once he's standing at it, and facing it.
+fn Father.go_to_worm(edit self, eating_place: F32) -> Bool {
   has_arrived = @come_out() and @body.walk_to(eating_place, 1.6 * walking_speed * @vigor())
-  if not has_arrived or @body.lift > 0 {
-    @chewed = 0
-    return
-  }
-
+  if not has_arrived or @body.lift > 0 { return false }
   @body.face(@burrow.x)
-  @chewed += 1
-  if @chewed < chewing_ticks { return }
-  (@has_worm, @chewed) = (false, 0)
+  true
+}
+
+// After any tick that he doesn't spend at his worm, he has to begin it again.
+fn Father.chew(edit self, is_at_worm: Bool) {
+  edit worm = @worm else return
+  worm.chewed = if is_at_worm { worm.chewed + 1 } else { 0 }
+  if worm.chewed < chewing_ticks { return }
+  @worm = none
   @belly = min(@belly + full_belly / 2, full_belly)
 }
 
@@ -319,9 +327,9 @@ fn Father.expression(self) -> Expression {
       gape: 0.3,
       nod: 0.7 + 0.4 * sin(F32(@ticks % 600) * 0.22),
     }
-    :eat_worm if @chewed > 0 => Expression {
+    :eat_worm if @chewed() > 0 => Expression {
       fin: 1,
-      gape: 0.5 + 0.5 * sin(F32(@chewed) * 0.4),
+      gape: 0.5 + 0.5 * sin(F32(@chewed()) * 0.4),
       nod: 0.8,
     }
     :defend => Expression { fin: 1, gape: 1, nod: -0.5 }

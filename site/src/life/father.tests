@@ -162,7 +162,7 @@ fn ticks_taken(errand: Errand, belly: Belly) -> Int {
     :walk_to_worm => {
       (father.nest, father.body.x) = (nest_with(9, 10, 0), 30)
       father.receive_worm()
-      ticks_until(edit father, one => one.chewed > 0)
+      ticks_until(edit father, one => one.chewed() > 0)
     }
   }
 }
@@ -287,23 +287,23 @@ fn father_with_worm(belly: Belly) -> Father {
 test "a worm takes a second, counts as food, and gives half a belly or as much as fits" {
   (before, after) = each((0, 4499), (1000, 5440), (4558, 8998), (4560, 8999), (9000, 8999))
   var father = father_with_worm(before)
-  expect ticks_until(edit father, one => not one.has_worm) == second
+  expect ticks_until(edit father, one => not one.has_worm()) == second
   expect (father.belly, father.timesheet.feeding) == (after, second)
 }
 
 test "a father who's interrupted at his last bite gains nothing, and has to begin again" {
   interruption = each(Duty.hide, Duty.defend, Duty.carry_air)
   var father = father_with_worm(full_belly / 4)
-  _ = ticks_until(edit father, one => one.chewed == second - 1)
+  _ = ticks_until(edit father, one => one.chewed() == second - 1)
   if interruption == :hide { father.startle() }
 
   // These eggs lack one mouthful, and use it too slowly to call him away a second time.
   if interruption == :carry_air { father.nest = nest_with(1, 15, 120 * second) }
   intruder: F32? = if interruption == :defend { 90 } else { none }
   expect ticks_until(edit father, one => one.duty == interruption, intruder: intruder) == 1
-  _ = ticks_until(edit father, one => one.chewed == 1)
-  expect father.has_worm and father.belly < full_belly / 4
-  expect ticks_until(edit father, one => not one.has_worm) == second - 1
+  _ = ticks_until(edit father, one => one.chewed() == 1)
+  expect father.has_worm() and father.belly < full_belly / 4
+  expect ticks_until(edit father, one => not one.has_worm()) == second - 1
   expect father.belly > full_belly / 2
 }
 
@@ -312,7 +312,7 @@ test "a worm waits until he has carried all the air that his eggs need" {
   father.receive_worm()
   _ = ticks_until(edit father, one => one.duty != :carry_air)
   expect father.duty == :eat_worm and father.nest.chamber.oxygen >= father.need()
-  _ = ticks_until(edit father, one => not one.has_worm)
+  _ = ticks_until(edit father, one => not one.has_worm())
   expect father.belly == full_belly - 1
 }
 
@@ -321,7 +321,7 @@ test "he drops a mouthful that's only for courting, and comes back up for a worm
   _ = ticks_until(edit father, one => one.body.inside > 30)
   father.receive_worm()
   expect ticks_until(edit father, one => one.duty == :eat_worm and not one.has_mouthful()) == 1
-  _ = ticks_until(edit father, one => one.chewed > 0)
+  _ = ticks_until(edit father, one => one.chewed() > 0)
   expect father.body.is_on_surface() and father.nest.chamber.mouthfuls == 1
 }
 
@@ -329,22 +329,22 @@ test "he lands and turns to the worm before he begins on it" {
   var father = father_with_worm(full_belly)
   father.body.x = 85
   father.body.leap(12)
-  expect ticks_until(edit father, one => one.chewed > 0) > 45
+  expect ticks_until(edit father, one => one.chewed() > 0) > 45
   expect (father.body.x, father.body.lift, father.body.heading) == (83, 0, 1)
 }
 
 test "one tick of sea washes a worm away, even at his last bite, and none can be tossed into it" {
   var father = father_with_worm(full_belly / 4), ground = Flats.new()
-  _ = ticks_until(edit father, one => one.chewed == second - 1)
+  _ = ticks_until(edit father, one => one.chewed() == second - 1)
   father.step(edit ground, high_water)
   father.receive_worm()
-  expect not father.has_worm and father.belly == full_belly / 4 - second
+  expect not father.has_worm() and father.belly == full_belly / 4 - second
 
   // The next worm takes a whole second too.
   father.step(edit ground, low_water)
   father.receive_worm()
-  _ = ticks_until(edit father, one => one.chewed == 1)
-  expect ticks_until(edit father, one => not one.has_worm) == second - 1
+  _ = ticks_until(edit father, one => one.chewed() == 1)
+  expect ticks_until(edit father, one => not one.has_worm()) == second - 1
 }
 
 test "if the sea is over his porch and not his door, he climbs out of it to eat a worm" {
@@ -353,10 +353,10 @@ test "if the sea is over his porch and not his door, he climbs out of it to eat 
   var ground = slope
   for _ in 0..2 * second {
     father.step(edit ground, sea_level)
-    if father.chewed > 0 { expect father.body.x == 88 }
+    if father.chewed() > 0 { expect father.body.x == 88 }
   }
 
-  expect not father.has_worm and father.belly > full_belly * 49 / 100
+  expect not father.has_worm() and father.belly > full_belly * 49 / 100
 }
 
 test "even a starving father with the hungriest brood finds an unbroken second between mouthfuls" {
@@ -365,8 +365,8 @@ test "even a starving father with the hungriest brood finds an unbroken second b
   for _ in 0..60 * second {
     is_short = father.need() > father.nest.chamber.oxygen
     father.step(edit ground, low_water)
-    if is_short { expect father.duty == :carry_air and father.chewed == 0 }
+    if is_short { expect father.duty == :carry_air and father.chewed() == 0 }
   }
 
-  expect not father.has_worm and father.nest.lost == 0
+  expect not father.has_worm() and father.nest.lost == 0
 }

@@ -143,7 +143,7 @@ pub fn World.toss_worm(edit self, host: Size) {
   claim identical(self, World { ..old self, fathers: @fathers })
   claim every k, was in old @fathers {
     @fathers[k].is_same_but_for_worm(was)
-      and @fathers[k].has_worm == (was.has_worm or (k == host and not was.is_shut_in()))
+      and @fathers[k].has_worm() == (was.has_worm() or (k == host and not was.is_shut_in()))
   }
 
   @fathers[host].receive_worm()

@@ -272,14 +272,14 @@ test "Wade eats a worm in the first three seconds, and nobody else does anything
     expect world.crowd.map(one => one.body) == plain.crowd.map(one => one.body)
   }
 
-  expect not world.fathers[wade].has_worm and world.fathers[wade].belly == full_belly * 93 / 100
+  expect not world.fathers[wade].has_worm() and world.fathers[wade].belly == full_belly * 93 / 100
 }
 
 test "Mungo leaves his courting for a worm that he hardly has room for, and then goes back to it" {
   var world = at_tick(3 * second)
   expect world.fathers[mungo].duty == :court and world.fathers[mungo].belly > full_belly * 90 / 100
   world.toss_worm(mungo)
-  while world.fathers[mungo].has_worm and world.ticks < 6 * second {
+  while world.fathers[mungo].has_worm() and world.ticks < 6 * second {
     world.step()
     expect world.fathers[mungo].duty == :eat_worm
   }
@@ -296,7 +296,7 @@ test "three tosses at once are one worm, and there can be another once it's eate
   run_for(edit world, 3 * second)
   expect world.fathers[wade].belly == full_belly * 93 / 100
   world.toss_worm(wade)
-  expect world.fathers[wade].has_worm
+  expect world.fathers[wade].has_worm()
 }
 
 test "a worm lies whole while Wade hides, and he eats it when he comes out" {
@@ -306,10 +306,10 @@ test "a worm lies whole while Wade hides, and he eats it when he comes out" {
   world.startle(world.fathers[wade].burrow.door(world.flats))
   run_for(edit world, 7 * second / 2)
   hiding = copy world.fathers[wade]
-  expect hiding.duty == :hide and hiding.has_worm and hiding.chewed == 0
+  expect hiding.duty == :hide and hiding.has_worm() and hiding.chewed() == 0
   expect hiding.belly == full_belly * 45 / 100 - 4 * second
   run_for(edit world, 4 * second)
-  expect not world.fathers[wade].has_worm
+  expect not world.fathers[wade].has_worm()
   expect world.fathers[wade].belly == full_belly * 95 / 100 - 8 * second
 }
 
@@ -319,11 +319,11 @@ test "Wade goes on defending until the crab has left, and then eats his worm" {
   world.toss_worm(wade)
   while world.crabs.any(crab => crab.victim() == wade) {
     world.step()
-    expect world.fathers[wade].duty == :defend and world.fathers[wade].has_worm
+    expect world.fathers[wade].duty == :defend and world.fathers[wade].has_worm()
   }
 
   expect world.ticks > 15 * second
-  while world.fathers[wade].has_worm and world.ticks < 18 * second {
+  while world.fathers[wade].has_worm() and world.ticks < 18 * second {
     world.step()
     expect world.fathers[wade].duty == :eat_worm
   }
@@ -339,13 +339,13 @@ test "the sea takes Kip's worm before he can eat it, and the ebb doesn't bring i
     world.step()
     has_been_covered =
       has_been_covered or world.fathers[kip].burrow.is_covered(world.flats, world.tide.level())
-    expect world.fathers[kip].has_worm == not has_been_covered
+    expect world.fathers[kip].has_worm() == not has_been_covered
     expect world.fathers[kip].belly == belly - 1
   }
 
   for _ in 0..10 * second {
     world.step()
-    expect not world.fathers[kip].has_worm and world.fathers[kip].duty != :eat_worm
+    expect not world.fathers[kip].has_worm() and world.fathers[kip].duty != :eat_worm
   }
 }
 

@@ -14,7 +14,7 @@ pub view Card(father: Father, ground: Flats, tide: Tide, on.toss, on.close) {
 
   <aside
     class="father-card glass"
-    class.has-worm={father.has_worm}
+    class.has-worm={father.has_worm()}
     aria-label="About {father.name}"
   >
     <header>

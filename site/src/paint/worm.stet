@@ -17,7 +17,7 @@ pub data Worm { at: Vec2 }
 
 // It reaches from the door toward the right, so that he meets its end as he stands at his porch.
 pub fn Worm.of(father: Father, ground: Flats) -> Worm? {
-  if not father.has_worm { return none }
+  if not father.has_worm() { return none }
   x = father.burrow.x + 1 + half_length
   Worm { at: vec2(x, -ground.height_at(x)) }
 }
