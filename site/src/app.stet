@@ -4,6 +4,7 @@ import widgets/toasts
 import widgets/tooltips
 import ./life/world { World }
 import ./page/card { Card }
+import ./page/frames
 import ./page/help { Help, Hint }
 import ./page/masthead { Masthead }
 import ./page/session
@@ -37,7 +38,7 @@ view Page() {
     on.wheel={stage.keep_page_size(event)}
   >
     <Stage/>
-    if session.has_gpu == false {
+    if frames.has_gpu == false {
       <p class="notice glass">"This page needs WebGPU."</p>
     } else {
       <Masthead/>

@@ -1,17 +1,8 @@
-// The running world. It's stepped and drawn here, and the views read it from here.
-import browser
-import gpu
-import graphics
+// The running world, its pace and the view of it. frames.stet steps it, and the views read it.
 import shading { Vec2 }
-import widgets/toasts
 import ../life/world { World }
-import ../paint/picture
 import ../rules/clock { second }
 import ./camera { Camera }
-import ./words
-
-// A hidden tab gets no frames, and the world doesn't try to catch up by more than this.
-const longest_frame_ms = 250.0
 
 // Fingers that land within this time of each other are a pinch from the start.
 const pinch_gap = 200ms
@@ -33,8 +24,6 @@ pub table Pace | steps: Int {
 pub var tool = Tool.startle
 pub var pace = Pace.natural
 pub var world = World.new()
-pub var has_gpu: Bool? = none
-var screen: HTMLCanvasElement? = none
 pub var camera = Camera.new()
 
 // The father whose card is open.
@@ -50,7 +39,7 @@ var put_off: List<F32>? = none
 data Stroke { x: F32, lift: F32, ticks_left: Size }
 var stroke = Stroke { x: 0, lift: 0, ticks_left: 0 }
 
-pub fn show_on(canvas: HTMLCanvasElement) { @screen = canvas }
+pub fn resize_camera(aspect: F32) { @camera.resize(aspect) }
 
 pub fn drag_camera(from: Vec2, to: Vec2, scale: F32) { @camera.drag(from, to, scale) }
 
@@ -59,6 +48,8 @@ pub fn choose(chosen: Tool) { @tool = chosen }
 pub fn toggle_pace(wanted: Pace) {
   @pace = if @pace == wanted { :natural } else { wanted }
 }
+
+pub fn step() { @world.step() }
 
 pub fn delay_ebb() { @world.delay_ebb() }
 
@@ -144,52 +135,7 @@ fn work_by_key() {
   }
 }
 
-fn take_tick() {
+pub fn work_tools() {
   work_by_hand()
   work_by_key()
-  for _ in 0..@pace.steps { step_and_announce() }
-}
-
-// The news is read after every step, so that hurrying skips none of it.
-fn step_and_announce() {
-  before = @world.fathers.map(father => father.nest)
-  @world.step()
-  for index, father in @world.fathers {
-    news = words.news(before[index], father) else continue
-    toasts.show(news.text, kind: if news.is_good { :success } else { :warning })
-  }
-}
-
-// A browser may take its GPU away, as after a long sleep, and then have none for a while. The world
-// keeps nothing there, so it goes on from where it was.
-task find_gpu {
-  loop {
-    @has_gpu = await gpu.start()
-    if @has_gpu == true {
-      await gpu.lost()
-      @has_gpu = none
-    }
-
-    await sleep(2s)
-  }
-}
-
-task play {
-  run while @has_gpu == true and @screen is some(canvas)
-
-  scenery = picture.Scenery.new()
-  var last_frame = await Window.next_frame(), ticks_due = 0.25
-  loop {
-    now = await Window.next_frame()
-    ticks_due += min(now - last_frame, longest_frame_ms) / 1000.0 * F64(second)
-    last_frame = now
-    while ticks_due >= 1.0 {
-      take_tick()
-      ticks_due -= 1.0
-    }
-
-    graphics.resize_to_display(canvas, most_pixels: 2_600_000)
-    @camera.resize(F32(max(canvas.width, 1)) / F32(max(canvas.height, 1)))
-    picture.draw(canvas, @world, scenery, @camera.view())
-  }
 }

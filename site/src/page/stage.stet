@@ -2,6 +2,7 @@
 import browser
 import shading { Vec2, vec2 }
 import extra/gestures { Motion }
+import ./frames
 import ./session
 
 var pointers = gestures.Pointers.new()
@@ -88,7 +89,7 @@ pub view Stage() {
     class={session.tool.name}
     role="img"
     aria-label="A cutaway of a tidal flat, where mudskipper fathers carry air down to their buried eggs."
-    on.mount={session.show_on(element)}
+    on.mount={frames.show_on(element)}
     on.pointerdown={press(event)}
     on.pointermove={move(event)}
     on.pointerup={lift(event)}
