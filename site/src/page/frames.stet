@@ -6,6 +6,7 @@ import ../paint/picture
 import ../rules/clock { second }
 import ./news
 import ./session
+import ./tools
 
 // A hidden tab gets no frames, and the world doesn't try to catch up by more than this.
 const longest_frame_ms = 250.0
@@ -52,7 +53,7 @@ task play {
 
 // One of the viewer's ticks. The tools go by these, so hurrying doesn't make them work faster.
 fn take_tick() {
-  session.work_tools()
+  tools.take_tick()
 
   // The news is read after every step, so that hurrying skips none of it.
   for _ in 0..session.pace.steps {

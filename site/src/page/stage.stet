@@ -4,6 +4,7 @@ import shading { Vec2, vec2 }
 import extra/gestures { Motion }
 import ./frames
 import ./session
+import ./tools
 
 var pointers = gestures.Pointers.new()
 
@@ -17,7 +18,7 @@ fn move_camera(motion: Motion, event: PointerEvent) {
 }
 
 // One finger works a mud tool, and a second turns that into a pinch.
-fn is_shaping() -> Bool { session.tool != :startle and @pointers.count() == 1 }
+fn is_shaping() -> Bool { tools.chosen != :startle and @pointers.count() == 1 }
 
 // Only the main button counts. The browser's menu may swallow another's release.
 fn press(event: PointerEvent) {
@@ -25,32 +26,32 @@ fn press(event: PointerEvent) {
   @pointers.press(event)
   spot = spot_of(event.x, event.y, event)
   if not is_shaping() {
-    session.cancel_tool()
+    tools.cancel()
   } else if event.touch {
-    session.touch_with_tool(spot)
+    tools.touch(spot)
   } else {
-    session.hold_tool(spot)
+    tools.hold(spot)
   }
 }
 
 fn move(event: PointerEvent) {
   motion = @pointers.move(event) else return
   if is_shaping() {
-    session.move_tool(spot_of(event.x, event.y, event))
+    tools.move_to(spot_of(event.x, event.y, event))
   } else {
     move_camera(motion, event)
   }
 }
 
 fn lift(event: PointerEvent) {
-  session.lift_tool()
-  if @pointers.lift(event) and session.tool == :startle {
-    session.tap(spot_of(event.x, event.y, event))
+  tools.let_go()
+  if @pointers.lift(event) and tools.chosen == :startle {
+    tools.tap(spot_of(event.x, event.y, event))
   }
 }
 
-pub fn cancel(event: PointerEvent) {
-  session.cancel_tool()
+fn cancel(event: PointerEvent) {
+  tools.cancel()
   @pointers.cancel(event)
 }
 
@@ -58,7 +59,7 @@ pub fn cancel(event: PointerEvent) {
 // window's corner, as the others are.
 pub fn press_name(event: PointerEvent) {
   if not event.touch { return }
-  session.cancel_tool()
+  tools.cancel()
   @pointers.press(PointerEvent { ..event, x: event.client_x, y: event.client_y })
 }
 
@@ -66,6 +67,10 @@ pub fn move_on_name(event: PointerEvent) {
   motion = @pointers.move(event) else return
   if motion.pointer_count > 1 { move_camera(motion, event) }
 }
+
+// A finger that leaves a name is just forgotten, whether it lifts or is interrupted. The name's own
+// click opens the card, and `lift` would take it for a tap on the flats as well.
+pub fn leave_name(event: PointerEvent) { cancel(event) }
 
 pub fn turn_wheel(event: PointerEvent) {
   move_camera(gestures.wheel(event, always_zooms: true), event)
@@ -86,7 +91,7 @@ pub fn steer(key: KeyEvent) {
 
 pub view Stage() {
   <canvas
-    class={session.tool.name}
+    class={tools.chosen.name}
     role="img"
     aria-label="A cutaway of a tidal flat, where mudskipper fathers carry air down to their buried eggs."
     on.mount={frames.show_on(element)}

@@ -2,7 +2,10 @@
 // window's top left.
 import test_tabs { BoundingBox, BrowserTab, css, wait }
 
-import ./viewer { card_name, is_anyone_hiding, is_on, is_paused, open_phone, open_with_news, open_world, tides_shown }
+import ./viewer {
+  card_name, is_anyone_hiding, is_on, is_paused, open_phone, open_with_news, open_world,
+  tides_shown,
+}
 
 with test_tabs
 

@@ -17,8 +17,8 @@ pub view Tags() {
     class="tags"
     aria-label="Fathers"
     on.pointermove={stage.move_on_name(event)}
-    on.pointerup={stage.cancel(event)}
-    on.pointercancel={stage.cancel(event)}
+    on.pointerup={stage.leave_name(event)}
+    on.pointercancel={stage.leave_name(event)}
     on.wheel.prevent={stage.turn_wheel(event)}
   >
     for index, father in session.world.fathers key index {

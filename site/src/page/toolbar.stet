@@ -1,9 +1,10 @@
-// The viewer's tools, and the keys that go with them.
+// The toolbar's buttons, and the keys that go with them.
 import icons { Icon }
 import widgets/shortcuts { Command }
 import ../rules/clock { second }
 import ../rules/tide { longest_delay }
-import ./session { Tool }
+import ./session
+import ./tools { Tool }
 
 pub type Action =
   | choose(Tool)
@@ -35,12 +36,12 @@ pub fn close_help() { @shows_help = false }
 
 pub fn run(action: Action) {
   match action {
-    :choose(tool) => session.choose(tool)
+    :choose(tool) => tools.choose(tool)
     :delay_ebb => session.delay_ebb()
     :tide_table => @shows_tide_table = not @shows_tide_table
     :hurry => session.toggle_pace(:hurried)
     :pause => session.toggle_pace(:paused)
-    :use_tool => session.use_tool_at_door()
+    :use_tool => tools.use_at_door()
     :toss_worm => session.toss_worm()
     :help => @shows_help = true
   }
@@ -54,21 +55,21 @@ pub view Toolbar() {
     <div class="segmented" role="group" aria-label="Tool">
       <Control
         action={:choose(:startle)}
-        is_on={session.tool == :startle}
+        is_on={tools.chosen == :startle}
         tip="Tap the flats to scatter the crowd"
       >
         <Icon name={icons.pointer}/>
       </Control>
       <Control
         action={:choose(:pile)}
-        is_on={session.tool == :pile}
+        is_on={tools.chosen == :pile}
         tip="A higher door stays open for longer"
       >
         <Icon name={icons.mountain}/>
       </Control>
       <Control
         action={:choose(:dig)}
-        is_on={session.tool == :dig}
+        is_on={tools.chosen == :dig}
         tip="A lower door is covered sooner"
       >
         <Icon name={icons.shovel}/>
