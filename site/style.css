@@ -27,7 +27,7 @@ canvas.dig { cursor: s-resize; }
 .masthead .tally { color: #b9c6d8; }
 
 /* Only its × takes a tap, so the news keeps none from a name. */
-.toasts { --toasts-inset: 96px auto auto 12px; pointer-events: none; }
+.toasts { pointer-events: none; }
 .toast button { pointer-events: auto; }
 .toast { width: fit-content; min-height: 0; padding: 2px 4px 2px 14px; border: 0; border-radius: 14px; font-size: 13px; color: #a5e8dc; background: rgb(16 22 38 / 0.8); }
 
@@ -81,23 +81,14 @@ canvas.dig { cursor: s-resize; }
 /* In a short window, the card draws up above the doors so as not to hide his worm. */
 .panels:has(.has-worm) { bottom: 51.4%; }
 
-.hint { position: fixed; bottom: 6px; left: 50%; translate: -50%; width: max-content; max-width: calc(100% - 24px); margin: 0; font-size: 13px; text-align: center; color: #d5deee; pointer-events: none; }
-
 dialog.help { width: 38rem; background: #171e32; }
 dialog.help p { color: inherit; }
 dialog.help h2 { font: 500 24px/1.3 var(--font-heading); outline: none; }
 
-/* Under the burrows, these windows have no room for the hint. */
-@media (max-height: 760px), (max-width: 760px) and (orientation: portrait) {
-  .hint { top: 98px; bottom: auto; padding: 6px 12px; border-radius: 14px; background: rgb(16 22 38 / 0.8); }
-  main:has(.tide-table) .hint { display: none; }
-}
-
-/* With no room beside the title, the tide table goes under it, and the news gives way. */
+/* With no room beside the title, the tide table goes under it. */
 @media (max-width: 1020px) {
   .panels { top: 82px; justify-content: space-between; }
   .tide-table { margin-top: 16px; }
-  main:has(.tide-table) .toasts { --toasts-inset: auto 12px 66px auto; }
 }
 
 /* A tag that's too long wraps where there's room below it, and elsewhere is cut short. */
@@ -118,10 +109,6 @@ dialog.help h2 { font: 500 24px/1.3 var(--font-heading); outline: none; }
   .panels:has(.tide-table) { bottom: 78px; }
   .tide-table { flex: none; max-width: 100%; margin: 0; }
   .father-card { align-self: end; width: 372px; max-width: 100%; background: rgb(16 22 38 / 0.95); }
-
-  /* Under the title, the hint gives way to the news, and the news to a card. */
-  main:has(.toast) .hint { display: none; }
-  :where(main:has(.father-card)) .toasts { --toasts-inset: auto auto 66px 12px; }
 }
 
 @media (max-width: 920px) {
@@ -142,4 +129,25 @@ dialog.help h2 { font: 500 24px/1.3 var(--font-heading); outline: none; }
   .masthead p { font-size: 12px; }
   .panels { top: 94px; }
   .tide-table { margin: 0; padding-inline: 6px; }
+}
+
+/* Where the news and the hint lie. Both want the place under the title, and nothing above moves or hides either. */
+
+/* The news has it, unless the table is there, or else a card. Then it moves down to the names. */
+.toasts { --toasts-inset: 96px auto auto 12px; }
+@media (max-width: 1020px) {
+  main:has(.tide-table) .toasts { --toasts-inset: auto 12px 66px auto; }
+}
+@media (max-width: 760px) and (orientation: portrait) {
+  main:has(.father-card):not(:has(.tide-table)) .toasts { --toasts-inset: auto auto 66px 12px; }
+}
+
+/* The hint lies under the burrows. With no room there it moves up, and hides for the table, and on an upright phone for the news. */
+.hint { position: fixed; bottom: 6px; left: 50%; translate: -50%; width: max-content; max-width: calc(100% - 24px); margin: 0; font-size: 13px; text-align: center; color: #d5deee; pointer-events: none; }
+@media (max-height: 760px), (max-width: 760px) and (orientation: portrait) {
+  .hint { top: 98px; bottom: auto; padding: 6px 12px; border-radius: 14px; background: rgb(16 22 38 / 0.8); }
+  main:has(.tide-table) .hint { display: none; }
+}
+@media (max-width: 760px) and (orientation: portrait) {
+  main:has(.toast) .hint { display: none; }
 }
