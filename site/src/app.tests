@@ -1,9 +1,9 @@
 // The page as a whole. Each of its parts has its own tests beside it, in page/ and paint/.
-import test_tabs { css, open_tab, wait }
+import test_tabs { becomes_true, css, open_tab, wait }
 
 import ./page/viewer {
-  activity_of, card_name, hold_mouse, open_card, open_with_wide_tags, open_world, pass,
-  window_shapes,
+  activity_of, card_name, card_row, hold_mouse, is_paused, open_card, open_desktop,
+  open_with_wide_tags, open_world, pass, table_shown, window_shapes,
 }
 
 with test_tabs
@@ -47,6 +47,21 @@ test "the tags, the card and the tally say what's happening" {
   expect card_name(tab) is none
   expect tab.is_visible("Wade's 48 eggs have hatched.")
   expect tab.texts(css(".masthead p")) == ["Tide 1: coming in", "104 hatched, 0 lost"]
+}
+
+test "the example in README.md goes as it says" {
+  set_time_limit(4m)
+  tab = open_desktop()
+  wait(each(0s, 3s))
+  for key in ["p", "t"] { tab.press(key) }
+  expect table_shown(tab)[5] == "6 (neap) 29 30 21 22 – –"
+  tab.click("Kip")
+  expect card_row(tab, "Brood") == "56 eggs, ready to hatch"
+  for key in ["d", "u"] { tab.press(key) }
+  wait(500ms)
+  expect not is_paused(tab) and table_shown(tab)[5] == "6 (neap) 29 28 29 20 – –"
+  tab.set_frame_rate(5)
+  expect becomes_true(30s, () => tab.is_visible("Kip's 56 eggs have hatched."))
 }
 
 // ## Windows of every shape
