@@ -115,7 +115,7 @@ The proofs stop at these places.
 
 ## What's only tested
 
-`stet test` runs the tests. Those of the page use Chromium, and take about a quarter of an hour.
+`stet test` runs the tests. Those of the page use Chromium, and take ten minutes or more.
 
 - **The creatures.** A father carries out what he has chosen, eggs breathe in every tick, and crabs, females and fry behave as described.
 - **The colony.** Left alone for 24 tides, each of three seeds loses 2% to 10% of its eggs, nine in ten or more of those in spring tides, and every father hatches at least 250. The page's colony has then hatched 2,285 and lost 129, whether or not anyone looks at the table and the cards.
